@@ -1,0 +1,86 @@
+// Points, segments and discs on a grid of whole numbers, so that every test here is exact. A unit
+// is about half a millimeter of bear, and y points down.
+import json { Json }
+
+pub data Point { x: Int, y: Int }
+pub data Segment { from: Point, to: Point }
+pub data Disc { center: Point, radius: Int }
+
+pub Point is Json
+pub Disc is Json
+
+pub fn Point.new(x: Int, y: Int) -> Point { Point { x, y } }
+
+pub fn Point.nearest(x: F64, y: F64) -> Point {
+  Point(x.round().to_int_clamped(), y.round().to_int_clamped())
+}
+
+// Angles are in degrees, clockwise from the right.
+pub fn Point.polar(length: Int, degrees: Int) -> Point { Point(length, 0).turned(degrees) }
+
+pub fn Point.plus(self, other: Point) -> Point { Point(@x + other.x, @y + other.y) }
+pub fn Point.minus(self, other: Point) -> Point { Point(@x - other.x, @y - other.y) }
+pub fn Point.dot(self, other: Point) -> Int { @x * other.x + @y * other.y }
+pub fn Point.cross(self, other: Point) -> Int { @x * other.y - @y * other.x }
+
+pub fn Point.distance_to(self, other: Point) -> F64 { F64(other.x - @x).hypot(F64(other.y - @y)) }
+
+pub fn Point.degrees_to(self, other: Point) -> Int {
+  F64(other.y - @y).atan2(F64(other.x - @x)).to_degrees().round().to_int_clamped()
+}
+
+pub fn Point.turned(self, degrees: Int) -> Point {
+  angle = F64(degrees).to_radians()
+  (x, y) = (F64(@x), F64(@y))
+  Point.nearest(x * angle.cos() - y * angle.sin(), x * angle.sin() + y * angle.cos())
+}
+
+// A disc includes its rim.
+pub fn Disc.contains(self, point: Point) -> Bool {
+  (x, y) = (point.x - @center.x, point.y - @center.y)
+  x * x + y * y <= @radius * @radius
+}
+
+pub fn Disc.widened(self, extra: Int) -> Disc { Disc { center: @center, radius: @radius + extra } }
+
+pub fn Segment.length(self) -> F64 { @from.distance_to(@to) }
+pub fn Segment.middle(self) -> Point { Point((@from.x + @to.x) / 2, (@from.y + @to.y) / 2) }
+
+// The point's distance from the segment's line, times the segment's length. It's positive on the
+// right of someone who walks from `from` to `to`.
+pub fn Segment.side(self, point: Point) -> Int {
+  (@to.x - @from.x) * (point.y - @from.y) - (@to.y - @from.y) * (point.x - @from.x)
+}
+
+// Whether the whole disc is on the right of the segment's line.
+pub fn Segment.has_on_right(self, disc: Disc) -> Bool {
+  along = @to.minus(@from)
+  side = @side(disc.center)
+  side >= 0 and side * side >= disc.radius * disc.radius * along.dot(along)
+}
+
+// Whether any part of the segment is in the disc.
+pub fn Segment.touches(self, disc: Disc) -> Bool {
+  if disc.contains(@from) or disc.contains(@to) { return true }
+
+  along = @to.minus(@from)
+  side = @side(disc.center)
+  0 < along.dot(disc.center.minus(@from)) < along.dot(along)
+    and side * side <= disc.radius * disc.radius * along.dot(along)
+}
+
+// Whether the two segments have a point in common.
+pub fn Segment.meets(self, other: Segment) -> Bool {
+  not (@ends_before(other) or other.ends_before(self) or @passes(other) or other.passes(self))
+}
+
+fn Segment.ends_before(self, other: Segment) -> Bool {
+  max(@from.x, @to.x) < min(other.from.x, other.to.x)
+    or max(@from.y, @to.y) < min(other.from.y, other.to.y)
+}
+
+// Whether all of the other segment is on one side of this one's line.
+fn Segment.passes(self, other: Segment) -> Bool {
+  (first, second) = (@side(other.from), @side(other.to))
+  (first > 0 and second > 0) or (first < 0 and second < 0)
+}

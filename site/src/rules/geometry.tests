@@ -1,0 +1,49 @@
+type Small = Int where -12 <= it <= 12
+type Radius = Int where 0 <= it <= 12
+
+fn segment(x1: Int, y1: Int, x2: Int, y2: Int) -> Segment {
+  Segment { from: Point(x1, y1), to: Point(x2, y2) }
+}
+
+const coin = Disc { center: Point(0, 0), radius: 5 }
+
+expect Point(10, 0).turned(90) == Point(0, 10)
+expect Point(1, 1).degrees_to(Point(1, -9)) == -90
+expect coin.contains(Point(3, 4)) and not coin.contains(Point(4, 4))
+
+test "a segment touches a disc that it passes through or grazes" {
+  expect segment(-9, 0, 9, 0).touches(coin)
+  expect segment(-9, 5, 9, 5).touches(coin)
+  expect not segment(-9, 6, 9, 6).touches(coin)
+  expect not segment(6, 0, 20, 0).touches(coin)
+  expect not segment(6, 0, 6, 0).touches(coin)
+}
+
+test "segments meet when they cross, touch or overlap" {
+  expect segment(0, 0, 9, 9).meets(segment(0, 9, 9, 0))
+  expect segment(0, 0, 9, 0).meets(segment(4, 0, 4, 7))
+  expect segment(0, 0, 9, 0).meets(segment(9, 0, 20, 0))
+  expect not segment(0, 0, 9, 0).meets(segment(10, 0, 20, 0))
+  expect not segment(0, 0, 9, 9).meets(segment(5, 4, 9, 0))
+}
+
+test "a disc may rest against a line, but not reach over it" {
+  expect segment(-9, -5, 9, -5).has_on_right(coin)
+  expect not segment(-9, -4, 9, -4).has_on_right(coin)
+  expect not segment(9, -5, -9, -5).has_on_right(coin)
+}
+
+test "touching agrees with a walk along the segment" (ends: [Small; 4], radius: Radius) {
+  line = segment(ends[0], ends[1], ends[2], ends[3])
+  var nearest = F64.infinity()
+  for step in 0..=1000 {
+    part = F64(step) / 1000.0
+    x = F64(line.from.x) + part * F64(line.to.x - line.from.x)
+    y = F64(line.from.y) + part * F64(line.to.y - line.from.y)
+    nearest = min(nearest, x.hypot(y))
+  }
+
+  if not nearest.is_near(F64(radius), 0.02) {
+    expect line.touches(Disc { ..coin, radius }) == (nearest < F64(radius))
+  }
+}
