@@ -44,7 +44,12 @@ pub fn Disc.contains(self, point: Point) -> Bool {
 pub fn Disc.widened(self, extra: Int) -> Disc { Disc { center: @center, radius: @radius + extra } }
 
 pub fn Segment.length(self) -> F64 { @from.distance_to(@to) }
-pub fn Segment.middle(self) -> Point { Point((@from.x + @to.x) / 2, (@from.y + @to.y) / 2) }
+pub fn Segment.middle(self) -> Point { @point_at(0.5) }
+pub fn Segment.reversed(self) -> Segment { Segment { from: @to, to: @from } }
+
+pub fn Segment.point_at(self, fraction: F64) -> Point {
+  @from.plus(Point.nearest(F64(@to.x - @from.x) * fraction, F64(@to.y - @from.y) * fraction))
+}
 
 // The point's distance from the segment's line, times the segment's length. It's positive on the
 // right of someone who walks from `from` to `to`.

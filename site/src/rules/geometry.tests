@@ -1,9 +1,7 @@
+import ./shapes { segment }
+
 type Small = Int where -12 <= it <= 12
 type Radius = Int where 0 <= it <= 12
-
-fn segment(x1: Int, y1: Int, x2: Int, y2: Int) -> Segment {
-  Segment { from: Point(x1, y1), to: Point(x2, y2) }
-}
 
 const coin = Disc { center: Point(0, 0), radius: 5 }
 

@@ -1,0 +1,93 @@
+// Convex polygons, which are the shape of every scrap and of each part of the bear.
+import ./geometry { Disc, Point, Segment }
+
+// The edges run clockwise, so the inside is on the right of each.
+pub type Polygon { pub readonly edges: List<Segment> }
+
+// The smallest convex polygon that holds the points. It's none if they're all in a line.
+pub fn Polygon.around(points: [Point]) -> Polygon? {
+  sorted = points.sorted_by(point => (point.x, point.y))
+  corners = half_hull(sorted) + half_hull(sorted.reversed())
+  if corners.size < 3 { return none }
+
+  edges = List.filled_by(corners.size, i => Segment {
+    from: corners[i],
+    to: corners[(i + 1) % corners.size],
+  })
+
+  Polygon { edges }
+}
+
+// This is one pass of Andrew's monotone chain. It leaves the last point for the other pass.
+fn half_hull(sorted: [Point]) -> List<Point> {
+  var chain = List<Point>()
+  for point in sorted {
+    while chain.size >= 2 {
+      last_edge = Segment { from: chain[chain.size - 2], to: chain[chain.size - 1] }
+      if last_edge.side(point) > 0 { break }
+      _ = chain.pop()
+    }
+
+    chain.push(point)
+  }
+
+  _ = chain.pop()
+  chain
+}
+
+pub fn Polygon.corners(self) -> List<Point> { @edges.map(edge => edge.from) }
+pub fn Polygon.perimeter(self) -> F64 { @edges.sum(edge => edge.length()) }
+pub fn Polygon.area(self) -> Int { @twice_area() / 2 }
+fn Polygon.twice_area(self) -> Int { @edges.sum(edge => edge.from.cross(edge.to)) }
+
+// The point on which the polygon would balance.
+pub fn Polygon.center(self) -> Point {
+  x = @edges.sum(edge => (edge.from.x + edge.to.x) * edge.from.cross(edge.to))
+  y = @edges.sum(edge => (edge.from.y + edge.to.y) * edge.from.cross(edge.to))
+  weight = F64(3 * @twice_area())
+  Point.nearest(F64(x) / weight, F64(y) / weight)
+}
+
+pub fn Polygon.contains(self, point: Point) -> Bool { @edges.all(edge => edge.side(point) >= 0) }
+
+// Whether all of the disc is under the polygon.
+pub fn Polygon.covers(self, disc: Disc) -> Bool { @edges.all(edge => edge.has_on_right(disc)) }
+
+// Whether any of the disc is under the polygon.
+pub fn Polygon.touches(self, disc: Disc) -> Bool {
+  @contains(disc.center) or @edges.any(edge => edge.touches(disc))
+}
+
+// Whether any of the segment is under the polygon.
+pub fn Polygon.meets(self, segment: Segment) -> Bool {
+  @contains(segment.from) or @edges.any(edge => edge.meets(segment))
+}
+
+// Whether the two polygons overlap, or come within `gap` of each other.
+pub fn Polygon.is_near(self, other: Polygon, gap: Int) -> Bool {
+  other.edges.any(edge => @meets(edge) or @touches(Disc { center: edge.from, radius: gap }))
+    or @edges.any(edge => other.touches(Disc { center: edge.from, radius: gap }))
+}
+
+// The part that's on the right of the blade's line, or none if there's nothing there.
+pub fn Polygon.right_of(self, blade: Segment) -> Polygon? {
+  var kept = List<Point>()
+  for edge in @edges {
+    (start, end) = (blade.side(edge.from), blade.side(edge.to))
+    if start >= 0 { kept.push(edge.from) }
+    if (start < 0) != (end < 0) { kept.push(edge.point_at(F64(start) / F64(start - end))) }
+  }
+
+  Polygon.around(kept)
+}
+
+// Where a walk of this length round the outline ends. It starts at the first corner.
+pub fn Polygon.point_along(self, distance: F64) -> Point {
+  var left = distance.floor_mod(@perimeter())
+  for edge in @edges {
+    if left <= edge.length() { return edge.point_at(left / edge.length()) }
+    left -= edge.length()
+  }
+
+  @edges[0].from
+}
