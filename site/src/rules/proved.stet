@@ -1,0 +1,143 @@
+// The rules lean on three quick tests in geometry.stet. These theorems say what each test means for
+// every point, even those between the grid's, so that a slip in a formula can't weaken a rule.
+import ./geometry { Disc, Point, Segment }
+
+// The point at (x / scale, y / scale).
+spec data Spot { x: Int, y: Int, scale: Int }
+
+// The point that's `step` steps along a segment which is `steps` steps long.
+spec fn spot_on(line: Segment, step: Int, steps: Int) -> Spot {
+  Spot {
+    x: steps * line.from.x + step * (line.to.x - line.from.x),
+    y: steps * line.from.y + step * (line.to.y - line.from.y),
+    scale: steps,
+  }
+}
+
+spec fn is_in(spot: Spot, disc: Disc) -> Bool {
+  (x, y) = (spot.x - spot.scale * disc.center.x, spot.y - spot.scale * disc.center.y)
+  x * x + y * y <= spot.scale * spot.scale * disc.radius * disc.radius
+}
+
+spec fn side_of(spot: Spot, line: Segment) -> Int {
+  (line.to.x - line.from.x) * (spot.y - spot.scale * line.from.y)
+    - (line.to.y - line.from.y) * (spot.x - spot.scale * line.from.x)
+}
+
+// A stitch that doesn't touch a hole or an eye is outside it along its whole length.
+pub proof fn no_point_is_in_an_untouched_disc(line: Segment, disc: Disc, step: Int, steps: Int) {
+  require 0 <= step <= steps and steps > 0 and not line.touches(disc)
+  claim not is_in(spot_on(line, step, steps), disc)
+
+  (x, y) = (line.from.x - disc.center.x, line.from.y - disc.center.y)
+  (dx, dy) = (line.to.x - line.from.x, line.to.y - line.from.y)
+  if x * dx + y * dy >= 0 {
+    heads_away(x, y, dx, dy, disc.radius, step, steps)
+  } else if (x + dx) * dx + (y + dy) * dy <= 0 {
+    heads_away(x + dx, y + dy, -dx, -dy, disc.radius, steps - step, steps)
+  } else {
+    passes_wide(x, y, dx, dy, disc.radius, step, steps)
+  }
+}
+
+// A stitch that doesn't meet a joint has no point in common with it.
+pub proof fn no_point_is_shared(a: Segment, b: Segment, a_step: Int, b_step: Int, steps: Int) {
+  require 0 <= a_step <= steps and 0 <= b_step <= steps and steps > 0 and not a.meets(b)
+  claim spot_on(a, a_step, steps) != spot_on(b, b_step, steps)
+
+  stays_between(a.from.x, a.to.x, a_step, steps)
+  stays_between(a.from.y, a.to.y, a_step, steps)
+  stays_between(b.from.x, b.to.x, b_step, steps)
+  stays_between(b.from.y, b.to.y, b_step, steps)
+  keeps_its_side(a, b, a_step, steps)
+  keeps_its_side(b, a, b_step, steps)
+}
+
+// No point of a covered hole, or of its margin, is beyond an edge of the patch.
+pub proof fn no_point_is_beyond_the_edge(edge: Segment, disc: Disc, x: Int, y: Int, scale: Int) {
+  require scale > 0 and edge.has_on_right(disc) and is_in(Spot { x, y, scale }, disc)
+  claim side_of(Spot { x, y, scale }, edge) >= 0
+
+  (dx, dy) = (edge.to.x - edge.from.x, edge.to.y - edge.from.y)
+  side = dx * (disc.center.y - edge.from.y) - dy * (disc.center.x - edge.from.x)
+  falls_short(
+    x - scale * disc.center.x,
+    y - scale * disc.center.y,
+    dx,
+    dy,
+    disc.radius,
+    side,
+    scale,
+  )
+}
+
+// The rest are the lemmas that those need. In them, (x, y) is measured from the disc's center, and
+// (dx, dy) runs along the segment.
+
+spec fn square(n: Int) -> Int { n * n }
+spec fn norm(x: Int, y: Int) -> Int { x * x + y * y }
+
+proof fn cauchy_schwarz(x: Int, y: Int, dx: Int, dy: Int) {
+  claim square(dx * y - dy * x) <= norm(dx, dy) * norm(x, y)
+
+  prove square(dx * y - dy * x) + square(dx * x + dy * y) == norm(dx, dy) * norm(x, y)
+  prove square(dx * x + dy * y) >= 0
+}
+
+proof fn scaling_keeps_order(low: Int, high: Int, factor: Int) {
+  claim if low <= high and factor >= 0 { factor * low <= factor * high }
+  claim if low < high and factor > 0 { factor * low < factor * high }
+}
+
+proof fn smaller_square(small: Int, large: Int) {
+  require large >= 0 and square(small) <= square(large)
+  claim large + small >= 0
+}
+
+proof fn heads_away(x: Int, y: Int, dx: Int, dy: Int, radius: Int, step: Int, steps: Int) {
+  require step >= 0 and steps > 0 and norm(x, y) > square(radius) and x * dx + y * dy >= 0
+  claim norm(steps * x + step * dx, steps * y + step * dy) > square(steps) * square(radius)
+
+  scaling_keeps_order(square(radius), norm(x, y), square(steps))
+  scaling_keeps_order(0, x * dx + y * dy, step * steps)
+  prove norm(step * dx, step * dy) >= 0
+}
+
+proof fn passes_wide(x: Int, y: Int, dx: Int, dy: Int, radius: Int, step: Int, steps: Int) {
+  require steps > 0 and square(dx * y - dy * x) > square(radius) * norm(dx, dy)
+  claim norm(steps * x + step * dx, steps * y + step * dy) > square(steps) * square(radius)
+
+  (far_x, far_y) = (steps * x + step * dx, steps * y + step * dy)
+  cauchy_schwarz(far_x, far_y, dx, dy)
+  scaling_keeps_order(square(radius) * norm(dx, dy), square(dx * y - dy * x), square(steps))
+  scaling_keeps_order(norm(far_x, far_y), square(steps) * square(radius), norm(dx, dy))
+}
+
+proof fn falls_short(x: Int, y: Int, dx: Int, dy: Int, radius: Int, side: Int, scale: Int) {
+  require scale > 0 and norm(x, y) <= square(scale) * square(radius)
+  require side >= 0 and square(side) >= square(radius) * norm(dx, dy)
+  claim scale * side + (dx * y - dy * x) >= 0
+
+  cauchy_schwarz(x, y, dx, dy)
+  scaling_keeps_order(norm(x, y), square(scale) * square(radius), norm(dx, dy))
+  scaling_keeps_order(square(radius) * norm(dx, dy), square(side), square(scale))
+  smaller_square(dx * y - dy * x, scale * side)
+}
+
+proof fn stays_between(start: Int, end: Int, step: Int, steps: Int) {
+  require 0 <= step <= steps
+  claim steps * min(start, end) <= steps * start + step * (end - start) <= steps * max(start, end)
+}
+
+proof fn keeps_its_side(line: Segment, other: Segment, step: Int, steps: Int) {
+  require 0 <= step <= steps and steps > 0
+
+  spec start = side_of(spot_on(line, 0, 1), other)
+  spec end = side_of(spot_on(line, 1, 1), other)
+  claim side_of(spot_on(line, step, steps), line) == 0
+  claim if start > 0 and end > 0 { side_of(spot_on(line, step, steps), other) > 0 }
+  claim if start < 0 and end < 0 { side_of(spot_on(line, step, steps), other) < 0 }
+
+  prove side_of(spot_on(line, step, steps), other) == steps * start + step * (end - start)
+  stays_between(start, end, step, steps)
+}
