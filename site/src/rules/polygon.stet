@@ -40,6 +40,10 @@ pub fn Polygon.perimeter(self) -> F64 { @edges.sum(edge => edge.length()) }
 pub fn Polygon.area(self) -> Int { @twice_area() / 2 }
 fn Polygon.twice_area(self) -> Int { @edges.sum(edge => edge.from.cross(edge.to)) }
 
+// A polygon that isn't a sliver is at least two units wide, so rounding its corners can't flatten
+// it.
+pub fn Polygon.is_sliver(self) -> Bool { F64(@area()) < @perimeter() }
+
 // The point on which the polygon would balance.
 pub fn Polygon.center(self) -> Point {
   x = @edges.sum(edge => (edge.from.x + edge.to.x) * edge.from.cross(edge.to))

@@ -1,0 +1,78 @@
+// A scrap of fabric, which can be moved, turned and trimmed.
+import ./geometry { Disc, Point, Segment }
+import ./polygon { Polygon }
+
+// Anything smaller would be too fiddly to pick up.
+const least_area = 1500
+
+pub table Fabric | label: Str {
+  red_gingham    | "red gingham"
+  blue_gingham   | "blue gingham"
+  plum_corduroy  | "plum corduroy"
+  navy_corduroy  | "navy corduroy"
+  green_felt     | "green felt"
+  rose_felt      | "rose felt"
+}
+
+pub data Scrap {
+  // This tells a visit's scraps apart, and says where on the table each belongs.
+  key id: Int,
+  fabric: Fabric,
+  // Its shape before it's turned, so that turning never wears it down by rounding.
+  shape: Polygon,
+  // Where its center is on the bear. It's none while the scrap is on the table.
+  at: Point? = none,
+  degrees: Int = 0,
+}
+
+pub data Cut { kept: Scrap, offcut: Scrap }
+
+pub fn Scrap.moved_to(self, at: Point?) -> Scrap { Scrap { ..self, at } }
+
+pub fn Scrap.turned(self, degrees: Int) -> Scrap {
+  Scrap { ..self, degrees: (@degrees + degrees).floor_mod(360) }
+}
+
+// Where the origin of its shape has got to. A scrap on the table is centered on (0, 0).
+pub fn Scrap.origin(self) -> Point {
+  (@at else Point(0, 0)).minus(@shape.center().turned(@degrees))
+}
+
+pub fn Scrap.outline(self) -> Polygon {
+  origin = @origin()
+  Polygon.around(@shape.corners().map(corner => corner.turned(@degrees).plus(origin)))
+    else panic("only a sliver can be rounded flat")
+}
+
+// Cuts right across the scrap, along the blade's line. The piece that's over more holes is kept, or
+// else the larger one. It's none if the blade misses, or would leave only a crumb.
+pub fn Scrap.cut(self, blade: Segment, holes: [Disc]) -> Cut? {
+  right = try @piece_right_of(blade)
+  left = try @piece_right_of(blade.reversed())
+  (kept, offcut) = if right.worth(holes) >= left.worth(holes) {
+    (right, left)
+  } else {
+    (left, right)
+  }
+
+  if kept.shape.area() < least_area { return none }
+  Cut { kept, offcut }
+}
+
+fn Scrap.piece_right_of(self, blade: Segment) -> Scrap? {
+  if @at is none { return none }
+
+  origin = @origin()
+  from = blade.from.minus(origin).turned(-@degrees)
+  to = blade.to.minus(origin).turned(-@degrees)
+  if from == to { return none }
+
+  shape = try @shape.right_of(Segment { from, to })
+  if shape.is_sliver() { return none }
+  Scrap { ..self, shape, at: origin.plus(shape.center().turned(@degrees)) }
+}
+
+fn Scrap.worth(self, holes: [Disc]) -> (Int, Int) {
+  outline = @outline()
+  (holes.count(hole => outline.contains(hole.center)), outline.area())
+}
