@@ -2,9 +2,13 @@
 // is about half a millimeter of bear, and y points down.
 import json { Json }
 
-pub data Point { x: Int, y: Int }
+// The table is under 1,500 units across. Within these limits, no product below can overflow.
+pub type Coordinate = Int where -10_000 <= it <= 10_000
+pub type Radius = Int where 0 <= it <= 1000
+
+pub data Point { x: Coordinate, y: Coordinate }
 pub data Segment { from: Point, to: Point }
-pub data Disc { center: Point, radius: Int }
+pub data Disc { center: Point, radius: Radius }
 
 pub Point is Json
 pub Disc is Json
@@ -57,21 +61,26 @@ pub fn Segment.side(self, point: Point) -> Int {
   (@to.x - @from.x) * (point.y - @from.y) - (@to.y - @from.y) * (point.x - @from.x)
 }
 
+// How far along the segment's line the point is, times the segment's length.
+fn Segment.progress(self, point: Point) -> Int {
+  (@to.x - @from.x) * (point.x - @from.x) + (@to.y - @from.y) * (point.y - @from.y)
+}
+
+fn Segment.length_squared(self) -> Int { @progress(@to) }
+
 // Whether the whole disc is on the right of the segment's line.
 pub fn Segment.has_on_right(self, disc: Disc) -> Bool {
-  along = @to.minus(@from)
   side = @side(disc.center)
-  side >= 0 and side * side >= disc.radius * disc.radius * along.dot(along)
+  side >= 0 and side * side >= disc.radius * disc.radius * @length_squared()
 }
 
 // Whether any part of the segment is in the disc.
 pub fn Segment.touches(self, disc: Disc) -> Bool {
   if disc.contains(@from) or disc.contains(@to) { return true }
 
-  along = @to.minus(@from)
   side = @side(disc.center)
-  0 < along.dot(disc.center.minus(@from)) < along.dot(along)
-    and side * side <= disc.radius * disc.radius * along.dot(along)
+  0 < @progress(disc.center) < @length_squared()
+    and side * side <= disc.radius * disc.radius * @length_squared()
 }
 
 // Whether the two segments have a point in common.

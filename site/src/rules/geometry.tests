@@ -1,7 +1,7 @@
 import ./shapes { segment }
 
 type Small = Int where -12 <= it <= 12
-type Radius = Int where 0 <= it <= 12
+type SmallRadius = Int where 0 <= it <= 12
 
 const coin = Disc { center: Point(0, 0), radius: 5 }
 
@@ -31,7 +31,7 @@ test "a disc may rest against a line, but not reach over it" {
   expect not segment(9, -5, -9, -5).has_on_right(coin)
 }
 
-test "touching agrees with a walk along the segment" (ends: [Small; 4], radius: Radius) {
+test "touching agrees with a walk along the segment" (ends: [Small; 4], radius: SmallRadius) {
   line = segment(ends[0], ends[1], ends[2], ends[3])
   var nearest = F64.infinity()
   for step in 0..=1000 {

@@ -18,13 +18,17 @@ pub type Hazard = eye | snout | joint | thin_air | hole
 pub data Gap { at: Point, hazard: Hazard }
 pub data Seam { stitches: List<Segment> = [], gaps: List<Gap> = [] }
 
-pub spec fn is_safe(stitch: Segment, holes: [Disc]) -> Bool {
+spec fn is_safe(stitch: Segment, holes: [Disc]) -> Bool {
   (every hole in holes { not stitch.touches(hole) })
     and (every eye in bear.eyes { not stitch.touches(eye) })
     and (every joint in bear.joints { not stitch.meets(joint) })
     and not stitch.touches(bear.snout)
     and bear.is_cloth(stitch.from)
     and bear.is_cloth(stitch.to)
+}
+
+pub spec fn are_safe(stitches: [Segment], holes: [Disc]) -> Bool {
+  every stitch in stitches { is_safe(stitch, holes) }
 }
 
 fn hazard_under(stitch: Segment, holes: [Disc]) -> Hazard? {
@@ -45,7 +49,7 @@ pub fn stitches_needed(outline: Polygon) -> Int {
 }
 
 pub fn route(outline: Polygon, holes: [Disc]) -> Seam {
-  claim every stitch in result.stitches { is_safe(stitch, holes) }
+  claim are_safe(result.stitches, holes)
   claim result.stitches.size + result.gaps.size == stitches_needed(outline)
 
   count = stitches_needed(outline)

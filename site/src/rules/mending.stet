@@ -1,0 +1,141 @@
+// One visit's holes, thread and patches. The brief's rules are claims on this type, so no handler
+// can break them.
+import ./bear
+import ./geometry { Disc, Segment }
+import ./polygon { Polygon }
+import ./scrap { Scrap }
+import ./seam { Hazard, Seam }
+
+// The border of sound cloth that a patch needs all round a hole.
+pub const margin = 14
+
+// Patches are kept this far apart, so that none hides another's stitches.
+pub const elbow_room = 2 * seam.reach
+
+pub data Patch { scrap: Scrap, outline: Polygon, stitches: List<Segment> }
+
+// Why a scrap can't be sewn where it lies.
+pub type Snag = over(Hazard) | thin_margin | crowded | no_holes | short_of_thread(Int)
+
+// What sewing a scrap would do.
+pub data Plan { outline: Polygon, seam: Seam, snag: Snag? }
+
+// What the page shows of the thread: the stitches to draw, and what's left on the spool.
+pub data Needlework { stitches: List<Segment>, thread_left: Int }
+
+// Thread is measured in stitches.
+pub type Mending {
+  pub readonly holes: List<Disc>,
+  pub readonly spool: Size,
+  pub readonly thread_left: Int,
+  pub readonly patches: List<Patch> = [],
+}
+  // The thread that's been charged is the number of stitches, and is never more than there was.
+  claim @spool - @thread_left == @patches.sum(patch => patch.stitches.size)
+  claim @thread_left >= 0
+  // No stitch is in a hole, on an eye, across a joint or off the bear.
+  claim every patch in @patches { seam.are_safe(patch.stitches, @holes) }
+  // No patch is left with stitches missing.
+  claim every patch in @patches { patch.stitches.size == seam.stitches_needed(patch.outline) }
+  // No patch blinds him, stiffens a joint or hides a hole that it doesn't mend.
+  claim every patch in @patches { does_no_harm(patch.outline, @holes) }
+
+spec fn does_no_harm(outline: Polygon, holes: [Disc]) -> Bool {
+  (every eye in bear.eyes { not outline.touches(eye) })
+    and (every joint in bear.joints { not outline.meets(joint) })
+    and (every hole in holes { mends(outline, hole) or not outline.touches(hole) })
+}
+
+pub fn mends(outline: Polygon, hole: Disc) -> Bool { outline.covers(hole.widened(margin)) }
+
+pub fn Mending.new(take holes: List<Disc>, spool: Size) -> Mending {
+  Mending { holes, spool, thread_left: spool }
+}
+
+pub fn Mending.is_mended(self, hole: Disc) -> Bool {
+  claim result == any patch in @patches {
+    every edge in patch.outline.edges { edge.has_on_right(hole.widened(margin)) }
+  }
+
+  @patches.any(patch => mends(patch.outline, hole))
+}
+
+pub fn Mending.mended_count(self) -> Int { @holes.count(hole => @is_mended(hole)) }
+pub fn Mending.thread_used(self) -> Int { @spool - @thread_left }
+
+pub fn Mending.is_done(self) -> Bool {
+  claim result == every hole in @holes { @is_mended(hole) }
+
+  @holes.all(hole => @is_mended(hole))
+}
+
+pub fn Mending.plan(self, scrap: Scrap) -> Plan {
+  claim seam.are_safe(result.seam.stitches, @holes)
+  claim if result.snag is none {
+    does_no_harm(result.outline, @holes)
+      and result.seam.stitches.size == seam.stitches_needed(result.outline)
+      and result.seam.stitches.size <= @thread_left
+  }
+
+  outline = scrap.outline()
+  routed = seam.route(outline, @holes)
+  Plan { outline, seam: routed, snag: @snag(outline, routed) }
+}
+
+fn Mending.snag(self, outline: Polygon, routed: Seam) -> Snag? {
+  claim if result is none { does_no_harm(outline, @holes) }
+  claim if result is none {
+    routed.gaps.is_empty() and routed.stitches.size <= @thread_left
+  }
+
+  if bear.eyes.any(eye => outline.touches(eye)) { return :over(:eye) }
+  if outline.touches(bear.snout) { return :over(:snout) }
+  if bear.joints.any(joint => outline.meets(joint)) { return :over(:joint) }
+  if @patches.any(patch => patch.outline.is_near(outline, elbow_room)) { return :crowded }
+  if routed.gaps.first() is some(gap) { return :over(gap.hazard) }
+  if @holes.any(hole => outline.touches(hole) and not mends(outline, hole)) { return :thin_margin }
+  if not @holes.any(hole => mends(outline, hole)) { return :no_holes }
+
+  shortfall = routed.stitches.size - @thread_left
+  if shortfall > 0 { :short_of_thread(shortfall) } else { none }
+}
+
+// Returns false, and changes nothing, if there's a snag.
+pub fn Mending.sew(edit self, scrap: Scrap) -> Bool {
+  claim if result { @patches.size == old @patches.size + 1 } else { identical(self, old self) }
+
+  plan = @plan(scrap)
+  if plan.snag is not none { return false }
+
+  @patches.push(Patch { scrap, outline: plan.outline, stitches: plan.seam.stitches })
+  @thread_left -= plan.seam.stitches.size
+  true
+}
+
+// Takes a patch off, and winds its thread back onto the spool.
+pub fn Mending.unpick(edit self, id: Int) -> Scrap? {
+  index = try @patches.find_where(patch => patch.scrap.id == id)
+  patch = @patches.remove(index)
+  @thread_left += patch.stitches.size
+  patch.scrap
+}
+
+// How things look while the needle still has the last `pending` stitches to make.
+pub fn Mending.needlework(self, pending: Size = 0) -> Needlework {
+  claim @spool - result.thread_left == result.stitches.size
+  claim if pending == 0 { result.thread_left == @thread_left }
+  claim seam.are_safe(result.stitches, @holes)
+
+  stitches = @stitches()
+  unmade = min(pending, stitches.size)
+  Needlework { stitches: stitches[..stitches.size - unmade], thread_left: @thread_left + unmade }
+}
+
+fn Mending.stitches(self) -> List<Segment> {
+  claim result.size == @patches.sum(patch => patch.stitches.size)
+  claim seam.are_safe(result, @holes)
+
+  var all = List<Segment>()
+  for patch in @patches { all.extend(patch.stitches) }
+  all
+}

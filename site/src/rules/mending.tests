@@ -1,0 +1,76 @@
+import ./shapes { box, disc, laid }
+
+const left_hole = disc(-30, 600, 10)
+const right_hole = disc(30, 600, 10)
+
+// This leaves just the margin round both holes. It's 312 round, which is 18 stitches.
+const snug = laid(box(-54, 576, 54, 624))
+
+fn two_holes(spool: Size = 100) -> Mending { Mending([left_hole, right_hole], spool) }
+
+test "one patch mends two holes, and is charged by the stitch" {
+  var mending = two_holes()
+  expect not mending.is_done()
+  expect mending.sew(snug)
+  expect mending.is_done() and mending.mended_count() == 2
+  expect mending.thread_left == 82 and mending.thread_used() == 18
+}
+
+test "a margin that's one unit short on any side is refused" {
+  shape = each(
+    box(-53, 576, 54, 624),
+    box(-54, 577, 54, 624),
+    box(-54, 576, 53, 624),
+    box(-54, 576, 54, 623),
+  )
+  var mending = two_holes()
+  expect mending.plan(laid(shape)).snag == :thin_margin
+  expect not mending.sew(laid(shape))
+}
+
+test "two patches can't share a hole between them" {
+  var mending = two_holes()
+  expect not mending.sew(laid(box(-90, 560, -30, 640)))
+  expect not mending.sew(laid(box(-30, 560, 90, 640), id: 1))
+  expect mending.mended_count() == 0
+}
+
+test "a patch can't lie over an eye, though its stitches would miss it" {
+  plan = Mending([disc(70, 160, 10)], 100).plan(laid(box(40, 130, 110, 238)))
+  expect plan.seam.gaps.is_empty() and plan.snag == :over(:eye)
+}
+
+test "each snag is named" {
+  mending = two_holes()
+  expect mending.plan(laid(box(-60, 560, 260, 640))).snag == :over(:joint)
+  expect mending.plan(laid(box(-30, 250, 30, 320))).snag == :over(:snout)
+  expect mending.plan(laid(box(-60, 560, 60, 900))).snag == :over(:thin_air)
+  expect mending.plan(laid(box(-60, 450, 60, 520))).snag == :no_holes
+}
+
+test "the last of the thread can be used, and no more" {
+  expect two_holes(spool: 18).plan(snug).snag is none
+  expect two_holes(spool: 17).plan(snug).snag == :short_of_thread(1)
+}
+
+test "a patch keeps clear of the others' stitches" {
+  var mending = two_holes()
+  expect mending.sew(laid(box(-54, 576, -6, 624)))
+  expect mending.is_mended(left_hole) and not mending.is_mended(right_hole)
+  expect mending.plan(laid(box(6, 576, 54, 624), id: 1)).snag == :crowded
+}
+
+test "unpicking gives back the scrap and the thread" {
+  var mending = two_holes()
+  expect mending.sew(snug)
+  expect mending.unpick(3) is none
+  expect mending.unpick(0) == snug
+  expect mending == two_holes()
+}
+
+test "the spool runs down as the stitches appear" {
+  var mending = two_holes()
+  expect mending.sew(snug)
+  partway = mending.needlework(pending: 5)
+  expect partway.stitches == mending.patches[0].stitches[..13] and partway.thread_left == 87
+}
