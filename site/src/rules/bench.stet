@@ -1,0 +1,49 @@
+// The work in hand: the bear's mending, and the scraps that aren't yet part of it.
+import ./geometry { Point }
+import ./mending { Mending, Patch }
+import ./scrap { Scrap }
+
+// The ways in which a scrap that's dropped may shift to find a fit, with the shortest first.
+const shifts: List<Point> = [3, 6, 10]
+  .flat_map(distance => List.filled_by(12, i => Point.polar(distance, 30 * i)))
+  .sorted_by(shift => shift.dot(shift))
+
+// The loose scraps are in order from the bottom of the pile to the top.
+pub type Bench { pub readonly mending: Mending, pub readonly loose: List<Scrap> }
+
+pub fn Bench.new(take mending: Mending, take loose: List<Scrap>) -> Bench {
+  Bench { mending, loose }
+}
+
+pub fn Bench.scrap(self, id: Int) -> Scrap? { @loose.first_where(scrap => scrap.id == id) }
+
+pub fn Bench.patch(self, id: Int) -> Patch? {
+  @mending.patches.first_where(patch => patch.scrap.id == id)
+}
+
+// Puts a loose scrap on top of the pile, in place of its old self. One that's sewn on stays put.
+pub fn Bench.lay(edit self, scrap: Scrap) {
+  index = @loose.find_where(other => other.id == scrap.id) else return
+  _ = @loose.remove(index)
+  @loose.push(scrap)
+}
+
+pub fn Bench.sew(edit self, id: Int) {
+  index = @loose.find_where(scrap => scrap.id == id and scrap.at is not none) else return
+  if @mending.sew(@loose[index]) { _ = @loose.remove(index) }
+}
+
+pub fn Bench.unpick(edit self, id: Int) {
+  if @mending.unpick(id) is some(scrap) { @loose.push(scrap) }
+}
+
+// Eases a scrap that almost fits into a place where it does, since a finger isn't as exact as the
+// rules are. Any other scrap stays where it is.
+pub fn Bench.settled(self, scrap: Scrap) -> Scrap {
+  at = scrap.at else return scrap
+  if @fits(scrap) { return scrap }
+
+  shifts.map(shift => scrap.moved_to(at.plus(shift))).first_where(it => @fits(it)) else scrap
+}
+
+fn Bench.fits(self, scrap: Scrap) -> Bool { @mending.plan(scrap).snag is none }

@@ -1,0 +1,39 @@
+import ./bench { Bench }
+
+const hardest = Recipe { clusters: [4, 3, 3, 2], excess: 50, spare_thread: 8 }
+
+// Plays the answer with the moves that a player has, starting from the scraps that are dealt.
+fn solved(dealt: Puzzle) -> Bench {
+  var bench = Bench(Mending(dealt.holes, dealt.spool), dealt.scraps)
+  for fitting in dealt.answer {
+    var scrap = bench.scrap(fitting.rough.id) else panic("the answer's scrap wasn't dealt")
+    while scrap.degrees != 0 { scrap = scrap.turned(-15) }
+    scrap = scrap.moved_to(fitting.rough.at)
+    for blade in fitting.cuts {
+      scrap = (scrap.cut(blade, dealt.holes) else panic("the blade missed")).kept
+    }
+
+    bench.lay(scrap)
+    bench.sew(scrap.id)
+  }
+
+  bench
+}
+
+test "any puzzle can be finished at par, with thread to spare" (seed: u32) {
+  dealt = puzzle(hardest, seed)
+  work = solved(dealt).mending
+  expect work.is_done() and work.thread_used() == dealt.par and work.thread_left == 8
+  expect dealt.holes.size == 12
+}
+
+test "a seed always gives the same puzzle" {
+  expect puzzle(hardest, 1) == puzzle(hardest, 1)
+  expect puzzle(hardest, 1).holes != puzzle(hardest, 2).holes
+}
+
+test "scraps start on the table, turned away from the answer, and no two are of one fabric" {
+  scraps = puzzle(hardest, each(0..10)).scraps
+  expect scraps.all(scrap => scrap.at is none and scrap.degrees != 0)
+  expect Set.of(scraps.map(scrap => scrap.fabric)).size == 4
+}
