@@ -1,0 +1,24 @@
+/* The proportions are those of the layouts in layout.stet. */
+.mat-wide { --shape: calc(1380 / 1000) }
+.mat-tall { --shape: calc(860 / 1180) }
+
+.mat {
+  --rule: rgb(255 255 255 / 0.07) 0 1px, transparent 1px 100%;
+  position: relative;
+  width: min(100cqw, 100cqh * var(--shape));
+  aspect-ratio: var(--shape);
+  border-radius: 16px;
+  background:
+    linear-gradient(0deg, var(--rule)) center / 32px 32px,
+    linear-gradient(90deg, var(--rule)) center / 32px 32px,
+    radial-gradient(circle at 50% 40%, #3a6560, #213f3f 85%);
+  box-shadow: 0 1px 2px rgb(40 24 8 / 0.5), 0 8px 24px rgb(40 24 8 / 0.25);
+}
+
+canvas {
+  position: absolute;
+  inset: 0;
+  width: 100%;
+  height: 100%;
+  border-radius: inherit;
+}
