@@ -8,6 +8,7 @@ import ./polygon { Polygon }
 import ./scrap { Fabric, Scrap }
 
 const tries_per_cluster = 3000
+const cuts_per_scrap = 3
 const endless_thread = 10_000
 
 // The room that the answer leaves beyond the margin, so that nobody has to match it exactly.
@@ -16,7 +17,7 @@ const slack = 6
 pub data Recipe {
   // How many holes each patch of the answer covers.
   clusters: List<Int>,
-  // How much too long a scrap may be.
+  // How much too long a scrap may be. If it's 0, the answer uses them as they come.
   excess: Int,
   // The thread that's given beyond what the answer takes.
   spare_thread: Int,
@@ -80,7 +81,8 @@ fn find_fitting(
   for _ in 0..tries_per_cluster {
     holes = scatter_holes(edit rng, size) else continue
     shape = rough_shape(edit rng, holes, excess)
-    fitting = trim(Scrap { id, fabric, shape, at: shape.center() }, holes)
+    rough = Scrap { id, fabric, shape, at: shape.center() }
+    fitting = trim(rough, holes, if excess == 0 { 0 } else { cuts_per_scrap })
     if sewn(others + [fitting]) is not none { return fitting }
   }
 
@@ -124,11 +126,11 @@ fn rough_shape(edit rng: Rng, holes: [Disc], excess: Int) -> Polygon {
   shape else panic("every cut leaves the holes")
 }
 
-// Makes the three cuts that save the most thread.
-fn trim(rough: Scrap, holes: [Disc]) -> Fitting {
+// Each cut is the one that saves the most thread.
+fn trim(rough: Scrap, holes: [Disc], cut_count: Int) -> Fitting {
   blades = List.filled_by(18, i => blade_beside(holes, 20 * i, slack))
   var fitting = Fitting { holes, rough, cuts: [], trimmed: rough }
-  for _ in 0..3 {
+  for _ in 0..cut_count {
     outline = fitting.trimmed.outline()
     blade = blades.min_by(it => (outline.right_of(it) else outline).perimeter()) else break
     fitting.trimmed = (fitting.trimmed.cut(blade, holes) else break).kept
