@@ -1,5 +1,6 @@
 // Where things are on the cutting mat, in the bear's own units.
-import ./rules/geometry { Point }
+import ./rules/geometry { Disc, Point }
+import ./rules/scrap { Scrap }
 
 // A wide mat has the scraps beside the bear, and a tall one has them below him.
 pub table Layout | left: Int | top: Int | width: Int | height: Int {
@@ -13,6 +14,27 @@ pub fn Layout.point_at(self, across: F64, down: F64) -> Point {
   x = across.clamp(0.0, 1.0) * F64(@width)
   y = down.clamp(0.0, 1.0) * F64(@height)
   Point(@left, @top).plus(Point.nearest(x, y))
+}
+
+// The place on the table where a scrap waits. There are four.
+pub fn Layout.home(self, id: Int) -> Disc {
+  side = if id % 2 == 0 { -1 } else { 1 }
+  match self {
+    :wide if id < 2 => Disc { center: Point(side * 475, 200), radius: 190 }
+    :wide => Disc { center: Point(side * 540, 710), radius: 138 }
+    :tall => Disc { center: Point(side * (105 + id / 2 * 210), 1055), radius: 103 }
+  }
+}
+
+// A scrap that's too large for its place is drawn smaller while it's there.
+pub fn Layout.scale_at_home(self, scrap: Scrap) -> F64 {
+  center = scrap.shape.center()
+  var scale = 1.0
+  for corner in scrap.shape.corners() {
+    scale = min(scale, F64(@home(scrap.id).radius) / corner.distance_to(center))
+  }
+
+  scale
 }
 
 expect Layout.wide.point_at(0.5, 0.5) == Point(0, 480)

@@ -1,14 +1,16 @@
 // The cutting mat, with the bear on it.
 import browser
+import ./game
 import ./layout { Layout }
 import ./paint/paths { Pen }
-import ./paint/teddy
+import ./paint/scene { Scene }
 import ./rules/geometry { Point }
 
 var window_size = Window.size()
 var mat_width = 0
 
 live layout = if @window_size.0 < @window_size.1 { Layout.tall } else { Layout.wide }
+live picture = Scene { layout: @layout, bench: game.bench }
 
 task follow_window {
   loop {
@@ -18,12 +20,18 @@ task follow_window {
 }
 
 task paint_bear {
-  restart on @mat_width, @window_size
+  restart on game.visit, @mat_width, @window_size
 
   await next_draw()
   pen = pen_for(document.element("canvas#bear")) else return
-  teddy.draw(pen)
-  teddy.draw_mouth(pen, 0.0)
+  scene.draw_bear(pen, game.puzzle.holes)
+}
+
+task paint_work {
+  restart on @picture, @mat_width, @window_size
+
+  await next_draw()
+  @picture.draw(pen_for(document.element("canvas#work")) else return)
 }
 
 fn pen_for(canvas: HTMLCanvasElement?) -> Pen? {
@@ -36,6 +44,7 @@ fn measure(mat: HTMLElement) {
 
 pub view Mat() {
   <div class="mat mat-{@layout.name}" on.mount={measure(element)}>
-    <canvas id="bear" role="img" aria-label="An old teddy bear"></canvas>
+    <canvas id="bear" aria-hidden="true"></canvas>
+    <canvas id="work" role="img" aria-label="An old teddy bear"></canvas>
   </div>
 }

@@ -44,6 +44,17 @@ fn Polygon.twice_area(self) -> Int { @edges.sum(edge => edge.from.cross(edge.to)
 // it.
 pub fn Polygon.is_sliver(self) -> Bool { F64(@area()) < @perimeter() }
 
+// The top left and bottom right corners of the box around it.
+pub fn Polygon.bounds(self) -> (Point, Point) {
+  var low = @edges[0].from, high = @edges[0].from
+  for corner in @corners() {
+    low = Point(min(low.x, corner.x), min(low.y, corner.y))
+    high = Point(max(high.x, corner.x), max(high.y, corner.y))
+  }
+
+  (low, high)
+}
+
 // The point on which the polygon would balance.
 pub fn Polygon.center(self) -> Point {
   x = @edges.sum(edge => (edge.from.x + edge.to.x) * edge.from.cross(edge.to))

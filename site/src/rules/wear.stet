@@ -94,10 +94,10 @@ fn scatter_holes(edit rng: Rng, count: Int) -> List<Disc>? {
   var center = Point(rng.between(-bear.width / 2, bear.width / 2), rng.below(bear.height))
   var heading = rng.below(360), holes = List<Disc>()
   for _ in 0..count {
-    hole = Disc { center, radius: rng.between(10, 17) }
+    hole = Disc { center, radius: rng.between(12, 19) }
     if not has_room(hole, holes) { return none }
     holes.push(hole)
-    center = center.plus(Point.polar(rng.between(44, 66), heading))
+    center = center.plus(Point.polar(rng.between(48, 72), heading))
     heading += rng.between(-110, 110)
   }
 
