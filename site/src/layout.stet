@@ -28,13 +28,12 @@ pub fn Layout.home(self, id: Int) -> Disc {
 
 // A scrap that's too large for its place is drawn smaller while it's there.
 pub fn Layout.scale_at_home(self, scrap: Scrap) -> F64 {
-  center = scrap.shape.center()
-  var scale = 1.0
-  for corner in scrap.shape.corners() {
-    scale = min(scale, F64(@home(scrap.id).radius) / corner.distance_to(center))
-  }
+  min(1.0, F64(@home(scrap.id).radius) / F64(scrap.shape.radius()))
+}
 
-  scale
+// Whether a press at this point picks up the scrap. On the table, a press near it will do.
+pub fn Layout.is_under(self, scrap: Scrap, point: Point) -> Bool {
+  if scrap.at is none { @home(scrap.id).contains(point) } else { scrap.outline().contains(point) }
 }
 
 expect Layout.wide.point_at(0.5, 0.5) == Point(0, 480)

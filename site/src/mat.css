@@ -22,3 +22,6 @@ canvas {
   height: 100%;
   border-radius: inherit;
 }
+
+#work { touch-action: none; user-select: none; cursor: grab }
+#work:active { cursor: grabbing }

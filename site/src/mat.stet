@@ -1,6 +1,7 @@
 // The cutting mat, with the bear on it.
 import browser
 import ./game
+import ./hand
 import ./layout { Layout }
 import ./paint/paths { Pen }
 import ./paint/scene { Scene }
@@ -10,7 +11,7 @@ var window_size = Window.size()
 var mat_width = 0
 
 live layout = if @window_size.0 < @window_size.1 { Layout.tall } else { Layout.wide }
-live picture = Scene { layout: @layout, bench: game.bench }
+live picture = Scene { layout: @layout, bench: game.bench, held: hand.held, plan: hand.plan }
 
 task follow_window {
   loop {
@@ -42,9 +43,31 @@ fn measure(mat: HTMLElement) {
   ResizeObserver(_ => @mat_width = mat.client_width).observe(mat)
 }
 
+fn point_of(event: PointerEvent) -> Point {
+  @layout.point_at(event.x / event.width, event.y / event.height)
+}
+
+// The wheel is left to scroll the page, unless there's a scrap on the bear to turn.
+fn turn_by_wheel(event: PointerEvent) {
+  if hand.plan is none or event.ctrl { return }
+
+  event.prevent_default()
+  degrees = (event.dy.abs() / 20.0).ceil().copysign(event.dy)
+  hand.turn(degrees.to_int_clamped(-5, 5))
+}
+
 pub view Mat() {
   <div class="mat mat-{@layout.name}" on.mount={measure(element)}>
     <canvas id="bear" aria-hidden="true"></canvas>
-    <canvas id="work" role="img" aria-label="An old teddy bear"></canvas>
+    <canvas
+      id="work"
+      role="img"
+      aria-label="An old teddy bear"
+      on.pointerdown={if event.button == 0 { hand.press(event.id, point_of(event), @layout) }}
+      on.pointermove={hand.move(event.id, point_of(event))}
+      on.pointerup={hand.release(event.id)}
+      on.pointercancel={hand.let_go()}
+      on.wheel={turn_by_wheel(event)}
+    ></canvas>
   </div>
 }

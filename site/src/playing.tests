@@ -22,3 +22,27 @@ pub fn color_at(tab: BrowserTab, point: Point, layer: Str = "#work") -> TestColo
 }
 
 pub fn is_green(color: TestColor) -> Bool { color.a > 100 and color.g > max(color.r, color.b) + 20 }
+
+pub fn point_at(tab: BrowserTab, point: Point) {
+  (x, y) = pixel_of(tab, point)
+  tab.point_at(css("#work"), x, y)
+}
+
+pub fn start_drag(tab: BrowserTab, from: Point, to: Point) {
+  point_at(tab, from)
+  tab.pointer_down()
+  point_at(tab, to)
+}
+
+pub fn drag(tab: BrowserTab, from: Point, to: Point) {
+  start_drag(tab, from, to)
+  tab.pointer_up()
+}
+
+pub fn click_at(tab: BrowserTab, point: Point) {
+  point_at(tab, point)
+  tab.pointer_down()
+  tab.pointer_up()
+}
+
+pub fn home(id: Int) -> Point { Layout.wide.home(id).center }

@@ -1,17 +1,20 @@
 // Paints a whole picture of the mat. It has two layers, since the bear's fur is slow to paint and
 // seldom changes.
 import browser
+import ../dial { Dial }
 import ../layout { Layout }
 import ../rules/bench { Bench }
 import ../rules/geometry { Disc }
+import ../rules/mending { Plan }
 import ../rules/scrap { Scrap }
+import ./chalk
 import ./cloth
 import ./holes
 import ./paths { Pen }
 import ./teddy
 
 // All that the upper layer shows.
-pub data Scene { layout: Layout, bench: Bench }
+pub data Scene { layout: Layout, bench: Bench, held: Scrap?, plan: Plan? }
 
 pub fn draw_bear(pen: Pen, wear: [Disc]) {
   teddy.draw(pen)
@@ -22,8 +25,21 @@ pub fn Scene.draw(self, pen: Pen) {
   work = @bench.mending
   teddy.draw_mouth(pen, F64(work.mended_count()) / F64(work.holes.size))
   for scrap in @bench.loose {
-    if scrap.at is none { @draw_on_table(pen, scrap) }
+    if scrap.id != @held?.id { @draw_loose(pen, scrap) }
   }
+
+  if @held is some(held) { @draw_loose(pen, held) }
+  @draw_marks(pen)
+}
+
+// Until a scrap is sewn on, the holes show through it.
+fn Scene.draw_loose(self, pen: Pen, scrap: Scrap) {
+  if scrap.at is none { return @draw_on_table(pen, scrap) }
+
+  pen.save()
+  pen.global_alpha = 0.72
+  cloth.draw(pen, scrap)
+  pen.restore()
 }
 
 fn Scene.draw_on_table(self, pen: Pen, scrap: Scrap) {
@@ -33,6 +49,17 @@ fn Scene.draw_on_table(self, pen: Pen, scrap: Scrap) {
   pen.translate(home.center.x, home.center.y)
   pen.scale(scale, scale)
   cloth.draw_shadow(pen, scrap, 5.0)
+  if scrap.id == @held?.id { chalk.draw_halo(pen, scrap.outline()) }
   cloth.draw(pen, scrap)
   pen.restore()
+}
+
+fn Scene.draw_marks(self, pen: Pen) {
+  work = @bench.mending
+  for hole in work.holes {
+    if not work.is_mended(hole) { chalk.draw_margin(pen, hole, @plan) }
+  }
+
+  if @plan is some(plan) { chalk.draw_plan(pen, plan) }
+  if @held is some(held) and Dial.around(held) is some(dial) { chalk.draw_dial(pen, dial) }
 }

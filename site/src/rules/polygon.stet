@@ -63,6 +63,14 @@ pub fn Polygon.center(self) -> Point {
   Point.nearest(F64(x) / weight, F64(y) / weight)
 }
 
+// How far the furthest corner is from the center.
+pub fn Polygon.radius(self) -> Int {
+  center = @center()
+  var furthest = 0.0
+  for corner in @corners() { furthest = max(furthest, corner.distance_to(center)) }
+  furthest.ceil().to_int_clamped()
+}
+
 pub fn Polygon.contains(self, point: Point) -> Bool { @edges.all(edge => edge.side(point) >= 0) }
 
 // Whether all of the disc is under the polygon.

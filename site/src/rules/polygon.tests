@@ -4,7 +4,7 @@ test "a polygon is measured" {
   shape = box(10, 20, 50, 50)
   expect shape.area() == 1200 and shape.perimeter() == 140.0
   expect shape.bounds() == (Point(10, 20), Point(50, 50))
-  expect shape.center() == Point(30, 35)
+  expect shape.center() == Point(30, 35) and shape.radius() == 25
   expect shape.point_along(45.0) == Point(50, 25)
   expect shape.point_along(-5.0) == Point(10, 25)
 }

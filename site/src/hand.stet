@@ -1,0 +1,92 @@
+// What the pointer is doing on the mat. A gesture works on a copy of its scrap, and the game only
+// changes when it ends, so one that's interrupted leaves no trace.
+import ./dial { Dial }
+import ./game
+import ./layout { Layout }
+import ./rules/bear
+import ./rules/geometry { Point }
+import ./rules/mending { Plan }
+import ./rules/scrap { Scrap }
+
+// Each grip keeps the offset that stops the scrap from jumping to the pointer.
+type Grip = carry(offset: Point) | turn(offset: Int)
+data Gesture { pointer: Int, grip: Grip, scrap: Scrap }
+
+var gesture: Gesture? = none
+
+// The chosen scrap as it is right now, and what sewing it there would do.
+pub live held: Scrap? = if @gesture is some(gesture) { gesture.scrap } else { game.chosen_scrap }
+pub live plan: Plan? = plan_for(@held)
+
+fn plan_for(held: Scrap?) -> Plan? {
+  scrap = try held
+  if scrap.at is none { none } else { game.bench.mending.plan(scrap) }
+}
+
+pub fn press(pointer: Int, point: Point, layout: Layout) {
+  if @gesture is not none { return }
+
+  if grip_at(point, layout) is some((grip, scrap)) {
+    game.choose(scrap.id)
+    @gesture = Gesture { pointer, grip, scrap }
+  }
+}
+
+fn grip_at(point: Point, layout: Layout) -> (Grip, Scrap)? {
+  if @held is some(held) and Dial.around(held) is some(dial) {
+    if dial.has_knob_at(point) and not held.outline().contains(point) {
+      return (:turn(held.degrees - dial.ring.center.degrees_to(point)), held)
+    }
+  }
+
+  if game.bench.loose.last_where(scrap => layout.is_under(scrap, point)) is some(scrap) {
+    return (:carry((scrap.at else layout.home(scrap.id).center).minus(point)), scrap)
+  }
+
+  // After a tap on a scrap that's on the table, a tap on the bear fetches it.
+  waiting = try @held
+  if waiting.at is not none or not bear.is_cloth(point) { return none }
+  (:carry(Point(0, 0)), waiting.moved_to(point))
+}
+
+pub fn move(pointer: Int, point: Point) {
+  if @gesture is some(gesture) and gesture.pointer == pointer {
+    @gesture = Gesture { ..gesture, scrap: dragged(gesture, point) }
+  }
+}
+
+fn dragged(gesture: Gesture, point: Point) -> Scrap {
+  scrap = gesture.scrap
+  match gesture.grip {
+    :carry(offset) => scrap.moved_to(point.plus(offset))
+    :turn(offset) => scrap.turned((scrap.at else point).degrees_to(point) + offset - scrap.degrees)
+  }
+}
+
+pub fn release(pointer: Int) {
+  if @gesture?.pointer != pointer { return }
+
+  scrap = (@gesture.take() else return).scrap
+  if scrap == game.chosen_scrap { return }
+  is_on_bear = scrap.at is some(center) and bear.is_cloth(center)
+  game.lay(if is_on_bear { game.bench.settled(scrap) } else { scrap.moved_to(none) })
+}
+
+pub fn let_go() { @gesture = none }
+
+// A button that's released in another window is never reported.
+task let_go_on_blur {
+  loop {
+    await Window.wait_for(["blur"])
+    let_go()
+  }
+}
+
+// A scrap can be turned while it's being carried.
+pub fn turn(degrees: Int) {
+  if @gesture is some(gesture) {
+    @gesture = Gesture { ..gesture, scrap: gesture.scrap.turned(degrees) }
+  } else if @held is some(held) {
+    game.lay(held.turned(degrees))
+  }
+}

@@ -1,0 +1,61 @@
+import test_tabs { BrowserTab, css }
+import ./playing { click_at, color_at, drag, home, is_green, open_game, pixel_of, start_drag }
+import ./rules/story
+
+with test_tabs
+
+// The first visit's first scrap is the green felt.
+const tummy = Point(0, 700)
+
+fn has_felt_at(tab: BrowserTab, point: Point) -> Bool { is_green(color_at(tab, point)) }
+
+// Whether there's felt just inside each corner of the scrap.
+fn shows(tab: BrowserTab, scrap: Scrap) -> Bool {
+  outline = scrap.outline()
+  outline.corners().all(
+    corner => has_felt_at(tab, corner.plus(Point.polar(20, corner.degrees_to(outline.center()))))
+  )
+}
+
+test "a scrap is dragged onto the bear, and goes back to its place if it's dropped off him" {
+  tab = open_game()
+  drag(tab, home(0), tummy)
+  expect has_felt_at(tab, tummy) and not has_felt_at(tab, home(0))
+  drag(tab, tummy, Point(560, 500))
+  expect has_felt_at(tab, home(0)) and not has_felt_at(tab, Point(560, 500))
+}
+
+test "a click on a scrap and then one on the bear lays it there" {
+  tab = open_game()
+  click_at(tab, home(0))
+  click_at(tab, tummy)
+  expect has_felt_at(tab, tummy)
+}
+
+test "a knob turns the scrap, and so does the wheel" {
+  tab = open_game()
+  drag(tab, home(0), tummy)
+  felt = story.puzzle(0).scraps[0].moved_to(tummy)
+  expect shows(tab, felt)
+
+  knob = (Dial.around(felt) else panic("it's on the bear")).knobs[0]
+  drag(tab, knob, tummy.plus(knob.minus(tummy).turned(50)))
+  expect shows(tab, felt.turned(50)) and not shows(tab, felt)
+
+  for _ in 0..10 { tab.scroll_by(css("#work"), 0.0, -100.0) }
+  expect shows(tab, felt)
+}
+
+test "a second finger is ignored, and an interrupted touch puts the scrap back" {
+  tab = open_game()
+  (first, second, target) = (pixel_of(tab, home(0)), pixel_of(tab, home(1)), pixel_of(tab, tummy))
+  tab.finger_down(css("#work"), first.0, first.1)
+  tab.finger_move(css("#work"), target.0, target.1)
+  tab.finger_down(css("#work"), second.0, second.1, finger: 2)
+  tab.finger_move(css("#work"), second.0, second.1 + 200.0, finger: 2)
+  tab.finger_up(finger: 2)
+  expect has_felt_at(tab, tummy)
+
+  tab.cancel_touch()
+  expect has_felt_at(tab, home(0)) and not has_felt_at(tab, tummy)
+}

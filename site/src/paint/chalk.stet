@@ -1,0 +1,79 @@
+// Paints the marks that help with fitting a scrap. None of them looks like a stitch.
+import browser
+import ../dial { Dial }
+import ../rules/bear
+import ../rules/geometry { Disc, Point, Segment }
+import ../rules/mending { Plan }
+import ../rules/polygon { Polygon }
+import ./paths { Pen }
+
+const white = "rgb(255 255 255 / 0.85)"
+const good = "#7dffb0"
+const bad = "#ff3b30"
+const backing = "rgb(30 16 8 / 0.55)"
+
+// Rings a hole with its sewing margin, colored by whether the scrap covers all of that.
+pub fn draw_margin(pen: Pen, hole: Disc, plan: Plan?) {
+  paths.trace_disc(pen, hole.widened(mending.margin))
+  match plan {
+    some(it) if mending.mends(it.outline, hole) => {
+      paths.stroke(pen, backing, 6.5)
+      paths.stroke(pen, good, 3.5)
+    }
+    some(it) if it.outline.touches(hole) => {
+      paths.stroke(pen, white, 6.5)
+      paths.stroke(pen, bad, 4.0, dashes: [7.0, 8.0])
+    }
+    else => paths.stroke(pen, white, 2.0, dashes: [1.0, 6.0])
+  }
+}
+
+// Marks where each stitch would go, and whatever is in the way.
+pub fn draw_plan(pen: Pen, plan: Plan) {
+  paths.trace(pen, plan.outline.corners())
+  paths.stroke(pen, if plan.snag is none { good } else { backing }, 2.5)
+  for stitch in plan.seam.stitches { paths.dot(pen, stitch.middle(), 2.6, "#fff") }
+
+  paths.lines(pen, bear.joints.filter(joint => plan.outline.meets(joint)), bad, 5.0)
+  for feature in bear.eyes + [bear.snout] {
+    if not plan.outline.touches(feature) { continue }
+    paths.trace_disc(pen, feature)
+    paths.stroke(pen, bad, 5.0)
+  }
+
+  for gap in plan.seam.gaps { draw_cross(pen, gap.at) }
+}
+
+fn draw_cross(pen: Pen, center: Point) {
+  arms = [Point(4, 4), Point(4, -4)].map(arm => Segment {
+    from: center.minus(arm),
+    to: center.plus(arm),
+  })
+
+  paths.lines(pen, arms, white, 6.0)
+  paths.lines(pen, arms, bad, 3.0)
+}
+
+// This goes under a piece of cloth, to show that it's the chosen one.
+pub fn draw_halo(pen: Pen, outline: Polygon) {
+  paths.trace(pen, outline.corners())
+  paths.stroke(pen, "rgb(190 232 255 / 0.6)", 22.0)
+}
+
+pub fn draw_dial(pen: Pen, dial: Dial) {
+  paths.trace_disc(pen, dial.ring)
+  paths.stroke(pen, "rgb(255 255 255 / 0.4)", 1.5)
+  for knob in dial.knobs {
+    paths.with_shadow(pen, backing, 7.0, 3.0, () => paths.dot(pen, knob, 19.0, "#fffaf0"))
+    draw_turning_arrow(pen, knob)
+  }
+}
+
+fn draw_turning_arrow(pen: Pen, center: Point) {
+  pen.begin_path()
+  pen.arc(center.x, center.y, 9.5, 0.5, 5.8)
+  pen.move_to(center.x + 10, center.y - 10)
+  pen.line_to(center.x + 10, center.y - 3)
+  pen.line_to(center.x + 3, center.y - 3)
+  paths.stroke(pen, "#8f2f28", 2.8)
+}
