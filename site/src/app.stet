@@ -1,10 +1,15 @@
+import widgets/tooltips
 import ./mat { Mat }
-import ./sidebar { Tag }
+import ./sidebar { Gauges, Tag }
+import ./toolbar { Toolbar }
 
 view Page() {
   <main class="workshop">
     <header><h1>"Patches " <small>"for an Old Bear"</small></h1></header>
     <Tag/>
+    <Gauges/>
     <div class="stage"><Mat/></div>
+    <Toolbar/>
+    <tooltips.Tooltips/>
   </main>
 }

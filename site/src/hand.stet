@@ -29,7 +29,13 @@ pub fn press(pointer: Int, point: Point, layout: Layout) {
   if grip_at(point, layout) is some((grip, scrap)) {
     game.choose(scrap.id)
     @gesture = Gesture { pointer, grip, scrap }
+  } else {
+    game.choose(patch_at(point))
   }
+}
+
+fn patch_at(point: Point) -> Int? {
+  game.bench.mending.patches.first_where(patch => patch.outline.contains(point))?.scrap.id
 }
 
 fn grip_at(point: Point, layout: Layout) -> (Grip, Scrap)? {
@@ -45,7 +51,10 @@ fn grip_at(point: Point, layout: Layout) -> (Grip, Scrap)? {
 
   // After a tap on a scrap that's on the table, a tap on the bear fetches it.
   waiting = try @held
-  if waiting.at is not none or not bear.is_cloth(point) { return none }
+  if waiting.at is not none or not bear.is_cloth(point) or patch_at(point) is not none {
+    return none
+  }
+
   (:carry(Point(0, 0)), waiting.moved_to(point))
 }
 
@@ -64,8 +73,10 @@ fn dragged(gesture: Gesture, point: Point) -> Scrap {
 }
 
 pub fn release(pointer: Int) {
-  if @gesture?.pointer != pointer { return }
+  if @gesture?.pointer == pointer { put_down() }
+}
 
+pub fn put_down() {
   scrap = (@gesture.take() else return).scrap
   if scrap == game.chosen_scrap { return }
   is_on_bear = scrap.at is some(center) and bear.is_cloth(center)

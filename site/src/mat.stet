@@ -11,7 +11,16 @@ var window_size = Window.size()
 var mat_width = 0
 
 live layout = if @window_size.0 < @window_size.1 { Layout.tall } else { Layout.wide }
-live picture = Scene { layout: @layout, bench: game.bench, held: hand.held, plan: hand.plan }
+
+live picture = Scene {
+  layout: @layout,
+  bench: game.bench,
+  held: hand.held,
+  plan: hand.plan,
+  chosen_patch: game.chosen_patch,
+  stitches: game.needlework.stitches,
+  is_sewing: game.is_sewing,
+}
 
 task follow_window {
   loop {

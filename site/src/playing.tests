@@ -2,6 +2,8 @@
 import test_tabs { BrowserTab, TestColor, css, open_tab, wait }
 import ./layout { Layout }
 import ./rules/geometry { Point }
+import ./rules/polygon { Polygon }
+import ./rules/story
 
 pub fn open_game() -> BrowserTab {
   tab = open_tab("/")
@@ -46,3 +48,34 @@ pub fn click_at(tab: BrowserTab, point: Point) {
 }
 
 pub fn home(id: Int) -> Point { Layout.wide.home(id).center }
+
+pub fn text_of(tab: BrowserTab, selector: Str) -> Text { tab.texts(css(selector)).join("|") }
+
+// Lays a scrap where the visit's answer has it, before any trimming.
+pub fn lay_scrap(tab: BrowserTab, id: Int, visit: Size = 0) {
+  dealt = story.puzzle(visit)
+  click_at(tab, home(id))
+  for _ in 0..dealt.scraps[id].degrees / 15 { tab.click("Turn left") }
+  drag(tab, home(id), dealt.answer[id].rough.at else panic("the answer is on the bear"))
+}
+
+pub fn sew(tab: BrowserTab) {
+  tab.click("Sew it on")
+  wait(3s)
+}
+
+// Counts the stitches that are on the canvas, by walking round a patch's edge and looking for
+// thread.
+pub fn count_stitches(tab: BrowserTab, outline: Polygon) -> Int {
+  samples = List.filled_by((outline.perimeter() / 1.5).to_int_clamped(), i => {
+    color = color_at(tab, outline.point_along(1.5 * F64(i)))
+    color.r > 190 and color.g > 180 and color.b < color.g - 30
+  })
+
+  var count = 0
+  for i, is_thread in samples {
+    if is_thread and not samples[(i + 1) % samples.size] { count += 1 }
+  }
+
+  count
+}

@@ -44,3 +44,51 @@
 
   p { margin: 0; text-align: right; color: var(--faded-ink) }
 }
+
+.gauges {
+  grid-area: gauges;
+  display: grid;
+  align-content: start;
+  gap: 1rem;
+  padding-top: 0.75rem;
+
+  p { margin: 0 0 0.3rem }
+  b { font-size: 1.7rem; line-height: 1; font-variant-numeric: lining-nums tabular-nums }
+}
+
+.pips {
+  display: flex;
+  gap: 2%;
+
+  span {
+    flex: 0 1 1.2rem;
+    aspect-ratio: 1;
+    border-radius: 50%;
+    background: radial-gradient(#2c190e 45%, #c48f4b 62%);
+    transition: border-radius 0.4s, rotate 0.4s;
+  }
+
+  .mended {
+    border-radius: 15%;
+    background: repeating-conic-gradient(#c5302c 0 25%, #f3d3cb 0 50%) 0 0 / 50% 50%;
+    rotate: 8deg;
+  }
+}
+
+/* The spool is a wooden core between two flanges, and its span is the thread. */
+.spool {
+  display: flex;
+  align-items: center;
+  height: 2.6rem;
+  border-inline: 0.55rem solid #9b6b38;
+  border-radius: 0.3rem;
+  background: linear-gradient(#b98b54, #e3bf88 40%, #a87a45) center / 100% 36% no-repeat;
+
+  span {
+    height: 76%;
+    border-radius: 0 0.3rem 0.3rem 0;
+    background:
+      linear-gradient(rgb(80 50 10 / 0.3), transparent 35%, rgb(80 50 10 / 0.42)),
+      repeating-linear-gradient(96deg, #fff0b4 0 3px, #c9ad62 3px 4px);
+  }
+}

@@ -8,3 +8,23 @@ pub view Tag() {
     <p>"— {game.chapter.writer}"</p>
   </section>
 }
+
+pub view Gauges() {
+  live work = game.bench.mending
+  live thread_left = game.needlework.thread_left
+
+  <section class="gauges" aria-label="Progress">
+    <div>
+      <p id="holes"><b>"{@work.mended_count()}"</b> " of {@work.holes.size} holes mended"</p>
+      <div class="pips" aria-hidden="true">
+        for i in 0..@work.holes.size { <span class.mended={i < @work.mended_count()}></span> }
+      </div>
+    </div>
+    <div>
+      <p id="thread"><b>"{@thread_left}"</b> " of {@work.spool} stitches left"</p>
+      <div class="spool" aria-hidden="true">
+        <span style.width="{100 * @thread_left / max(@work.spool, 1)}%"></span>
+      </div>
+    </div>
+  </section>
+}

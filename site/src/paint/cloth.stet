@@ -1,9 +1,11 @@
 // Paints scraps and stitches.
 import browser
 import random
-import ../rules/geometry { Point }
+import ../rules/geometry { Point, Segment }
 import ../rules/scrap { Fabric, Scrap }
 import ./paths { Pen }
+
+const thread = "#fff0b4"
 
 type Weave = gingham | corduroy | felt
 
@@ -91,4 +93,19 @@ fn draw_fibers(pen: Pen, low: Point, high: Point) {
 
     paths.stroke(pen, color, 1.3)
   }
+}
+
+pub fn draw_stitches(pen: Pen, stitches: [Segment]) {
+  paths.lines(pen, stitches, "rgb(46 24 10 / 0.8)", 6.0)
+  paths.lines(pen, stitches, thread, 3.6)
+}
+
+// The needle is pulling the thread through its latest stitch.
+pub fn draw_needle(pen: Pen, stitch: Segment) {
+  outward = stitch.from.degrees_to(stitch.to)
+  eye = stitch.to.plus(Point.polar(44, outward))
+  needle = Segment { from: eye, to: eye.plus(Point.polar(64, outward + 125)) }
+  paths.lines(pen, [Segment { from: stitch.to, to: eye }], thread, 2.0)
+  paths.lines(pen, [needle], "#49525c", 5.0)
+  paths.lines(pen, [needle], "#eef3f7", 2.5)
 }

@@ -4,8 +4,8 @@ import browser
 import ../dial { Dial }
 import ../layout { Layout }
 import ../rules/bench { Bench }
-import ../rules/geometry { Disc }
-import ../rules/mending { Plan }
+import ../rules/geometry { Disc, Segment }
+import ../rules/mending { Patch, Plan }
 import ../rules/scrap { Scrap }
 import ./chalk
 import ./cloth
@@ -14,7 +14,15 @@ import ./paths { Pen }
 import ./teddy
 
 // All that the upper layer shows.
-pub data Scene { layout: Layout, bench: Bench, held: Scrap?, plan: Plan? }
+pub data Scene {
+  layout: Layout,
+  bench: Bench,
+  held: Scrap?,
+  plan: Plan?,
+  chosen_patch: Patch?,
+  stitches: List<Segment>,
+  is_sewing: Bool,
+}
 
 pub fn draw_bear(pen: Pen, wear: [Disc]) {
   teddy.draw(pen)
@@ -24,12 +32,24 @@ pub fn draw_bear(pen: Pen, wear: [Disc]) {
 pub fn Scene.draw(self, pen: Pen) {
   work = @bench.mending
   teddy.draw_mouth(pen, F64(work.mended_count()) / F64(work.holes.size))
+  @draw_patches(pen)
   for scrap in @bench.loose {
     if scrap.id != @held?.id { @draw_loose(pen, scrap) }
   }
 
   if @held is some(held) { @draw_loose(pen, held) }
   @draw_marks(pen)
+}
+
+fn Scene.draw_patches(self, pen: Pen) {
+  if @chosen_patch is some(patch) { chalk.draw_halo(pen, patch.outline) }
+  for patch in @bench.mending.patches {
+    cloth.draw_shadow(pen, patch.scrap, 2.5)
+    cloth.draw(pen, patch.scrap)
+  }
+
+  cloth.draw_stitches(pen, @stitches)
+  if @is_sewing and @stitches.last() is some(latest) { cloth.draw_needle(pen, latest) }
 }
 
 // Until a scrap is sewn on, the holes show through it.

@@ -1,0 +1,24 @@
+// What the buttons can ask for.
+import ./game
+import ./hand
+
+pub type Command = turn(degrees: Int) | sew | unpick
+
+pub fn is_available(command: Command) -> Bool {
+  match command {
+    :turn(_) => hand.held is not none
+    :sew => hand.plan is some(plan) and plan.snag is none
+    :unpick => game.chosen_patch is not none
+  }
+}
+
+pub fn run(command: Command) {
+  if command is not :turn(_) { hand.put_down() }
+  if not is_available(command) { return }
+
+  match command {
+    :turn(degrees) => hand.turn(degrees)
+    :sew => game.sew()
+    :unpick => game.unpick()
+  }
+}

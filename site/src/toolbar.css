@@ -1,0 +1,18 @@
+.toolbar { grid-area: tools; display: grid; gap: 0.6rem; justify-items: center }
+
+.advice {
+  display: grid;
+  place-items: center;
+  margin: 0;
+  font-size: 1.12rem;
+  line-height: 1.25;
+  text-align: center;
+}
+
+.good-news { color: #1d6639; font-weight: 600 }
+.bad-news { color: #a3271e }
+
+.tools { display: flex; flex-wrap: wrap; justify-content: center; gap: 0.4rem }
+
+button { min-width: 2.6rem; min-height: 2.6rem; font-size: 1rem; touch-action: manipulation }
+.main { min-width: 10.5rem }

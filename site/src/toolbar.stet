@@ -1,0 +1,52 @@
+// The advice and the tools that are under the mat.
+import icons { Icon }
+import ./advice { Advice }
+import ./commands { Command }
+import ./game
+import ./hand
+
+fn current_advice() -> Advice {
+  work = game.bench.mending
+  if hand.plan is some(plan) {
+    advice.on_plan(plan, work)
+  } else if hand.held is some(scrap) {
+    Advice { text: "Now lay the {scrap.fabric.label} on him." }
+  } else if game.chosen_patch is some(patch) {
+    Advice {
+      text: "Unpick the {patch.scrap.fabric.label} to get back its {patch.stitches.size} stitches.",
+    }
+  } else if game.is_sewing {
+    Advice { text: "In and out, all the way round…" }
+  } else {
+    advice.on_progress(work, game.bench.loose.size)
+  }
+}
+
+pub view Toolbar() {
+  live shown = current_advice()
+
+  <div class="toolbar">
+    <p role="status" class="advice {@shown.tone.name}-news">{@shown.text}</p>
+    <div class="tools">
+      <Tool command={:turn(-15)} class="icon" aria-label="Turn left" data-tip="Turn left">
+        <Icon name={icons.rotate_ccw}/>
+      </Tool>
+      <Tool command={:turn(15)} class="icon" aria-label="Turn right" data-tip="Turn right">
+        <Icon name={icons.rotate_cw}/>
+      </Tool>
+      <Tool command={:unpick}><Icon name={icons.unlink}/>"Unpick"</Tool>
+      <Tool command={:sew} class="main primary"><Icon name={icons.spool}/>"Sew it on"</Tool>
+    </div>
+  </div>
+}
+
+view Tool(command: Command, children: view(), ...button) {
+  <button
+    type="button"
+    disabled={not commands.is_available(command)}
+    on.click={commands.run(command)}
+    ...
+  >
+    children()
+  </button>
+}

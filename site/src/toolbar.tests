@@ -1,0 +1,64 @@
+import test_tabs { css, wait }
+import ./playing { click_at, count_stitches, drag, home, lay_scrap, open_game, sew, text_of }
+import ./rules/geometry { Point }
+import ./rules/story
+
+with test_tabs
+
+// The first visit has 73 stitches: 33 for the felt, 30 for the gingham and 10 to spare.
+const felt = story.puzzle(0).answer[0].rough.outline()
+
+test "the thread that's charged is the number of stitches on the canvas" {
+  set_time_limit(120s)
+  tab = open_game()
+  expect text_of(tab, "#thread") == "73 of 73 stitches left"
+  lay_scrap(tab, 0)
+  expect text_of(tab, ".advice") == "It fits! This mends 3 holes with 33 stitches."
+  expect text_of(tab, "#holes") == "0 of 5 holes mended"
+
+  tab.click("Sew it on")
+  wait(430ms)
+  expect text_of(tab, "#thread") == "63 of 73 stitches left" and count_stitches(tab, felt) == 10
+  wait(3s)
+  expect text_of(tab, "#thread") == "40 of 73 stitches left" and count_stitches(tab, felt) == 33
+  expect text_of(tab, "#holes") == "3 of 5 holes mended" and tab.count(css(".mended")) == 3
+}
+
+test "a scrap in a bad place can't be sewn, and the page says why" {
+  tab = open_game()
+  var at = home(1)
+  for (place, reason) in [
+    (Point(-70, 200), "Mind his eyes!"),
+    (Point(0, 320), "That's too near his nose."),
+    (Point(190, 520), "That would sew up a joint."),
+    (Point(370, 560), "It hangs over his edge"),
+    (Point(0, 620), "A stitch would land in a hole."),
+    (Point(70, 520), "Slide it over some holes"),
+  ] {
+    drag(tab, at, place)
+    at = place
+    expect text_of(tab, ".advice").starts_with(reason) and tab.is_disabled("Sew it on")
+  }
+}
+
+test "unpicking gives back all of the thread, even while the needle is still going" {
+  tab = open_game()
+  lay_scrap(tab, 0)
+  tab.click("Sew it on")
+  wait(each(200ms, 3s))
+  click_at(tab, felt.center())
+  expect text_of(tab, ".advice") == "Unpick the green felt to get back its 33 stitches."
+  tab.click("Unpick")
+  expect text_of(tab, "#thread") == "73 of 73 stitches left"
+  expect text_of(tab, "#holes") == "0 of 5 holes mended"
+}
+
+test "a patch can't be dragged off, and a double click on Unpick doesn't sew it back on" {
+  tab = open_game()
+  lay_scrap(tab, 0)
+  sew(tab)
+  drag(tab, felt.center(), home(0))
+  expect text_of(tab, "#holes") == "3 of 5 holes mended"
+  tab.double_click("Unpick")
+  expect text_of(tab, "#holes") == "0 of 5 holes mended"
+}
