@@ -2,13 +2,16 @@
 import ./game
 import ./hand
 
-pub type Command = turn(degrees: Int) | sew | unpick
+pub type Command = turn(degrees: Int) | sew | unpick | undo | redo | start_over
 
 pub fn is_available(command: Command) -> Bool {
   match command {
     :turn(_) => hand.held is not none
     :sew => hand.plan is some(plan) and plan.snag is none
     :unpick => game.chosen_patch is not none
+    :undo => game.can_undo
+    :redo => game.can_redo
+    :start_over => game.is_started
   }
 }
 
@@ -20,5 +23,8 @@ pub fn run(command: Command) {
     :turn(degrees) => hand.turn(degrees)
     :sew => game.sew()
     :unpick => game.unpick()
+    :undo => game.undo()
+    :redo => game.redo()
+    :start_over => game.start_over()
   }
 }

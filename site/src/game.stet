@@ -1,4 +1,5 @@
 // The state of the game, and the moves that change it.
+import extra/undo { History }
 import ./rules/bench { Bench }
 import ./rules/mending { Mending, Patch }
 import ./rules/scrap { Scrap }
@@ -9,7 +10,16 @@ const time_per_stitch = 45ms
 pub live visit = 0
 pub live chapter = story.chapter(@visit)
 pub live puzzle = story.puzzle(@visit)
-pub var bench = Bench(Mending(@puzzle.holes, @puzzle.spool), @puzzle.scraps)
+live untouched = Bench(Mending(@puzzle.holes, @puzzle.spool), @puzzle.scraps)
+pub var bench = @untouched
+pub live is_started = @bench != @untouched
+
+var history = History<Bench>.new()
+pub live can_undo = @history.can_undo()
+pub live can_redo = @history.can_redo()
+
+// This is the scrap's id if the latest step was an adjustment.
+var adjusted: Int? = none
 
 // The id of the scrap or patch that the tools act on.
 pub var chosen: Int? = none
@@ -33,16 +43,57 @@ task run_needle {
 
 pub fn choose(id: Int?) { @chosen = id }
 
-pub fn lay(scrap: Scrap) { @bench.lay(scrap) }
+pub fn lay(scrap: Scrap) { step(it => it.lay(scrap)) }
+
+// This is for small turns and nudges, a run of which is undone as one step.
+pub fn adjust(scrap: Scrap) {
+  if @adjusted != scrap.id { @history.record(@bench) }
+  var next = @bench
+  next.lay(scrap)
+  show(next)
+  @adjusted = scrap.id
+}
 
 pub fn sew() {
   id = @chosen else return
-  @bench.sew(id)
+  step(it => it.sew(id))
   @pending_stitches = (@bench.patch(id) else return).stitches.size - 1
   @chosen = none
 }
 
 pub fn unpick() {
-  @bench.unpick(@chosen else return)
-  @pending_stitches = 0
+  id = @chosen else return
+  step(it => it.unpick(id))
+}
+
+// Takes off this visit's patches, and makes its scraps whole again.
+pub fn start_over() {
+  fresh = @untouched
+  step(it => it = copy fresh)
+  @chosen = none
+}
+
+pub fn undo() {
+  var next = @bench
+  if @history.undo(edit next) { show(next) }
+}
+
+pub fn redo() {
+  var next = @bench
+  if @history.redo(edit next) { show(next) }
+}
+
+fn step(change: fn(edit Bench)) {
+  var next = @bench
+  change(edit next)
+  if next == @bench { return }
+
+  @history.record(@bench)
+  show(next)
+}
+
+fn show(take next: Bench) {
+  if next.mending != @bench.mending { @pending_stitches = 0 }
+  @adjusted = none
+  @bench = next
 }

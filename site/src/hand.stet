@@ -98,6 +98,6 @@ pub fn turn(degrees: Int) {
   if @gesture is some(gesture) {
     @gesture = Gesture { ..gesture, scrap: gesture.scrap.turned(degrees) }
   } else if @held is some(held) {
-    game.lay(held.turned(degrees))
+    game.adjust(held.turned(degrees))
   }
 }

@@ -12,7 +12,8 @@
 .good-news { color: #1d6639; font-weight: 600 }
 .bad-news { color: #a3271e }
 
-.tools { display: flex; flex-wrap: wrap; justify-content: center; gap: 0.4rem }
+.tools { display: flex; flex-wrap: wrap; justify-content: center; gap: 0.4rem 1.1rem }
+.tools > div { display: flex; gap: 0.3rem }
 
 button { min-width: 2.6rem; min-height: 2.6rem; font-size: 1rem; touch-action: manipulation }
 .main { min-width: 10.5rem }

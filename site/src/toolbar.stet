@@ -28,16 +28,31 @@ pub view Toolbar() {
   <div class="toolbar">
     <p role="status" class="advice {@shown.tone.name}-news">{@shown.text}</p>
     <div class="tools">
-      <Tool command={:turn(-15)} class="icon" aria-label="Turn left" data-tip="Turn left">
-        <Icon name={icons.rotate_ccw}/>
-      </Tool>
-      <Tool command={:turn(15)} class="icon" aria-label="Turn right" data-tip="Turn right">
-        <Icon name={icons.rotate_cw}/>
-      </Tool>
-      <Tool command={:unpick}><Icon name={icons.unlink}/>"Unpick"</Tool>
-      <Tool command={:sew} class="main primary"><Icon name={icons.spool}/>"Sew it on"</Tool>
+      <div>
+        <IconTool command={:start_over} label="Start this visit over">
+          <Icon name={icons.eraser}/>
+        </IconTool>
+        <IconTool command={:undo} label="Undo"><Icon name={icons.undo_2}/></IconTool>
+        <IconTool command={:redo} label="Redo"><Icon name={icons.redo_2}/></IconTool>
+      </div>
+      <div>
+        <IconTool command={:turn(-15)} label="Turn left">
+          <Icon name={icons.rotate_ccw_square}/>
+        </IconTool>
+        <IconTool command={:turn(15)} label="Turn right">
+          <Icon name={icons.rotate_cw_square}/>
+        </IconTool>
+      </div>
+      <div>
+        <Tool command={:unpick}><Icon name={icons.unlink}/>"Unpick"</Tool>
+        <Tool command={:sew} class="main primary"><Icon name={icons.spool}/>"Sew it on"</Tool>
+      </div>
     </div>
   </div>
+}
+
+view IconTool(command: Command, label: Str, children: view()) {
+  <Tool command={command} class="icon" aria-label={label} data-tip={label}>children()</Tool>
 }
 
 view Tool(command: Command, children: view(), ...button) {

@@ -1,5 +1,7 @@
 import test_tabs { css, wait }
-import ./playing { click_at, count_stitches, drag, home, lay_scrap, open_game, sew, text_of }
+import ./playing {
+  click_at, color_at, is_green, count_stitches, drag, home, lay_scrap, open_game, sew, text_of,
+}
 import ./rules/geometry { Point }
 import ./rules/story
 
@@ -61,4 +63,35 @@ test "a patch can't be dragged off, and a double click on Unpick doesn't sew it 
   expect text_of(tab, "#holes") == "3 of 5 holes mended"
   tab.double_click("Unpick")
   expect text_of(tab, "#holes") == "0 of 5 holes mended"
+}
+
+test "Undo and Redo take the thread with them" {
+  tab = open_game()
+  expect tab.is_disabled("Undo") and tab.is_disabled("Redo")
+  lay_scrap(tab, 0)
+  tab.click("Sew it on")
+  tab.click("Undo")
+  expect text_of(tab, "#thread") == "73 of 73 stitches left"
+  tab.click("Redo")
+  expect text_of(tab, "#thread") == "40 of 73 stitches left"
+}
+
+test "a run of turns is one step, and a click that moves nothing is none" {
+  tab = open_game()
+  lay_scrap(tab, 0)
+  for _ in 0..4 { tab.click("Turn right") }
+  click_at(tab, felt.center())
+  expect tab.is_disabled("Sew it on")
+  tab.click("Undo")
+  expect tab.is_enabled("Sew it on")
+}
+
+test "starting over puts everything back, and can be undone" {
+  tab = open_game()
+  lay_scrap(tab, 0)
+  sew(tab)
+  tab.click("Start this visit over")
+  expect text_of(tab, "#thread") == "73 of 73 stitches left" and is_green(color_at(tab, home(0)))
+  tab.click("Undo")
+  expect text_of(tab, "#holes") == "3 of 5 holes mended"
 }
