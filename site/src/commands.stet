@@ -1,13 +1,15 @@
 // What the buttons can ask for.
 import ./game
 import ./hand
+import ./scissors
 
-pub type Command = turn(degrees: Int) | sew | unpick | undo | redo | start_over
+pub type Command = turn(degrees: Int) | trim | sew | unpick | undo | redo | start_over
 
 pub fn is_available(command: Command) -> Bool {
   match command {
     :turn(_) => hand.held is not none
-    :sew => hand.plan is some(plan) and plan.snag is none
+    :trim => scissors.can_trim
+    :sew => hand.plan is some(plan) and plan.snag is none and scissors.cut is none
     :unpick => game.chosen_patch is not none
     :undo => game.can_undo
     :redo => game.can_redo
@@ -21,6 +23,7 @@ pub fn run(command: Command) {
 
   match command {
     :turn(degrees) => hand.turn(degrees)
+    :trim => scissors.toggle()
     :sew => game.sew()
     :unpick => game.unpick()
     :undo => game.undo()

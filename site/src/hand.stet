@@ -7,15 +7,18 @@ import ./rules/bear
 import ./rules/geometry { Point }
 import ./rules/mending { Plan }
 import ./rules/scrap { Scrap }
+import ./scissors
 
 // Each grip keeps the offset that stops the scrap from jumping to the pointer.
 type Grip = carry(offset: Point) | turn(offset: Int)
-data Gesture { pointer: Int, grip: Grip, scrap: Scrap }
+data Gesture { grip: Grip, scrap: Scrap }
 
+// The id of the pointer that's down. Any other is ignored until it lifts.
+var active_pointer: Int? = none
 var gesture: Gesture? = none
 
-// The chosen scrap as it is right now, and what sewing it there would do.
-pub live held: Scrap? = if @gesture is some(gesture) { gesture.scrap } else { game.chosen_scrap }
+// The chosen scrap as it would be if the pointer lifted now, and what sewing it there would do.
+pub live held: Scrap? = @gesture?.scrap else scissors.cut?.kept else game.chosen_scrap
 pub live plan: Plan? = plan_for(@held)
 
 fn plan_for(held: Scrap?) -> Plan? {
@@ -24,11 +27,18 @@ fn plan_for(held: Scrap?) -> Plan? {
 }
 
 pub fn press(pointer: Int, point: Point, layout: Layout) {
-  if @gesture is not none { return }
+  if @active_pointer is some(other) and other != pointer { return }
 
-  if grip_at(point, layout) is some((grip, scrap)) {
+  @active_pointer = pointer
+  if game.bench.loose.any(scrap => scrap.at is none and layout.is_under(scrap, point)) {
+    scissors.put_away()
+  }
+
+  if scissors.is_out {
+    scissors.start_at(point)
+  } else if grip_at(point, layout) is some((grip, scrap)) {
     game.choose(scrap.id)
-    @gesture = Gesture { pointer, grip, scrap }
+    @gesture = Gesture { grip, scrap }
   } else {
     game.choose(patch_at(point))
   }
@@ -59,7 +69,10 @@ fn grip_at(point: Point, layout: Layout) -> (Grip, Scrap)? {
 }
 
 pub fn move(pointer: Int, point: Point) {
-  if @gesture is some(gesture) and gesture.pointer == pointer {
+  if @active_pointer != pointer { return }
+
+  scissors.draw_to(point)
+  if @gesture is some(gesture) {
     @gesture = Gesture { ..gesture, scrap: dragged(gesture, point) }
   }
 }
@@ -73,7 +86,11 @@ fn dragged(gesture: Gesture, point: Point) -> Scrap {
 }
 
 pub fn release(pointer: Int) {
-  if @gesture?.pointer == pointer { put_down() }
+  if @active_pointer != pointer { return }
+
+  @active_pointer = none
+  scissors.close()
+  put_down()
 }
 
 pub fn put_down() {
@@ -83,7 +100,11 @@ pub fn put_down() {
   game.lay(if is_on_bear { game.bench.settled(scrap) } else { scrap.moved_to(none) })
 }
 
-pub fn let_go() { @gesture = none }
+pub fn let_go() {
+  @active_pointer = none
+  @gesture = none
+  scissors.lift()
+}
 
 // A button that's released in another window is never reported.
 task let_go_on_blur {
@@ -97,7 +118,7 @@ task let_go_on_blur {
 pub fn turn(degrees: Int) {
   if @gesture is some(gesture) {
     @gesture = Gesture { ..gesture, scrap: gesture.scrap.turned(degrees) }
-  } else if @held is some(held) {
-    game.adjust(held.turned(degrees))
+  } else if game.chosen_scrap is some(scrap) {
+    game.adjust(scrap.turned(degrees))
   }
 }

@@ -25,3 +25,17 @@ canvas {
 
 #work { touch-action: none; user-select: none; cursor: grab }
 #work:active { cursor: grabbing }
+#work.trimming { cursor: crosshair }
+
+.banner {
+  position: absolute;
+  inset: -0.8rem 0 auto;
+  width: fit-content;
+  margin: auto;
+  padding: 0.15rem 0.9rem;
+  border-radius: 1rem;
+  font-size: 0.92rem;
+  background: var(--paper);
+  box-shadow: 0 2px 8px rgb(20 12 4 / 0.4);
+  pointer-events: none;
+}

@@ -6,6 +6,7 @@ import ./layout { Layout }
 import ./paint/paths { Pen }
 import ./paint/scene { Scene }
 import ./rules/geometry { Point }
+import ./scissors
 
 var window_size = Window.size()
 var mat_width = 0
@@ -20,6 +21,10 @@ live picture = Scene {
   chosen_patch: game.chosen_patch,
   stitches: game.needlework.stitches,
   is_sewing: game.is_sewing,
+  is_trimming: scissors.is_out,
+  blade: scissors.blade,
+  offcut: scissors.cut?.offcut,
+  falling: scissors.falling,
 }
 
 task follow_window {
@@ -70,6 +75,7 @@ pub view Mat() {
     <canvas id="bear" aria-hidden="true"></canvas>
     <canvas
       id="work"
+      class.trimming={scissors.is_out}
       role="img"
       aria-label="An old teddy bear"
       on.pointerdown={if event.button == 0 { hand.press(event.id, point_of(event), @layout) }}
@@ -78,5 +84,8 @@ pub view Mat() {
       on.pointercancel={hand.let_go()}
       on.wheel={turn_by_wheel(event)}
     ></canvas>
+    if scissors.is_out {
+      <p class="banner">"Drag a line to cut. Tap the mat when you're done."</p>
+    }
   </div>
 }

@@ -1,5 +1,5 @@
 // Steps and questions that the page tests share. Points are in the bear's units.
-import test_tabs { BrowserTab, TestColor, css, open_tab, wait }
+import test_tabs { BoundingBox, BrowserTab, TestColor, css, open_tab, wait }
 import ./layout { Layout }
 import ./rules/geometry { Point }
 import ./rules/polygon { Polygon }
@@ -12,7 +12,10 @@ pub fn open_game() -> BrowserTab {
 }
 
 pub fn pixel_of(tab: BrowserTab, point: Point) -> (F64, F64) {
-  frame = tab.bounding_box(css("#work"))
+  pixel_in(tab.bounding_box(css("#work")), point)
+}
+
+fn pixel_in(frame: BoundingBox, point: Point) -> (F64, F64) {
   shape = if frame.width > frame.height { Layout.wide } else { Layout.tall }
   scale = frame.width / F64(shape.width)
   (F64(point.x - shape.left) * scale, F64(point.y - shape.top) * scale)
@@ -67,8 +70,10 @@ pub fn sew(tab: BrowserTab) {
 // Counts the stitches that are on the canvas, by walking round a patch's edge and looking for
 // thread.
 pub fn count_stitches(tab: BrowserTab, outline: Polygon) -> Int {
+  frame = tab.bounding_box(css("#work"))
   samples = List.filled_by((outline.perimeter() / 1.5).to_int_clamped(), i => {
-    color = color_at(tab, outline.point_along(1.5 * F64(i)))
+    (x, y) = pixel_in(frame, outline.point_along(1.5 * F64(i)))
+    color = tab.color_at(css("#work"), x, y)
     color.r > 190 and color.g > 180 and color.b < color.g - 30
   })
 

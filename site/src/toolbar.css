@@ -16,4 +16,5 @@
 .tools > div { display: flex; gap: 0.3rem }
 
 button { min-width: 2.6rem; min-height: 2.6rem; font-size: 1rem; touch-action: manipulation }
+button[aria-pressed="true"] { color: #fff; background: #2f5553 }
 .main { min-width: 10.5rem }

@@ -4,6 +4,7 @@ import ./advice { Advice }
 import ./commands { Command }
 import ./game
 import ./hand
+import ./scissors
 
 fn current_advice() -> Advice {
   work = game.bench.mending
@@ -42,6 +43,9 @@ pub view Toolbar() {
         <IconTool command={:turn(15)} label="Turn right">
           <Icon name={icons.rotate_cw_square}/>
         </IconTool>
+        <Tool command={:trim} aria-pressed={scissors.is_out}>
+          <Icon name={icons.scissors}/>"Trim"
+        </Tool>
       </div>
       <div>
         <Tool command={:unpick}><Icon name={icons.unlink}/>"Unpick"</Tool>

@@ -54,6 +54,16 @@ fn draw_cross(pen: Pen, center: Point) {
   paths.lines(pen, arms, bad, 3.0)
 }
 
+// A cut goes right across the scrap, however short the drag, so the line is drawn on past its ends.
+pub fn draw_blade(pen: Pen, blade: Segment) {
+  if blade.from == blade.to { return }
+
+  beyond = Point.polar(1500, blade.from.degrees_to(blade.to))
+  line = Segment { from: blade.from.minus(beyond), to: blade.to.plus(beyond) }
+  paths.lines(pen, [line], "rgb(255 255 255 / 0.45)", 1.5, dashes: [10.0, 9.0])
+  paths.lines(pen, [blade], white, 3.0)
+}
+
 // This goes under a piece of cloth, to show that it's the chosen one.
 pub fn draw_halo(pen: Pen, outline: Polygon) {
   paths.trace(pen, outline.corners())

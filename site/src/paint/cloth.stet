@@ -24,9 +24,10 @@ pub fn draw_shadow(pen: Pen, scrap: Scrap, lift: F64) {
   paths.with_shadow(pen, "rgb(20 12 4 / 0.6)", 2.5 * lift, lift, () => paths.fill(pen, "#3b2a20"))
 }
 
-pub fn draw(pen: Pen, scrap: Scrap) {
+pub fn draw(pen: Pen, scrap: Scrap, opacity: F64 = 1.0) {
   corners = scrap.outline().corners()
   pen.save()
+  pen.global_alpha = opacity
   paths.trace(pen, corners)
   pen.clip()
   draw_weave(pen, scrap)

@@ -7,6 +7,7 @@ import ../rules/bench { Bench }
 import ../rules/geometry { Disc, Segment }
 import ../rules/mending { Patch, Plan }
 import ../rules/scrap { Scrap }
+import ../scissors { Falling }
 import ./chalk
 import ./cloth
 import ./holes
@@ -22,6 +23,10 @@ pub data Scene {
   chosen_patch: Patch?,
   stitches: List<Segment>,
   is_sewing: Bool,
+  is_trimming: Bool,
+  blade: Segment?,
+  offcut: Scrap?,
+  falling: Falling?,
 }
 
 pub fn draw_bear(pen: Pen, wear: [Disc]) {
@@ -38,6 +43,7 @@ pub fn Scene.draw(self, pen: Pen) {
   }
 
   if @held is some(held) { @draw_loose(pen, held) }
+  @draw_offcuts(pen)
   @draw_marks(pen)
 }
 
@@ -54,12 +60,17 @@ fn Scene.draw_patches(self, pen: Pen) {
 
 // Until a scrap is sewn on, the holes show through it.
 fn Scene.draw_loose(self, pen: Pen, scrap: Scrap) {
-  if scrap.at is none { return @draw_on_table(pen, scrap) }
+  if scrap.at is none { @draw_on_table(pen, scrap) } else { cloth.draw(pen, scrap, opacity: 0.72) }
+}
 
-  pen.save()
-  pen.global_alpha = 0.72
-  cloth.draw(pen, scrap)
-  pen.restore()
+fn Scene.draw_offcuts(self, pen: Pen) {
+  if @offcut is some(offcut) { cloth.draw(pen, offcut, opacity: 0.28) }
+  if @falling is some(falling) {
+    pen.save()
+    pen.translate(0, 160.0 * falling.progress * falling.progress)
+    cloth.draw(pen, falling.offcut, opacity: 0.72 * (1.0 - falling.progress))
+    pen.restore()
+  }
 }
 
 fn Scene.draw_on_table(self, pen: Pen, scrap: Scrap) {
@@ -75,11 +86,10 @@ fn Scene.draw_on_table(self, pen: Pen, scrap: Scrap) {
 }
 
 fn Scene.draw_marks(self, pen: Pen) {
-  work = @bench.mending
-  for hole in work.holes {
-    if not work.is_mended(hole) { chalk.draw_margin(pen, hole, @plan) }
-  }
-
+  for hole in @bench.mending.open_holes() { chalk.draw_margin(pen, hole, @plan) }
   if @plan is some(plan) { chalk.draw_plan(pen, plan) }
-  if @held is some(held) and Dial.around(held) is some(dial) { chalk.draw_dial(pen, dial) }
+  if @blade is some(blade) { chalk.draw_blade(pen, blade) }
+  if not @is_trimming and @held is some(held) and Dial.around(held) is some(dial) {
+    chalk.draw_dial(pen, dial)
+  }
 }

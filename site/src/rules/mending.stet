@@ -60,6 +60,7 @@ pub fn Mending.is_mended(self, hole: Disc) -> Bool {
   @patches.any(patch => mends(patch.outline, hole))
 }
 
+pub fn Mending.open_holes(self) -> List<Disc> { @holes.filter(hole => not @is_mended(hole)) }
 pub fn Mending.mended_count(self) -> Int { @holes.count(hole => @is_mended(hole)) }
 pub fn Mending.thread_used(self) -> Int { @spool - @thread_left }
 

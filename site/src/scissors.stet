@@ -1,0 +1,75 @@
+// Trimming. While the scissors are out, a drag draws a line, and the scrap is cut along it.
+import ./game
+import ./rules/geometry { Point, Segment }
+import ./rules/scrap { Cut, Scrap }
+
+// A shorter line is taken to be a click.
+const shortest_blade = 20.0
+const fall_ms = 500.0
+
+// An offcut as it drops away. Its progress goes from 0.0 to 1.0.
+pub data Falling { offcut: Scrap, progress: F64 }
+
+pub var is_out = false
+pub var blade: Segment? = none
+pub var falling: Falling? = none
+
+pub live can_trim = game.chosen_scrap is some(scrap) and scrap.at is not none
+
+// What cutting along the blade would do.
+pub live cut: Cut? = cut_along(@blade)
+
+fn cut_along(line: Segment?) -> Cut? {
+  if (try line).length() < shortest_blade { return none }
+  (try game.chosen_scrap).cut(try line, game.bench.mending.open_holes())
+}
+
+task put_away_when_idle {
+  run while not @can_trim
+
+  put_away()
+}
+
+pub fn toggle() {
+  if @is_out { put_away() } else { @is_out = true }
+}
+
+pub fn put_away() {
+  @is_out = false
+  lift()
+}
+
+pub fn start_at(point: Point) { @blade = Segment { from: point, to: point } }
+
+pub fn draw_to(point: Point) {
+  if @blade is some(blade) { @blade = Segment { ..blade, to: point } }
+}
+
+pub fn lift() { @blade = none }
+
+// Cuts along the line, or puts the scissors away after a click.
+pub fn close() {
+  line = @blade else return
+  if line.length() < shortest_blade { return put_away() }
+
+  if @cut is some(cut) {
+    game.lay(cut.kept)
+    let_fall(cut.offcut)
+  }
+
+  lift()
+}
+
+action let_fall(offcut: Scrap) {
+  restart if running
+
+  @falling = Falling { offcut, progress: 0.0 }
+  start = await Window.next_frame()
+  loop {
+    progress = (await Window.next_frame() - start) / fall_ms
+    if progress >= 1.0 { break }
+    @falling = Falling { offcut, progress }
+  }
+
+  @falling = none
+}
