@@ -1,4 +1,5 @@
 // A scrap of fabric, which can be moved, turned and trimmed.
+import json { Json }
 import ./geometry { Disc, Point, Segment }
 import ./polygon { Polygon }
 
@@ -13,6 +14,8 @@ pub table Fabric | label: Str {
   green_felt     | "green felt"
   rose_felt      | "rose felt"
 }
+
+pub Fabric is Json
 
 pub data Scrap {
   // This tells a visit's scraps apart, and says where on the table each belongs.

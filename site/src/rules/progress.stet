@@ -1,0 +1,100 @@
+// What's saved between sessions. It holds no stitches: they're routed again by the rules when it's
+// read, so a save that's been tampered with can't bring in a bad one.
+import json { Json }
+import ./bench { Bench }
+import ./geometry { Disc, Point }
+import ./mending { Mending, Patch }
+import ./polygon { Polygon }
+import ./scrap { Fabric, Scrap }
+import ./seam
+import ./wear { Puzzle }
+
+// Older patches than this have been covered over or have worn away.
+const visits_that_show = 12
+
+// No scrap that's dealt comes near these limits.
+const largest_scrap_radius = 500
+type MatPoint = Point where it.x.abs() <= 1500 and it.y.abs() <= 1500
+
+pub type Hearts = Int where 1 <= it <= 3
+
+pub data SavedScrap { id: u8, fabric: Fabric, corners: List<MatPoint>, at: MatPoint?, degrees: u16 }
+pub data SavedBench { sewn: List<SavedScrap>, loose: List<SavedScrap> }
+
+// A visit that's over.
+pub data Repair { holes: List<Disc>, sewn: List<SavedScrap>, thread_used: Int, hearts: Hearts }
+
+pub data Progress { repairs: List<Repair> = [], bench: SavedBench? = none }
+pub Progress is Json
+
+pub fn hearts_for(thread_used: Int, dealt: Puzzle) -> Hearts {
+  if thread_used <= dealt.par {
+    3
+  } else if thread_used <= (dealt.par + dealt.spool) / 2 {
+    2
+  } else {
+    1
+  }
+}
+
+pub fn Repair.of(work: Mending, dealt: Puzzle) -> Repair {
+  Repair {
+    holes: work.holes,
+    sewn: work.patches.map(patch => SavedScrap.of(patch.scrap)),
+    thread_used: work.thread_used(),
+    hearts: hearts_for(work.thread_used(), dealt),
+  }
+}
+
+// The patches that he's wearing after these repairs, from the oldest to the newest. A stitch is
+// left out if a fresh hole has worn through it.
+pub fn old_patches(repairs: [Repair], fresh_holes: [Disc]) -> List<Patch> {
+  claim every patch in result {
+    every stitch in patch.stitches { not fresh_holes.any(hole => stitch.touches(hole)) }
+  }
+
+  var patches = List<Patch>()
+  for repair in repairs[max(repairs.size - visits_that_show, 0)..] {
+    for scrap in repair.sewn.filter_map(saved => saved.restored()) {
+      outline = scrap.outline()
+      stitches = seam.route(outline, repair.holes).stitches
+        .filter(stitch => not fresh_holes.any(hole => stitch.touches(hole)))
+      patches.push(Patch { scrap, outline, stitches })
+    }
+  }
+
+  patches
+}
+
+pub fn SavedBench.of(work: Bench) -> SavedBench {
+  SavedBench {
+    sewn: work.mending.patches.map(patch => SavedScrap.of(patch.scrap)),
+    loose: work.loose.map(SavedScrap.of),
+  }
+}
+
+// It's none unless it has just this puzzle's scraps. A patch that breaks a rule comes back loose.
+pub fn SavedBench.restored(self, dealt: Puzzle) -> Bench? {
+  scraps = (@sewn + @loose).filter_map(saved => saved.restored())
+  if scraps.map(it => it.id).sorted() != dealt.scraps.map(it => it.id) { return none }
+
+  var work = Bench(Mending(dealt.holes, dealt.spool), scraps)
+  for saved in @sewn { work.sew(saved.id) }
+  work
+}
+
+fn SavedScrap.of(piece: Scrap) -> SavedScrap {
+  SavedScrap {
+    id: u8(piece.id),
+    fabric: piece.fabric,
+    corners: piece.shape.corners().map(corner => MatPoint(corner)),
+    at: piece.at.map(center => MatPoint(center)),
+    degrees: u16(piece.degrees),
+  }
+}
+
+fn SavedScrap.restored(self) -> Scrap? {
+  shape = try Polygon.around(@corners)
+  if shape.is_sliver() or shape.radius() > largest_scrap_radius { return none }
+  Scrap { id: @id, fabric: @fabric, shape, at: @at, degrees: @degrees }
+}

@@ -1,0 +1,53 @@
+import ./shapes { disc }
+import ./story
+
+const dealt = story.puzzle(1)
+
+fn bench_with(patch_count: Int) -> Bench {
+  var work = Bench(Mending(dealt.holes, dealt.spool), dealt.scraps)
+  for fitting in dealt.answer[..patch_count] {
+    work.lay(fitting.trimmed)
+    work.sew(fitting.trimmed.id)
+  }
+
+  work
+}
+
+test "a bench comes back from its JSON just as it was" {
+  work = bench_with(each(0..=3))
+  text = json.encode(Progress { bench: SavedBench.of(work) })
+  expect json.decode<Progress>(text).bench?.restored(dealt) == work
+}
+
+test "a saved patch that's been moved onto his eye comes back loose" {
+  var saved = SavedBench.of(bench_with(1))
+  saved.sewn[0].at = Point(70, 212)
+  work = saved.restored(dealt) else panic("it has the right scraps")
+  expect work.loose.size == 3 and work.mending.thread_used() == 0
+}
+
+test "a save with a doubled or flattened scrap isn't used" {
+  saved = SavedBench.of(bench_with(1))
+  expect SavedBench { ..saved, loose: saved.loose + saved.sewn }.restored(dealt) is none
+  flat = SavedScrap { ..saved.sewn[0], corners: [Point(0, 0), Point(90, 0), Point(200, 1)] }
+  expect SavedBench { ..saved, sewn: [flat] }.restored(dealt) is none
+}
+
+test "par earns three hearts, and half of the fourteen spare stitches earn two" {
+  expect [-9, 0, 1, 7, 8, 14].map(over => Int(hearts_for(dealt.par + over, dealt)))
+    == [3, 3, 2, 2, 1, 1]
+}
+
+test "old patches keep their stitches, apart from any that fresh wear has broken" {
+  work = bench_with(3).mending
+  repairs = [Repair.of(work, dealt)]
+  expect old_patches(repairs, []) == work.patches
+
+  broken = work.patches[0].stitches[0].middle()
+  worn = old_patches(repairs, [disc(broken.x, broken.y, 3)])
+  expect worn[0].stitches == work.patches[0].stitches[1..]
+}
+
+test "only the latest twelve visits' patches show" {
+  expect old_patches(List.filled(20, Repair.of(bench_with(3).mending, dealt)), []).size == 36
+}
