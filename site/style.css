@@ -59,3 +59,20 @@ h1 {
   display: grid;
   place-items: center;
 }
+
+/* These are the family's notes. */
+blockquote {
+  margin: 0.5rem 0 0.3rem;
+  padding: 0;
+  border: 0;
+  font-size: 1.12rem;
+  font-style: italic;
+  line-height: 1.4;
+  color: #2d3a63;
+}
+
+.writer { margin: 0; text-align: right; color: var(--faded-ink) }
+
+dialog { color: var(--ink); background: var(--paper) }
+dialog h2 { margin: 0; font-size: 1.9rem; color: #8f2f28 }
+dialog button { min-height: 2.6rem; font-size: 1rem }

@@ -1,4 +1,6 @@
 import widgets/tooltips
+import ./commands
+import ./homecoming { Homecoming }
 import ./mat { Mat }
 import ./sidebar { Gauges, Tag }
 import ./toolbar { Toolbar }
@@ -10,6 +12,10 @@ view Page() {
     <Gauges/>
     <div class="stage"><Mat/></div>
     <Toolbar/>
+    match commands.overlay {
+      :homecoming => <Homecoming on.close={commands.close_overlay()}/>
+      :nothing => {}
+    }
     <tooltips.Tooltips/>
   </main>
 }

@@ -3,7 +3,12 @@ import ./game
 import ./hand
 import ./scissors
 
-pub type Command = turn(degrees: Int) | trim | sew | unpick | undo | redo | start_over
+pub type Command = turn(degrees: Int) | trim | sew | unpick | undo | redo | start_over | send_home
+pub type Overlay = homecoming | nothing
+
+pub var overlay = Overlay.nothing
+
+pub fn close_overlay() { @overlay = :nothing }
 
 pub fn is_available(command: Command) -> Bool {
   match command {
@@ -14,6 +19,7 @@ pub fn is_available(command: Command) -> Bool {
     :undo => game.can_undo
     :redo => game.can_redo
     :start_over => game.is_started
+    :send_home => game.bench.mending.is_done() and not game.is_sewing
   }
 }
 
@@ -29,5 +35,6 @@ pub fn run(command: Command) {
     :undo => game.undo()
     :redo => game.redo()
     :start_over => game.start_over()
+    :send_home => @overlay = :homecoming
   }
 }

@@ -1,17 +1,24 @@
 // The state of the game, and the moves that change it.
+import storage
 import extra/undo { History }
 import ./rules/bench { Bench }
 import ./rules/mending { Mending, Patch }
+import ./rules/progress { Progress, Repair, SavedBench }
 import ./rules/scrap { Scrap }
 import ./rules/story
 
 const time_per_stitch = 45ms
 
-pub live visit = 0
+live saved = storage.slot("progress", Progress {}, on.outside_change: resume())
+
+pub live repairs = @saved.value.repairs
+pub live visit = @repairs.size
 pub live chapter = story.chapter(@visit)
 pub live puzzle = story.puzzle(@visit)
+pub live old_patches = progress.old_patches(@repairs, @puzzle.holes)
+
 live untouched = Bench(Mending(@puzzle.holes, @puzzle.spool), @puzzle.scraps)
-pub var bench = @untouched
+pub var bench = saved_bench()
 pub live is_started = @bench != @untouched
 
 var history = History<Bench>.new()
@@ -96,4 +103,31 @@ fn show(take next: Bench) {
   if next.mending != @bench.mending { @pending_stitches = 0 }
   @adjusted = none
   @bench = next
+
+  // A tab that has fallen behind mustn't save its scraps into another visit.
+  (number, work) = (@visit, SavedBench.of(@bench))
+  @saved.change(it => if it.repairs.size == number { it.bench = copy work })
 }
+
+// Ends this visit if he's mended, and begins the next.
+pub fn finish_visit() {
+  if not @bench.mending.is_done() { return }
+
+  (number, repair) = (@visit, Repair.of(@bench.mending, @puzzle))
+  @saved.change(it => if it.repairs.size == number {
+    it = Progress { repairs: it.repairs + [repair] }
+  })
+
+  resume()
+}
+
+// Carries on from whatever is saved.
+fn resume() {
+  @bench = saved_bench()
+  @history.clear()
+  @adjusted = none
+  @chosen = none
+  @pending_stitches = 0
+}
+
+fn saved_bench() -> Bench { @saved.value.bench?.restored(@puzzle) else @untouched }

@@ -106,6 +106,13 @@ pub fn let_go() {
   scissors.lift()
 }
 
+// If the bench changes under a gesture, as it may from another tab, its copy of the scrap is stale.
+task let_go_on_change {
+  restart on game.bench
+
+  let_go()
+}
+
 // A button that's released in another window is never reported.
 task let_go_on_blur {
   loop {

@@ -35,11 +35,11 @@ task follow_window {
 }
 
 task paint_bear {
-  restart on game.visit, @mat_width, @window_size
+  restart on game.puzzle, game.old_patches, @mat_width, @window_size
 
   await next_draw()
   pen = pen_for(document.element("canvas#bear")) else return
-  scene.draw_bear(pen, game.puzzle.holes)
+  scene.draw_bear(pen, game.old_patches, game.puzzle.holes)
 }
 
 task paint_work {

@@ -84,3 +84,13 @@ pub fn count_stitches(tab: BrowserTab, outline: Polygon) -> Int {
 
   count
 }
+
+// Mends every hole as the visit's answer does.
+pub fn mend_everything(tab: BrowserTab, visit: Size = 0) {
+  for id, fitting in story.puzzle(visit).answer {
+    lay_scrap(tab, id, visit: visit)
+    tab.click("Trim")
+    for blade in fitting.cuts { drag(tab, blade.from, blade.point_at(0.4)) }
+    sew(tab)
+  }
+}

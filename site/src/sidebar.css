@@ -31,18 +31,6 @@
     text-align: center;
     color: #8f2f28;
   }
-
-  blockquote {
-    margin: 0.5rem 0 0.3rem;
-    padding: 0;
-    border: 0;
-    font-size: 1.12rem;
-    font-style: italic;
-    line-height: 1.4;
-    color: #2d3a63;
-  }
-
-  p { margin: 0; text-align: right; color: var(--faded-ink) }
 }
 
 .gauges {
@@ -92,3 +80,5 @@
       repeating-linear-gradient(96deg, #fff0b4 0 3px, #c9ad62 3px 4px);
   }
 }
+
+.par { display: block; margin-top: 0.4rem; font-size: 0.88rem; color: var(--faded-ink) }

@@ -5,7 +5,7 @@ pub view Tag() {
   <section class="tag" aria-label="The tag on his paw" key={game.visit}>
     <h2>"Visit {game.visit + 1} · {game.chapter.year}"</h2>
     <blockquote>{game.chapter.note}</blockquote>
-    <p>"— {game.chapter.writer}"</p>
+    <p class="writer">"— {game.chapter.writer}"</p>
   </section>
 }
 
@@ -25,6 +25,9 @@ pub view Gauges() {
       <div class="spool" aria-hidden="true">
         <span style.width="{100 * @thread_left / max(@work.spool, 1)}%"></span>
       </div>
+      <small class="par">
+        "Finish with {@work.spool - game.puzzle.par} left for three hearts."
+      </small>
     </div>
   </section>
 }

@@ -49,7 +49,13 @@ pub view Toolbar() {
       </div>
       <div>
         <Tool command={:unpick}><Icon name={icons.unlink}/>"Unpick"</Tool>
-        <Tool command={:sew} class="main primary"><Icon name={icons.spool}/>"Sew it on"</Tool>
+        if commands.is_available(:send_home) {
+          <Tool command={:send_home} class="main primary" autofocus>
+            <Icon name={icons.house_heart}/>"Send him home"
+          </Tool>
+        } else {
+          <Tool command={:sew} class="main primary"><Icon name={icons.spool}/>"Sew it on"</Tool>
+        }
       </div>
     </div>
   </div>

@@ -2,6 +2,7 @@
 import browser
 import random
 import ../rules/geometry { Point, Segment }
+import ../rules/mending { Patch }
 import ../rules/scrap { Fabric, Scrap }
 import ./paths { Pen }
 
@@ -94,6 +95,15 @@ fn draw_fibers(pen: Pen, low: Point, high: Point) {
 
     paths.stroke(pen, color, 1.3)
   }
+}
+
+// Years of washing have faded it, and its thread is too dull to be taken for this visit's.
+pub fn draw_old_patch(pen: Pen, patch: Patch) {
+  draw_shadow(pen, patch.scrap, 1.2)
+  draw(pen, patch.scrap)
+  paths.trace(pen, patch.outline.corners())
+  paths.fill(pen, "rgb(214 174 116 / 0.55)")
+  paths.lines(pen, patch.stitches, "rgb(104 68 36 / 0.75)", 2.0)
 }
 
 pub fn draw_stitches(pen: Pen, stitches: [Segment]) {

@@ -29,9 +29,26 @@ pub data Scene {
   falling: Falling?,
 }
 
-pub fn draw_bear(pen: Pen, wear: [Disc]) {
+pub fn draw_bear(pen: Pen, old_patches: [Patch], wear: [Disc]) {
   teddy.draw(pen)
+  for patch in old_patches { cloth.draw_old_patch(pen, patch) }
   for hole in wear { holes.draw(pen, hole) }
+}
+
+// The bear as he went home.
+pub fn draw_portrait(pen: Pen, old_patches: [Patch], new_patches: [Patch]) {
+  draw_bear(pen, old_patches, [])
+  teddy.draw_mouth(pen, 1.0)
+  draw_sewn(pen, new_patches, new_patches.flat_map(patch => patch.stitches))
+}
+
+fn draw_sewn(pen: Pen, patches: [Patch], stitches: [Segment]) {
+  for patch in patches {
+    cloth.draw_shadow(pen, patch.scrap, 2.5)
+    cloth.draw(pen, patch.scrap)
+  }
+
+  cloth.draw_stitches(pen, stitches)
 }
 
 pub fn Scene.draw(self, pen: Pen) {
@@ -49,12 +66,7 @@ pub fn Scene.draw(self, pen: Pen) {
 
 fn Scene.draw_patches(self, pen: Pen) {
   if @chosen_patch is some(patch) { chalk.draw_halo(pen, patch.outline) }
-  for patch in @bench.mending.patches {
-    cloth.draw_shadow(pen, patch.scrap, 2.5)
-    cloth.draw(pen, patch.scrap)
-  }
-
-  cloth.draw_stitches(pen, @stitches)
+  draw_sewn(pen, @bench.mending.patches, @stitches)
   if @is_sewing and @stitches.last() is some(latest) { cloth.draw_needle(pen, latest) }
 }
 

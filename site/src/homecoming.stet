@@ -1,0 +1,43 @@
+// The thank-you card that comes once the bear is home.
+import widgets/dialog
+import ./game
+import ./photo { Photo }
+import ./rules/progress { Repair }
+import ./rules/story
+
+fn verdict(thread_used: Int, par: Int) -> Text {
+  if thread_used <= par { return "Not a stitch wasted. Beautiful work." }
+  "With {(thread_used - par).with_noun("stitch", "stitches")} fewer, this would earn three hearts."
+}
+
+pub view Homecoming(on.close) {
+  live repair = Repair.of(game.bench.mending, game.puzzle)
+  live years_away = story.chapter(game.visit + 1).year - game.chapter.year
+
+  // The card goes when the next visit begins, here or in another tab.
+  task close_once_worn {
+    run while not game.bench.mending.is_done()
+
+    on.close()
+  }
+
+  <dialog.Dialog class="homecoming" aria-label="Home again" on.close={on.close()}>
+    <div class="card-sides">
+      <Photo earlier={game.repairs} repair={@repair}/>
+      <div>
+        <h2>"Home again"</h2>
+        <blockquote>{game.chapter.thanks}</blockquote>
+        <p class="writer">"— {game.chapter.writer}"</p>
+        <p id="verdict">{verdict(@repair.thread_used, game.puzzle.par)}</p>
+        <div class="row">
+          <button type="button" class="primary" autofocus on.click={game.finish_visit()}>
+            "{@years_away.with_noun("year", "years")} later…"
+          </button>
+          <button type="button" on.click={on.close()}>"Keep working"</button>
+        </div>
+      </div>
+    </div>
+  </dialog.Dialog>
+}
+
+expect verdict(70, 69) == "With 1 stitch fewer, this would earn three hearts."

@@ -1,0 +1,80 @@
+import test_tabs { BrowserTab, css, wait }
+import ./playing {
+  color_at, drag, home, is_green, lay_scrap, mend_everything, open_game, sew, start_drag, text_of,
+}
+import ./rules/geometry { Point }
+
+with test_tabs
+
+const under_the_felt = Point(-90, 470)
+
+fn send_home(tab: BrowserTab) {
+  tab.click("Send him home")
+  tab.click("3 years later…")
+}
+
+test "he goes home mended, and comes back with his patches and fresh holes" {
+  tab = open_game()
+  bare = color_at(tab, under_the_felt, layer: "#bear")
+  expect not tab.is_visible("Send him home")
+  mend_everything(tab)
+  tab.click("Send him home")
+  wait(100ms)
+  expect text_of(tab, "figcaption") == "1961 · 63 stitches" and tab.count(css(".earned")) == 3
+  picture = tab.bounding_box(css(".photo canvas"))
+  expect is_green(tab.color_at(css(".photo canvas"), picture.width * 0.42, picture.height * 0.51))
+
+  tab.click("3 years later…")
+  expect text_of(tab, ".tag h2") == "Visit 2 · 1964" and tab.count(css("dialog")) == 0
+  expect text_of(tab, "#holes") == "0 of 7 holes mended" and tab.is_disabled("Undo")
+  expect text_of(tab, ".par") == "Finish with 14 left for three hearts."
+  faded = color_at(tab, under_the_felt, layer: "#bear")
+  expect bare.r - bare.g > 30 and faded.r - faded.g < 10
+}
+
+test "Keep working leaves the visit as it was" {
+  tab = open_game()
+  mend_everything(tab)
+  tab.click("Send him home")
+  tab.click("Keep working")
+  expect text_of(tab, "#holes") == "5 of 5 holes mended" and tab.is_enabled("Undo")
+}
+
+test "work that's half done survives a reload" {
+  tab = open_game()
+  lay_scrap(tab, 1)
+  sew(tab)
+  lay_scrap(tab, 0)
+  tab.reload()
+  wait(100ms)
+  expect text_of(tab, "#thread") == "43 of 73 stitches left"
+  expect text_of(tab, "#holes") == "2 of 5 holes mended"
+    and is_green(color_at(tab, Point(-140, 520)))
+}
+
+test "a scrap that's being carried isn't brought into a visit that another tab has begun" {
+  (first, second) = (open_game(), open_game())
+  start_drag(second, home(0), under_the_felt)
+  mend_everything(first)
+  send_home(first)
+  second.pointer_up()
+  expect text_of(second, ".tag h2") == "Visit 2 · 1964"
+  expect second.is_disabled("Start this visit over")
+}
+
+test "a tab that missed the news doesn't save over a later visit" {
+  tab = open_game()
+  later = `{"repairs":[{"holes":[],"sewn":[],"thread_used":63,"hearts":3}]}`
+  tab.store(:local, "progress", later, is_heard: false)
+  drag(tab, home(0), under_the_felt)
+  expect text_of(tab, "#holes") == "0 of 7 holes mended"
+  expect tab.stored(:local, "progress") == later
+}
+
+test "the game goes on when nothing can be saved" {
+  tab = open_game()
+  tab.set_storage_full(true)
+  mend_everything(tab)
+  send_home(tab)
+  expect text_of(tab, "#holes") == "0 of 7 holes mended"
+}

@@ -1,0 +1,40 @@
+// A snapshot of the bear at the end of a visit.
+import browser
+import icons { Icon }
+import ./paint/paths
+import ./paint/scene
+import ./rules/geometry { Point }
+import ./rules/progress { Repair }
+import ./rules/story
+
+// The picture is a square of this many units, with the bear in the middle.
+const side = 1060
+
+fn develop(canvas: HTMLCanvasElement, earlier: [Repair], repair: Repair) {
+  pen = paths.fresh_pen(canvas, Point(-side / 2, -55), side) else return
+  scene.draw_portrait(pen, progress.old_patches(earlier, []), progress.old_patches([repair], []))
+}
+
+pub view Photo(earlier: List<Repair>, repair: Repair) {
+  live year = story.chapter(earlier.size).year
+
+  <figure class="photo backdrop-{earlier.size % 4}">
+    <canvas
+      role="img"
+      aria-label="Humphrey in {@year}"
+      on.mount={
+        // The canvas has no size until its dialog has opened.
+        _ = await Window.next_frame()
+        develop(element, earlier, repair)
+      }
+    ></canvas>
+    <figcaption>
+      "{@year} · {repair.thread_used} stitches"
+      <span class="hearts" role="img" aria-label="{repair.hearts} of 3 hearts">
+        for i in 0..3 {
+          <span class.earned={i < repair.hearts}><Icon name={icons.heart}/></span>
+        }
+      </span>
+    </figcaption>
+  </figure>
+}
