@@ -8,6 +8,7 @@ import ./polygon { Polygon }
 import ./scrap { Fabric, Scrap }
 
 const tries_per_cluster = 3000
+const clusters_per_part = 2
 const cuts_per_scrap = 3
 const endless_thread = 10_000
 
@@ -80,6 +81,8 @@ fn find_fitting(
 ) -> Fitting? {
   for _ in 0..tries_per_cluster {
     holes = scatter_holes(edit rng, size) else continue
+    if is_too_worn(holes[0].center, others) { continue }
+
     shape = rough_shape(edit rng, holes, excess)
     rough = Scrap { id, fabric, shape, at: shape.center() }
     fitting = trim(rough, holes, if excess == 0 { 0 } else { cuts_per_scrap })
@@ -87,6 +90,12 @@ fn find_fitting(
   }
 
   none
+}
+
+// His tummy has the most room, and without this it would get nearly all of the wear.
+fn is_too_worn(place: Point, others: [Fitting]) -> Bool {
+  limb = bear.parts.last_where(shape => shape.contains(place)) else return false
+  others.count(fitting => limb.contains(fitting.holes[0].center)) >= clusters_per_part
 }
 
 // Makes a wandering trail of holes. It's none if the trail runs into something.

@@ -37,3 +37,8 @@ test "scraps start on the table, turned away from the answer, and no two are of 
   expect scraps.all(scrap => scrap.at is none and scrap.degrees != 0)
   expect Set.of(scraps.map(scrap => scrap.fabric)).size == 4
 }
+
+test "the wear isn't all on his tummy" {
+  holes = puzzle(hardest, each(0..10)).holes
+  expect holes.count(hole => bear.parts.find_last_where(it => it.contains(hole.center)) != 4) >= 5
+}
