@@ -1,9 +1,10 @@
 // What the buttons can ask for.
 import ./game
 import ./hand
+import ./hints
 import ./scissors
 
-pub type Command = turn(degrees: Int) | trim | sew | unpick | undo | redo | start_over | send_home
+pub type Command = turn(degrees: Int) | trim | sew | unpick | undo | redo | start_over | hint | send_home
 pub type Overlay = homecoming | nothing
 
 pub var overlay = Overlay.nothing
@@ -19,6 +20,7 @@ pub fn is_available(command: Command) -> Bool {
     :undo => game.can_undo
     :redo => game.can_redo
     :start_over => game.is_started
+    :hint => true
     :send_home => game.bench.mending.is_done() and not game.is_sewing
   }
 }
@@ -35,6 +37,7 @@ pub fn run(command: Command) {
     :undo => game.undo()
     :redo => game.redo()
     :start_over => game.start_over()
+    :hint => hints.toggle()
     :send_home => @overlay = :homecoming
   }
 }

@@ -2,6 +2,7 @@
 import browser
 import ./game
 import ./hand
+import ./hints
 import ./layout { Layout }
 import ./paint/paths { Pen }
 import ./paint/scene { Scene }
@@ -25,6 +26,7 @@ live picture = Scene {
   blade: scissors.blade,
   offcut: scissors.cut?.offcut,
   falling: scissors.falling,
+  hint: hints.shown,
 }
 
 task follow_window {
@@ -86,6 +88,8 @@ pub view Mat() {
     ></canvas>
     if scissors.is_out {
       <p class="banner">"Drag a line to cut. Tap the mat when you're done."</p>
+    } else if hints.shown is some(hint) {
+      <p class="banner">{hints.caption(hint)}</p>
     }
   </div>
 }

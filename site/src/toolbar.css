@@ -16,5 +16,7 @@
 .tools > div { display: flex; gap: 0.3rem }
 
 button { min-width: 2.6rem; min-height: 2.6rem; font-size: 1rem; touch-action: manipulation }
+button:not(.primary) { background: var(--paper); box-shadow: 0 0 0 1px rgb(60 36 12 / 0.22) }
+button:not(.primary, [aria-pressed="true"]):enabled:hover { background: #fff }
 button[aria-pressed="true"] { color: #fff; background: #2f5553 }
 .main { min-width: 10.5rem }

@@ -4,6 +4,7 @@ import ./advice { Advice }
 import ./commands { Command }
 import ./game
 import ./hand
+import ./hints
 import ./scissors
 
 fn current_advice() -> Advice {
@@ -48,6 +49,7 @@ pub view Toolbar() {
         </Tool>
       </div>
       <div>
+        <Tool command={:hint} aria-pressed={hints.is_on}><Icon name={icons.lightbulb}/>"Hint"</Tool>
         <Tool command={:unpick}><Icon name={icons.unlink}/>"Unpick"</Tool>
         if commands.is_available(:send_home) {
           <Tool command={:send_home} class="main primary" autofocus>

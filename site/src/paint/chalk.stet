@@ -10,6 +10,7 @@ import ./paths { Pen }
 const white = "rgb(255 255 255 / 0.85)"
 const good = "#7dffb0"
 const bad = "#ff3b30"
+const blue = "#9fe3ff"
 const backing = "rgb(30 16 8 / 0.55)"
 
 // Rings a hole with its sewing margin, colored by whether the scrap covers all of that.
@@ -52,6 +53,15 @@ fn draw_cross(pen: Pen, center: Point) {
 
   paths.lines(pen, arms, white, 6.0)
   paths.lines(pen, arms, bad, 3.0)
+}
+
+pub fn draw_hint(pen: Pen, rough: Polygon, trimmed: Polygon) {
+  paths.trace(pen, rough.corners())
+  paths.stroke(pen, backing, 5.0, dashes: [16.0, 10.0])
+  paths.stroke(pen, blue, 2.5, dashes: [16.0, 10.0])
+  paths.trace(pen, trimmed.corners())
+  paths.stroke(pen, backing, 7.0)
+  paths.stroke(pen, blue, 4.0)
 }
 
 // A cut goes right across the scrap, however short the drag, so the line is drawn on past its ends.

@@ -7,6 +7,7 @@ import ../rules/bench { Bench }
 import ../rules/geometry { Disc, Segment }
 import ../rules/mending { Patch, Plan }
 import ../rules/scrap { Scrap }
+import ../rules/wear { Fitting }
 import ../scissors { Falling }
 import ./chalk
 import ./cloth
@@ -27,6 +28,7 @@ pub data Scene {
   blade: Segment?,
   offcut: Scrap?,
   falling: Falling?,
+  hint: Fitting?,
 }
 
 pub fn draw_bear(pen: Pen, old_patches: [Patch], wear: [Disc]) {
@@ -99,6 +101,7 @@ fn Scene.draw_on_table(self, pen: Pen, scrap: Scrap) {
 
 fn Scene.draw_marks(self, pen: Pen) {
   for hole in @bench.mending.open_holes() { chalk.draw_margin(pen, hole, @plan) }
+  if @hint is some(hint) { chalk.draw_hint(pen, hint.rough.outline(), hint.trimmed.outline()) }
   if @plan is some(plan) { chalk.draw_plan(pen, plan) }
   if @blade is some(blade) { chalk.draw_blade(pen, blade) }
   if not @is_trimming and @held is some(held) and Dial.around(held) is some(dial) {
