@@ -76,3 +76,8 @@ blockquote {
 dialog { color: var(--ink); background: var(--paper) }
 dialog h2 { margin: 0; font-size: 1.9rem; color: #8f2f28 }
 dialog button { min-height: 2.6rem; font-size: 1rem }
+dialog.roomy { width: min(58rem, 94vw); max-width: none }
+dialog header { display: flex; align-items: center; justify-content: space-between; gap: 1rem }
+
+.steps { display: grid; align-content: start; gap: 0.8rem; margin: 0; font-size: 1.05rem }
+dl.shortcuts { gap: 0.2rem 1rem; font-size: 0.92rem }

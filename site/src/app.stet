@@ -1,19 +1,23 @@
 import widgets/tooltips
 import ./commands
+import ./help { Help }
 import ./homecoming { Homecoming }
+import ./keys
 import ./mat { Mat }
-import ./sidebar { Gauges, Tag }
+import ./sidebar { Extras, Gauges, Tag }
 import ./toolbar { Toolbar }
 
 view Page() {
-  <main class="workshop">
+  <main class="workshop" on.keydown={keys.press(event)}>
     <header><h1>"Patches " <small>"for an Old Bear"</small></h1></header>
     <Tag/>
     <Gauges/>
     <div class="stage"><Mat/></div>
     <Toolbar/>
+    <Extras/>
     match commands.overlay {
       :homecoming => <Homecoming on.close={commands.close_overlay()}/>
+      :help => <Help on.close={commands.close_overlay()}/>
       :nothing => {}
     }
     <tooltips.Tooltips/>

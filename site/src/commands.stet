@@ -1,11 +1,13 @@
-// What the buttons can ask for.
+// What the buttons and the keys can ask for.
 import ./game
 import ./hand
 import ./hints
+import ./rules/geometry { Point }
 import ./scissors
 
-pub type Command = turn(degrees: Int) | trim | sew | unpick | undo | redo | start_over | hint | send_home
-pub type Overlay = homecoming | nothing
+pub type Command = choose_next | fetch_or_return | nudge(Point) | turn(degrees: Int) | let_go | trim | cut | sew | unpick | undo | redo | start_over | hint | open(Overlay)
+
+pub type Overlay = homecoming | help | nothing
 
 pub var overlay = Overlay.nothing
 
@@ -13,31 +15,45 @@ pub fn close_overlay() { @overlay = :nothing }
 
 pub fn is_available(command: Command) -> Bool {
   match command {
-    :turn(_) => hand.held is not none
+    :fetch_or_return | :nudge(_) | :turn(_) => hand.held is not none
     :trim => scissors.can_trim
+    :cut => scissors.cut is not none
     :sew => hand.plan is some(plan) and plan.snag is none and scissors.cut is none
     :unpick => game.chosen_patch is not none
     :undo => game.can_undo
     :redo => game.can_redo
     :start_over => game.is_started
-    :hint => true
-    :send_home => game.bench.mending.is_done() and not game.is_sewing
+    :open(:homecoming) => game.bench.mending.is_done() and not game.is_sewing
+    :choose_next | :let_go | :hint | :open(_) => true
   }
 }
 
 pub fn run(command: Command) {
-  if command is not :turn(_) { hand.put_down() }
+  // Most commands act on the game, so a scrap that's in mid-air has to land first.
+  if command is not :turn(_) and command != :let_go { hand.put_down() }
   if not is_available(command) { return }
 
   match command {
+    :choose_next => game.choose_next()
+    :fetch_or_return => game.fetch_or_return()
+    :nudge(offset) if scissors.is_out => scissors.aim(offset: offset)
+    :nudge(offset) => game.nudge(offset)
+    :turn(degrees) if scissors.is_out => scissors.aim(degrees: degrees)
     :turn(degrees) => hand.turn(degrees)
+    :let_go => let_go()
     :trim => scissors.toggle()
+    :cut => scissors.close()
     :sew => game.sew()
     :unpick => game.unpick()
     :undo => game.undo()
     :redo => game.redo()
     :start_over => game.start_over()
     :hint => hints.toggle()
-    :send_home => @overlay = :homecoming
+    :open(wanted) => @overlay = wanted
   }
+}
+
+fn let_go() {
+  hand.let_go()
+  if scissors.is_out { scissors.put_away() } else { game.choose(none) }
 }

@@ -1,7 +1,9 @@
 // The state of the game, and the moves that change it.
 import storage
 import extra/undo { History }
+import ./rules/bear
 import ./rules/bench { Bench }
+import ./rules/geometry { Point }
 import ./rules/mending { Mending, Patch }
 import ./rules/progress { Progress, Repair, SavedBench }
 import ./rules/scrap { Scrap }
@@ -50,7 +52,19 @@ task run_needle {
 
 pub fn choose(id: Int?) { @chosen = id }
 
+pub fn choose_next() { @chosen = ((@chosen else -1) + 1) % @puzzle.scraps.size }
+
 pub fn lay(scrap: Scrap) { step(it => it.lay(scrap)) }
+
+pub fn fetch_or_return() {
+  scrap = @chosen_scrap else return
+  lay(scrap.moved_to(if scrap.at is none { bear.tummy } else { none }))
+}
+
+pub fn nudge(offset: Point) {
+  scrap = @chosen_scrap else return
+  adjust(scrap.moved_to(bear.within_frame((scrap.at else bear.tummy).plus(offset))))
+}
 
 // This is for small turns and nudges, a run of which is undone as one step.
 pub fn adjust(scrap: Scrap) {

@@ -2,9 +2,11 @@
 import ./game
 import ./rules/geometry { Point, Segment }
 import ./rules/scrap { Cut, Scrap }
+import ./rules/bear
 
 // A shorter line is taken to be a click.
 const shortest_blade = 20.0
+const aimed_blade = 300
 const fall_ms = 500.0
 
 // An offcut as it drops away. Its progress goes from 0.0 to 1.0.
@@ -43,6 +45,15 @@ pub fn start_at(point: Point) { @blade = Segment { from: point, to: point } }
 
 pub fn draw_to(point: Point) {
   if @blade is some(blade) { @blade = Segment { ..blade, to: point } }
+}
+
+// Moves the line without a pointer. It starts out level, through the middle of the scrap.
+pub fn aim(offset: Point = Point(0, 0), degrees: Int = 0) {
+  center = game.chosen_scrap?.at else return
+  middle = bear.within_frame((@blade?.middle() else center).plus(offset))
+  half =
+    Point.polar(aimed_blade / 2, degrees + (@blade.map(it => it.from.degrees_to(it.to)) else 0))
+  @blade = Segment { from: middle.minus(half), to: middle.plus(half) }
 }
 
 pub fn lift() { @blade = none }

@@ -82,3 +82,6 @@
 }
 
 .par { display: block; margin-top: 0.4rem; font-size: 0.88rem; color: var(--faded-ink) }
+
+.extras { grid-area: extras; display: flex; align-items: end; gap: 0.1rem }
+.extras button { min-height: 2.6rem; font-size: 1rem }

@@ -1,4 +1,6 @@
 // What's beside the mat: the bear's tag, and how the work is going.
+import icons { Icon }
+import ./commands
 import ./game
 
 pub view Tag() {
@@ -30,4 +32,12 @@ pub view Gauges() {
       </small>
     </div>
   </section>
+}
+
+pub view Extras() {
+  <nav class="extras" aria-label="More">
+    <button type="button" class="ghost" on.click={commands.run(:open(:help))}>
+      <Icon name={icons.book_open}/>"How to play"
+    </button>
+  </nav>
 }

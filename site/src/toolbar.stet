@@ -51,8 +51,8 @@ pub view Toolbar() {
       <div>
         <Tool command={:hint} aria-pressed={hints.is_on}><Icon name={icons.lightbulb}/>"Hint"</Tool>
         <Tool command={:unpick}><Icon name={icons.unlink}/>"Unpick"</Tool>
-        if commands.is_available(:send_home) {
-          <Tool command={:send_home} class="main primary" autofocus>
+        if commands.is_available(:open(:homecoming)) {
+          <Tool command={:open(:homecoming)} class="main primary" autofocus>
             <Icon name={icons.house_heart}/>"Send him home"
           </Tool>
         } else {

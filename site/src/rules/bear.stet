@@ -5,6 +5,7 @@ import ./polygon { Polygon }
 
 pub const width = 840
 pub const height = 950
+pub const tummy = Point(0, 560)
 
 pub const eyes: List<Disc> = [
   Disc { center: Point(-70, 212), radius: 18 },
@@ -34,6 +35,10 @@ pub const parts: List<Polygon> = [
 pub const joints: List<Segment> = find_joints()
 
 pub fn is_cloth(point: Point) -> Bool { parts.any(shape => shape.contains(point)) }
+
+pub fn within_frame(point: Point) -> Point {
+  Point(point.x.clamp(-width / 2, width / 2), point.y.clamp(0, height))
+}
 
 fn find_joints() -> List<Segment> {
   var found = List<Segment>()
