@@ -1,4 +1,6 @@
+import widgets/dialog
 import widgets/tooltips
+import ./album { Album }
 import ./commands
 import ./help { Help }
 import ./homecoming { Homecoming }
@@ -17,9 +19,11 @@ view Page() {
     <Extras/>
     match commands.overlay {
       :homecoming => <Homecoming on.close={commands.close_overlay()}/>
+      :album => <Album on.close={commands.close_overlay()}/>
       :help => <Help on.close={commands.close_overlay()}/>
       :nothing => {}
     }
+    <dialog.ConfirmDialog/>
     <tooltips.Tooltips/>
   </main>
 }

@@ -7,7 +7,7 @@ import ./scissors
 
 pub type Command = choose_next | fetch_or_return | nudge(Point) | turn(degrees: Int) | let_go | trim | cut | sew | unpick | undo | redo | start_over | hint | open(Overlay)
 
-pub type Overlay = homecoming | help | nothing
+pub type Overlay = homecoming | album | help | nothing
 
 pub var overlay = Overlay.nothing
 

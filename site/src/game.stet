@@ -135,6 +135,11 @@ pub fn finish_visit() {
   resume()
 }
 
+pub fn begin_again() {
+  @saved.set(Progress {})
+  resume()
+}
+
 // Carries on from whatever is saved.
 fn resume() {
   @bench = saved_bench()

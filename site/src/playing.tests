@@ -1,12 +1,30 @@
 // Steps and questions that the page tests share. Points are in the bear's units.
-import test_tabs { BoundingBox, BrowserTab, TestColor, css, open_tab, wait }
+import json
+import test_tabs { BoundingBox, BrowserTab, TestColor, css, open_blank_tab, open_tab, wait }
 import ./layout { Layout }
 import ./rules/geometry { Point }
+import ./rules/mending { Mending }
 import ./rules/polygon { Polygon }
+import ./rules/progress { Progress, Repair }
 import ./rules/story
 
 pub fn open_game() -> BrowserTab {
   tab = open_tab("/")
+  wait(100ms)
+  tab
+}
+
+// Opens the game with each earlier visit mended as its answer does.
+pub fn open_visit(visit: Size) -> BrowserTab {
+  repairs = List.filled_by(visit, earlier => {
+    dealt = story.puzzle(earlier)
+    var work = Mending(dealt.holes, dealt.spool)
+    for fitting in dealt.answer { _ = work.sew(fitting.trimmed) }
+    Repair.of(work, dealt)
+  })
+  tab = open_blank_tab()
+  tab.store(:local, "progress", json.encode(Progress { repairs }))
+  tab.visit("/")
   wait(100ms)
   tab
 }

@@ -39,5 +39,8 @@ pub view Extras() {
     <button type="button" class="ghost" on.click={commands.run(:open(:help))}>
       <Icon name={icons.book_open}/>"How to play"
     </button>
+    <button type="button" class="ghost" on.click={commands.run(:open(:album))}>
+      <Icon name={icons.images}/>"Album"
+    </button>
   </nav>
 }

@@ -1,0 +1,63 @@
+// The family's album, with a photo from each visit.
+import widgets/dialog
+import ./game
+import ./photo { Photo }
+
+// Each photo paints a whole bear, so only this many show at once.
+const photos_per_page = 8
+
+pub view Album(on.close) {
+  var page = 0
+
+  live first = @page * photos_per_page
+  live hearts = game.repairs.sum(repair => Int(repair.hearts))
+  live stitches = game.repairs.sum(repair => repair.thread_used)
+
+  action begin_again() {
+    skip if running
+
+    detail = "This empties the album, and takes off all of his patches. It can't be undone."
+    if await dialog.confirm(
+      "Go back to 1961?",
+      detail: detail,
+      accept: "Empty the album",
+      is_destructive: true,
+    ) {
+      game.begin_again()
+      await on.close()
+    }
+  }
+
+  <dialog.Dialog class="roomy" aria-label="Humphrey's album" on.close={on.close()}>
+    <header>
+      <h2>"Humphrey's album"</h2>
+      <button type="button" on.click={on.close()}>"Close"</button>
+    </header>
+    if game.repairs.is_empty() {
+      <p class="empty">
+        "There are no photos yet. The family sends one each time that he goes home."
+      </p>
+    } else {
+      <div class="photos">
+        for visit in @first..min(@first + photos_per_page, game.repairs.size) {
+          repair = game.repairs.get(visit) else continue
+          <Photo earlier={game.repairs[..visit]} repair={repair}/>
+        }
+      </div>
+      <div class="row">
+        <p id="totals">
+          "{@stitches.with_commas()} stitches, and {@hearts} of {3 * game.repairs.size} hearts"
+        </p>
+        if @page > 0 {
+          <button type="button" on.click={@page -= 1}>"Earlier"</button>
+        }
+        if @first + photos_per_page < game.repairs.size {
+          <button type="button" on.click={@page += 1}>"Later"</button>
+        }
+        <button type="button" class="ghost end" on.click={begin_again()}>
+          "Begin his story again"
+        </button>
+      </div>
+    }
+  </dialog.Dialog>
+}
