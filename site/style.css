@@ -37,6 +37,8 @@ body {
   padding: 1.25rem 1.5rem 1rem;
 }
 
+.workshop > header { grid-area: title }
+
 h1 {
   margin: 0;
   font-size: 3.1rem;
@@ -81,3 +83,33 @@ dialog header { display: flex; align-items: center; justify-content: space-betwe
 
 .steps { display: grid; align-content: start; gap: 0.8rem; margin: 0; font-size: 1.05rem }
 dl.shortcuts { gap: 0.2rem 1rem; font-size: 0.92rem }
+
+/* An upright screen has everything in one column. It has the tall mat too, by the same test. */
+@media (orientation: portrait) {
+  .workshop {
+    grid-template: "title" "letter" "gauges" "stage" minmax(21rem, 1fr) "tools" / minmax(0, 1fr);
+    gap: 0.45rem;
+    padding: 0.5rem 0.6rem;
+  }
+
+  h1 { font-size: 1.6rem; line-height: 0.95 }
+  h1 small { font-size: 0.55em }
+}
+
+/* This is for a phone on its side, which needs all of its height for the mat. */
+@media (orientation: landscape) and (max-height: 32rem) {
+  .workshop {
+    grid-template:
+      "gauges stage" auto
+      "tools stage" 1fr
+      "letter stage" auto
+      "extras stage" auto / 21rem minmax(0, 1fr);
+    gap: 0.45rem 0.8rem;
+    height: auto;
+    min-height: 100dvh;
+    padding: 0.8rem;
+  }
+
+  .workshop > header { position: absolute; clip-path: inset(50%) }
+  .stage { position: sticky; top: 0.8rem; height: calc(100dvh - 1.6rem) }
+}

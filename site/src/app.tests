@@ -1,6 +1,6 @@
-import test_tabs { css }
+import test_tabs { css, wait }
 import ./layout { Layout }
-import ./playing { color_at, is_green, open_game }
+import ./playing { color_at, is_green, open_game, open_visit, pixel_of }
 import ./rules/geometry { Point }
 import ./rules/story
 
@@ -22,4 +22,23 @@ test "each hole is drawn where the rules have it" {
     expect color_at(tab, hole.center.minus(Point(0, hole.radius / 2)), layer: "#bear").r < 130
     expect color_at(tab, hole.center.minus(Point(hole.radius + 13, 0)), layer: "#bear").r > 130
   }
+}
+
+test "on a phone, the mat and the tools are all in view, and the mat keeps still under a finger" {
+  (width, height) = each((390, 760), (844, 390))
+  tab = open_game()
+  tab.resize(width, height)
+  wait(100ms)
+  expect not tab.overflows_horizontally(css("html"))
+  frame = tab.bounding_box(css("#work"))
+  for part in [frame, tab.bounding_box("Sew it on")] { expect part.y + part.height <= F64(height) }
+
+  shape = if width < height { Layout.tall } else { Layout.wide }
+  (from, to) = (pixel_of(tab, shape.home(0).center), pixel_of(tab, Point(190, 560)))
+  tab.finger_down(css("#work"), from.0, from.1)
+  tab.finger_move(css("#work"), to.0, to.1)
+  expect tab.bounding_box(css("#work")) == frame
+  tab.finger_up()
+  wait(100ms)
+  expect is_green(color_at(tab, Point(170, 560)))
 }

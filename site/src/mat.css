@@ -29,12 +29,13 @@ canvas {
 
 .banner {
   position: absolute;
-  inset: -0.8rem 0 auto;
-  width: fit-content;
-  margin: auto;
+  top: 0;
+  left: 50%;
+  translate: -50% -50%;
   padding: 0.15rem 0.9rem;
   border-radius: 1rem;
-  font-size: 0.92rem;
+  font-size: min(0.92rem, 3.4vw);
+  white-space: nowrap;
   background: var(--paper);
   box-shadow: 0 2px 8px rgb(20 12 4 / 0.4);
   pointer-events: none;

@@ -12,7 +12,7 @@ import ./scissors
 var window_size = Window.size()
 var mat_width = 0
 
-live layout = if @window_size.0 < @window_size.1 { Layout.tall } else { Layout.wide }
+live layout = if @window_size.0 <= @window_size.1 { Layout.tall } else { Layout.wide }
 
 live picture = Scene {
   layout: @layout,

@@ -85,3 +85,40 @@
 
 .extras { grid-area: extras; display: flex; align-items: end; gap: 0.1rem }
 .extras button { min-height: 2.6rem; font-size: 1rem }
+
+@media (orientation: portrait), (max-height: 32rem) {
+  .tag {
+    margin: 0;
+    padding: 0.4rem 0.7rem;
+    border-radius: 0.3rem;
+    rotate: none;
+
+    &::before { display: none }
+    h2 { font-size: 0.72rem; text-align: left }
+    blockquote { margin: 0.15rem 0 0; font-size: 0.9rem; line-height: 1.2 }
+    .writer { position: absolute; top: 0.25rem; right: 0.7rem; font-size: 0.8rem }
+  }
+
+  .gauges {
+    grid-template-columns: 1fr 1.25fr;
+    gap: 0.7rem;
+    padding: 0;
+    font-size: 0.88rem;
+
+    p { margin: 0 }
+    b { font-size: 1.15rem }
+  }
+
+  .spool { height: 0.9rem; border-inline-width: 0.3rem }
+  .par { margin: 0; font-size: 0.72rem }
+  .extras button { padding-inline: 0.4rem; font-size: 0.85rem }
+}
+
+@media (orientation: portrait) {
+  .extras { grid-area: title; justify-self: end }
+}
+
+/* On a phone, the tag gives up its room to the mat once the work has begun. */
+@media (max-width: 32rem) {
+  .tag.read { display: none }
+}

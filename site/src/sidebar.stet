@@ -4,7 +4,7 @@ import ./commands
 import ./game
 
 pub view Tag() {
-  <section class="tag" aria-label="The tag on his paw" key={game.visit}>
+  <section class="tag" class.read={game.is_started} aria-label="The tag on his paw" key={game.visit}>
     <h2>"Visit {game.visit + 1} · {game.chapter.year}"</h2>
     <blockquote>{game.chapter.note}</blockquote>
     <p class="writer">"— {game.chapter.writer}"</p>

@@ -19,4 +19,13 @@ button { min-width: 2.6rem; min-height: 2.6rem; font-size: 1rem; touch-action: m
 button:not(.primary) { background: var(--paper); box-shadow: 0 0 0 1px rgb(60 36 12 / 0.22) }
 button:not(.primary, [aria-pressed="true"]):enabled:hover { background: #fff }
 button[aria-pressed="true"] { color: #fff; background: #2f5553 }
-.main { min-width: 10.5rem }
+.main { width: 11rem }
+
+/* The advice keeps room for two lines, so that the mat doesn't change size under a drag. */
+@media (max-width: 62rem), (max-height: 32rem) {
+  .toolbar { gap: 0.3rem; align-content: start }
+  .advice { height: 2.5em; font-size: 0.98rem }
+  .tools { column-gap: 0.6rem }
+  button { min-width: 2.35rem; font-size: 0.94rem }
+  .main { width: 9.2rem; padding-inline: 0 }
+}
