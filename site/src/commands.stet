@@ -5,7 +5,21 @@ import ./hints
 import ./rules/geometry { Point }
 import ./scissors
 
-pub type Command = choose_next | fetch_or_return | nudge(Point) | turn(degrees: Int) | let_go | trim | cut | sew | unpick | undo | redo | start_over | hint | open(Overlay)
+pub type Command =
+  | choose_next
+  | fetch_or_return
+  | nudge(Point)
+  | turn(degrees: Int)
+  | let_go
+  | trim
+  | cut
+  | sew
+  | unpick
+  | undo
+  | redo
+  | start_over
+  | hint
+  | open(Overlay)
 
 pub type Overlay = homecoming | album | help | nothing
 

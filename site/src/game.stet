@@ -8,6 +8,7 @@ import ./rules/mending { Mending, Patch }
 import ./rules/progress { Progress, Repair, SavedBench }
 import ./rules/scrap { Scrap }
 import ./rules/story
+import ./sound
 
 const time_per_stitch = 45ms
 
@@ -45,6 +46,7 @@ task run_needle {
   run while @is_sewing
 
   while @pending_stitches > 0 {
+    sound.stitch(@pending_stitches)
     await sleep(time_per_stitch)
     @pending_stitches = max(@pending_stitches - 1, 0)
   }

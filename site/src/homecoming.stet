@@ -4,6 +4,7 @@ import ./game
 import ./photo { Photo }
 import ./rules/progress { Repair }
 import ./rules/story
+import ./sound
 
 fn verdict(thread_used: Int, par: Int) -> Text {
   if thread_used <= par { return "Not a stitch wasted. Beautiful work." }
@@ -13,6 +14,8 @@ fn verdict(thread_used: Int, par: Int) -> Text {
 pub view Homecoming(on.close) {
   live repair = Repair.of(game.bench.mending, game.puzzle)
   live years_away = story.chapter(game.visit + 1).year - game.chapter.year
+
+  task celebrate { sound.play_lullaby() }
 
   // The card goes when the next visit begins, here or in another tab.
   task close_once_worn {

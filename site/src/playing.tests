@@ -22,6 +22,7 @@ pub fn open_visit(visit: Size) -> BrowserTab {
     for fitting in dealt.answer { _ = work.sew(fitting.trimmed) }
     Repair.of(work, dealt)
   })
+
   tab = open_blank_tab()
   tab.store(:local, "progress", json.encode(Progress { repairs }))
   tab.visit("/")

@@ -2,6 +2,7 @@
 import ./game
 import ./rules/geometry { Point, Segment }
 import ./rules/scrap { Cut, Scrap }
+import ./sound
 import ./rules/bear
 
 // A shorter line is taken to be a click.
@@ -65,6 +66,7 @@ pub fn close() {
 
   if @cut is some(cut) {
     game.lay(cut.kept)
+    sound.snip()
     let_fall(cut.offcut)
   }
 

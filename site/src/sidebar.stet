@@ -2,9 +2,15 @@
 import icons { Icon }
 import ./commands
 import ./game
+import ./sound
 
 pub view Tag() {
-  <section class="tag" class.read={game.is_started} aria-label="The tag on his paw" key={game.visit}>
+  <section
+    class="tag"
+    class.read={game.is_started}
+    aria-label="The tag on his paw"
+    key={game.visit}
+  >
     <h2>"Visit {game.visit + 1} · {game.chapter.year}"</h2>
     <blockquote>{game.chapter.note}</blockquote>
     <p class="writer">"— {game.chapter.writer}"</p>
@@ -35,12 +41,23 @@ pub view Gauges() {
 }
 
 pub view Extras() {
+  live sound_label = if sound.is_muted { "Turn the sound on" } else { "Turn the sound off" }
+
   <nav class="extras" aria-label="More">
     <button type="button" class="ghost" on.click={commands.run(:open(:help))}>
       <Icon name={icons.book_open}/>"How to play"
     </button>
     <button type="button" class="ghost" on.click={commands.run(:open(:album))}>
       <Icon name={icons.images}/>"Album"
+    </button>
+    <button
+      type="button"
+      class="ghost icon"
+      aria-label={@sound_label}
+      data-tip={@sound_label}
+      on.click={sound.toggle()}
+    >
+      <Icon name={if sound.is_muted { icons.volume_x } else { icons.volume_2 }}/>
     </button>
   </nav>
 }

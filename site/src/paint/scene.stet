@@ -101,7 +101,10 @@ fn Scene.draw_on_table(self, pen: Pen, scrap: Scrap) {
 
 fn Scene.draw_marks(self, pen: Pen) {
   for hole in @bench.mending.open_holes() { chalk.draw_margin(pen, hole, @plan) }
-  if @hint is some(hint) { chalk.draw_hint(pen, hint.rough.outline(), hint.trimmed.outline()) }
+  if @hint is some(hint) {
+    chalk.draw_hint(pen, hint.rough.outline(), hint.trimmed.outline())
+  }
+
   if @plan is some(plan) { chalk.draw_plan(pen, plan) }
   if @blade is some(blade) { chalk.draw_blade(pen, blade) }
   if not @is_trimming and @held is some(held) and Dial.around(held) is some(dial) {
