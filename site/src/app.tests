@@ -9,6 +9,7 @@ with test_tabs
 test "the bear arrives with his tag, and the scraps wait beside him" {
   tab = open_game()
   expect tab.texts(css(".tag h2")) == ["Visit 1 · 1961"]
+  expect tab.name_of(css("#work")) == "An old teddy bear with 5 holes to mend"
   tummy = color_at(tab, Point(0, 720), layer: "#bear")
   expect tummy.a == 255 and tummy.r > tummy.g > tummy.b
   expect is_green(color_at(tab, Layout.wide.home(0).center))

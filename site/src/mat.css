@@ -40,3 +40,9 @@ canvas {
   box-shadow: 0 2px 8px rgb(20 12 4 / 0.4);
   pointer-events: none;
 }
+
+@media (prefers-reduced-motion: no-preference) {
+  canvas { animation: arrive 0.9s ease-out }
+}
+
+@keyframes arrive { from { opacity: 0 } }

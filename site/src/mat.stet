@@ -29,6 +29,8 @@ live picture = Scene {
   hint: hints.shown,
 }
 
+live description = "An old teddy bear with {game.bench.mending.open_holes().size.with_noun("hole", "holes")} to mend"
+
 task follow_window {
   loop {
     await Window.wait_for(["resize"])
@@ -74,12 +76,13 @@ fn turn_by_wheel(event: PointerEvent) {
 
 pub view Mat() {
   <div class="mat mat-{@layout.name}" on.mount={measure(element)}>
-    <canvas id="bear" aria-hidden="true"></canvas>
+    <canvas id="bear" key={game.visit} aria-hidden="true"></canvas>
     <canvas
       id="work"
+      key={game.visit}
       class.trimming={scissors.is_out}
       role="img"
-      aria-label="An old teddy bear"
+      aria-label={@description}
       on.pointerdown={if event.button == 0 { hand.press(event.id, point_of(event), @layout) }}
       on.pointermove={hand.move(event.id, point_of(event))}
       on.pointerup={hand.release(event.id)}

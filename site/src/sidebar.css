@@ -122,3 +122,13 @@
 @media (max-width: 32rem) {
   .tag.read { display: none }
 }
+
+@media (prefers-reduced-motion: no-preference) and (min-width: 62rem) {
+  .tag { animation: swing 1.4s ease-out }
+}
+
+@keyframes swing {
+  0% { rotate: 7deg }
+  35% { rotate: -5deg }
+  70% { rotate: 0deg }
+}

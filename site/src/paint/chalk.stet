@@ -25,7 +25,10 @@ pub fn draw_margin(pen: Pen, hole: Disc, plan: Plan?) {
       paths.stroke(pen, white, 6.5)
       paths.stroke(pen, bad, 4.0, dashes: [7.0, 8.0])
     }
-    else => paths.stroke(pen, white, 2.0, dashes: [1.0, 6.0])
+    else => {
+      paths.stroke(pen, "rgb(60 32 12 / 0.3)", 4.5)
+      paths.stroke(pen, white, 2.2, dashes: [1.0, 6.0])
+    }
   }
 }
 

@@ -14,7 +14,7 @@ table look(fabric: Fabric) -> (Weave, Str) {
   :red_gingham   => (:gingham, "#c5302c")
   :blue_gingham  => (:gingham, "#2d68ab")
   :plum_corduroy => (:corduroy, "#7d3a66")
-  :navy_corduroy => (:corduroy, "#3a4f8c")
+  :navy_corduroy => (:corduroy, "#2a4d9c")
   :green_felt    => (:felt, "#6f9e48")
   :rose_felt     => (:felt, "#d76a82")
 }
@@ -102,7 +102,7 @@ pub fn draw_old_patch(pen: Pen, patch: Patch) {
   draw_shadow(pen, patch.scrap, 1.2)
   draw(pen, patch.scrap)
   paths.trace(pen, patch.outline.corners())
-  paths.fill(pen, "rgb(214 174 116 / 0.55)")
+  paths.fill(pen, "rgb(226 196 156 / 0.5)")
   paths.lines(pen, patch.stitches, "rgb(104 68 36 / 0.75)", 2.0)
 }
 

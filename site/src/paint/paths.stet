@@ -73,7 +73,8 @@ pub fn with_shadow(pen: Pen, color: Str, blur: F64, drop: F64, draw: fn()) {
 
 // Wipes a canvas, sizes it for the screen, and returns a pen for which it's `width` units across.
 pub fn fresh_pen(canvas: HTMLCanvasElement, top_left: Point, width: Int) -> Pen? {
-  ratio = window.device_pixel_ratio
+  // Photos are tilted, and would blur without pixels to spare.
+  ratio = window.device_pixel_ratio.clamp(1.5, 3.0)
   across = (F64(canvas.client_width) * ratio).round().to_int_clamped()
   down = (F64(canvas.client_height) * ratio).round().to_int_clamped()
   if canvas.width != across { canvas.width = across }
