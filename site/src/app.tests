@@ -43,3 +43,10 @@ test "on a phone, the mat and the tools are all in view, and the mat keeps still
   wait(100ms)
   expect is_green(color_at(tab, Point(170, 560)))
 }
+
+test "random use breaks nothing" {
+  set_time_limit(120s)
+  tab = open_visit(1)
+  for key in ["n", "p"] { tab.press(key) }
+  tab.run_random_steps(60)
+}

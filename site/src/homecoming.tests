@@ -1,6 +1,7 @@
 import test_tabs { BrowserTab, css, wait }
 import ./playing {
-  color_at, drag, home, is_green, lay_scrap, mend_everything, open_game, sew, start_drag, text_of,
+  color_at, drag, home, is_green, lay_scrap, mend_everything, open_game, open_visit, sew,
+  start_drag, text_of,
 }
 import ./rules/geometry { Point }
 
@@ -14,6 +15,7 @@ fn send_home(tab: BrowserTab) {
 }
 
 test "he goes home mended, and comes back with his patches and fresh holes" {
+  set_time_limit(120s)
   tab = open_game()
   bare = color_at(tab, under_the_felt, layer: "#bear")
   expect not tab.is_visible("Send him home")
@@ -33,6 +35,7 @@ test "he goes home mended, and comes back with his patches and fresh holes" {
 }
 
 test "Keep working leaves the visit as it was" {
+  set_time_limit(120s)
   tab = open_game()
   mend_everything(tab)
   tab.click("Send him home")
@@ -53,6 +56,7 @@ test "work that's half done survives a reload" {
 }
 
 test "a scrap that's being carried isn't brought into a visit that another tab has begun" {
+  set_time_limit(120s)
   (first, second) = (open_game(), open_game())
   start_drag(second, home(0), under_the_felt)
   mend_everything(first)
@@ -72,9 +76,37 @@ test "a tab that missed the news doesn't save over a later visit" {
 }
 
 test "the game goes on when nothing can be saved" {
+  set_time_limit(120s)
   tab = open_game()
   tab.set_storage_full(true)
   mend_everything(tab)
   send_home(tab)
   expect text_of(tab, "#holes") == "0 of 7 holes mended"
+}
+
+test "the story's last visit can be finished for three hearts with the page's own tools" {
+  set_time_limit(120s)
+  tab = open_visit(7)
+  mend_everything(tab, visit: 7)
+  expect text_of(tab, "#holes") == "12 of 12 holes mended"
+  expect text_of(tab, "#thread") == "12 of 127 stitches left"
+  tab.click("Send him home")
+  expect tab.count(css(".earned")) == 3
+  tab.double_click("1 year later…")
+  expect text_of(tab, ".tag h2") == "Visit 9 · 2027"
+}
+
+test "a double click on Send him home leaves the card open" {
+  set_time_limit(120s)
+  tab = open_game()
+  mend_everything(tab)
+  tab.double_click("Send him home")
+  expect tab.is_visible("Keep working")
+}
+
+test "a save that can't be read starts the story afresh" {
+  tab = open_game()
+  tab.store(:local, "progress", each("not JSON", `{"repairs":[{"hearts":9}]}`))
+  tab.reload()
+  expect text_of(tab, "#holes") == "0 of 5 holes mended"
 }

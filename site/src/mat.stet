@@ -29,7 +29,8 @@ live picture = Scene {
   hint: hints.shown,
 }
 
-live description = "An old teddy bear with {game.bench.mending.open_holes().size.with_noun("hole", "holes")} to mend"
+live description =
+  "An old teddy bear with {game.bench.mending.open_holes().size.with_noun("hole", "holes")} to mend"
 
 task follow_window {
   loop {

@@ -95,3 +95,15 @@ test "starting over puts everything back, and can be undone" {
   tab.click("Undo")
   expect text_of(tab, "#holes") == "3 of 5 holes mended"
 }
+
+test "a hole's ring is green when it's all covered, and red when only part of it is" {
+  tab = open_game()
+  lay_scrap(tab, 1)
+
+  // The gingham's upper hole has a radius of 12, and the margin is 14.
+  ring = List.filled_by(12, i => Point(3, 664).plus(Point.polar(26, 30 * i)))
+  expect ring.all(point => is_green(color_at(tab, point)))
+  drag(tab, Point(0, 700), Point(-30, 700))
+  colors = ring.map(point => color_at(tab, point))
+  expect not colors.any(is_green) and colors.any(color => color.r > 240 and color.g < 100)
+}

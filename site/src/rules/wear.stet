@@ -20,7 +20,7 @@ pub data Recipe {
   clusters: List<Int>,
   // How much too long a scrap may be. If it's 0, the answer uses them as they come.
   excess: Int,
-  // The thread that's given beyond what the answer takes.
+  // The thread that's given beyond par.
   spare_thread: Int,
 }
 
@@ -28,8 +28,9 @@ pub data Puzzle {
   holes: List<Disc>,
   scraps: List<Scrap>,
   spool: Size,
-  // One way to mend every hole, and the thread that it takes.
+  // One way to mend every hole.
   answer: List<Fitting>,
+  // The most thread that earns three hearts.
   par: Int,
 }
 
@@ -46,12 +47,15 @@ pub fn puzzle(recipe: Recipe, seed: Int) -> Puzzle {
   }
 
   mended = sewn(answer) else panic("each fitting was checked as it was added")
+
+  // Work by hand is never exact, so par allows one more stitch for each scrap that's trimmed.
+  par = mended.thread_used() + answer.count(fitting => not fitting.cuts.is_empty())
   Puzzle {
     holes: mended.holes,
     scraps: answer.map(fitting => fitting.rough.moved_to(none).turned(15 * rng.between(2, 10))),
-    spool: mended.thread_used() + recipe.spare_thread,
+    spool: par + recipe.spare_thread,
     answer,
-    par: mended.thread_used(),
+    par,
   }
 }
 

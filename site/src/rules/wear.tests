@@ -20,10 +20,10 @@ fn solved(dealt: Puzzle) -> Bench {
   bench
 }
 
-test "any puzzle can be finished at par, with thread to spare" (seed: u32) {
+test "any puzzle can be finished under par, with thread to spare" (seed: u32) {
   dealt = puzzle(hardest, seed)
   work = solved(dealt).mending
-  expect work.is_done() and work.thread_used() == dealt.par and work.thread_left == 8
+  expect work.is_done() and work.thread_used() == dealt.par - 4 and work.thread_left == 12
   expect dealt.holes.size == 12
 }
 
