@@ -52,7 +52,7 @@ pub fn run(command: Command) {
     :fetch_or_return => game.fetch_or_return()
     :nudge(offset) if scissors.is_out => scissors.aim(offset: offset)
     :nudge(offset) => game.nudge(offset)
-    :turn(degrees) if scissors.is_out => scissors.aim(degrees: degrees)
+    :turn(degrees) if scissors.blade is not none => scissors.aim(degrees: degrees)
     :turn(degrees) => hand.turn(degrees)
     :let_go => let_go()
     :trim => scissors.toggle()

@@ -11,7 +11,8 @@ import ./rules/story
 const side = 1060
 
 fn develop(canvas: HTMLCanvasElement, earlier: [Repair], repair: Repair) {
-  pen = paths.fresh_pen(canvas, Point(-side / 2, -55), side) else return
+  // A photo is tilted, and would blur without pixels to spare.
+  pen = paths.fresh_pen(canvas, Point(-side / 2, -55), side, least_ratio: 2.0) else return
   scene.draw_portrait(pen, progress.old_patches(earlier, []), progress.old_patches([repair], []))
 }
 

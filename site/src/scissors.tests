@@ -57,3 +57,12 @@ test "a cut that's interrupted isn't made" {
   wait(1s)
   expect is_green(color_at(tab, upper_part))
 }
+
+test "the turning buttons still turn the scrap while the scissors are out" {
+  tab = open_game()
+  lay_scrap(tab, 1)
+  tab.click("Turn right")
+  tab.click("Trim")
+  tab.click("Turn left")
+  expect tab.is_enabled("Sew it on")
+}

@@ -72,9 +72,13 @@ pub fn with_shadow(pen: Pen, color: Str, blur: F64, drop: F64, draw: fn()) {
 }
 
 // Wipes a canvas, sizes it for the screen, and returns a pen for which it's `width` units across.
-pub fn fresh_pen(canvas: HTMLCanvasElement, top_left: Point, width: Int) -> Pen? {
-  // Photos are tilted, and would blur without pixels to spare.
-  ratio = window.device_pixel_ratio.clamp(1.5, 3.0)
+pub fn fresh_pen(
+  canvas: HTMLCanvasElement,
+  top_left: Point,
+  width: Int,
+  least_ratio: F64 = 1.0,
+) -> Pen? {
+  ratio = max(window.device_pixel_ratio, least_ratio)
   across = (F64(canvas.client_width) * ratio).round().to_int_clamped()
   down = (F64(canvas.client_height) * ratio).round().to_int_clamped()
   if canvas.width != across { canvas.width = across }
