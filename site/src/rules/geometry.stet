@@ -45,7 +45,11 @@ pub fn Disc.contains(self, point: Point) -> Bool {
   x * x + y * y <= @radius * @radius
 }
 
-pub fn Disc.widened(self, extra: Int) -> Disc { Disc { center: @center, radius: @radius + extra } }
+pub fn Disc.widened(self, extra: Int) -> Disc {
+  claim result.center == @center and result.radius == @radius + extra
+
+  Disc { center: @center, radius: @radius + extra }
+}
 
 pub fn Segment.length(self) -> F64 { @from.distance_to(@to) }
 pub fn Segment.middle(self) -> Point { @point_at(0.5) }

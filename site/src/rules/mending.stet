@@ -37,11 +37,14 @@ pub type Mending {
   claim every patch in @patches { seam.are_safe(patch.stitches, @holes) }
   // No patch is left with stitches missing.
   claim every patch in @patches { patch.stitches.size == seam.stitches_needed(patch.outline) }
-  // No patch blinds him, stiffens a joint or hides a hole that it doesn't mend.
+  // The outline that the rules judge is that of the cloth that's drawn.
+  claim every patch in @patches { patch.outline == patch.scrap.outline() }
+  // No patch covers an eye or his nose, stiffens a joint or hides a hole that it doesn't mend.
   claim every patch in @patches { does_no_harm(patch.outline, @holes) }
 
 spec fn does_no_harm(outline: Polygon, holes: [Disc]) -> Bool {
   (every eye in bear.eyes { not outline.touches(eye) })
+    and not outline.touches(bear.snout)
     and (every joint in bear.joints { not outline.meets(joint) })
     and (every hole in holes { mends(outline, hole) or not outline.touches(hole) })
 }
@@ -71,6 +74,7 @@ pub fn Mending.is_done(self) -> Bool {
 }
 
 pub fn Mending.plan(self, scrap: Scrap) -> Plan {
+  claim result.outline == scrap.outline()
   claim seam.are_safe(result.seam.stitches, @holes)
   claim if result.snag is none {
     does_no_harm(result.outline, @holes)
