@@ -3,6 +3,7 @@ import ./playing {
   click_at, color_at, is_green, count_stitches, drag, home, lay_scrap, open_game, sew, text_of,
 }
 import ./rules/geometry { Point }
+import ./rules/seam
 import ./rules/story
 
 with test_tabs
@@ -106,4 +107,21 @@ test "a hole's ring is green when it's all covered, and red when only part of it
   drag(tab, Point(0, 700), Point(-30, 700))
   colors = ring.map(point => color_at(tab, point))
   expect not colors.any(is_green) and colors.any(color => color.r > 240 and color.g < 100)
+}
+
+test "the spool is as full as the count says" {
+  tab = open_game()
+  full = tab.bounding_box(css(".spool span")).width
+  lay_scrap(tab, 0)
+  sew(tab)
+  expect (tab.bounding_box(css(".spool span")).width / full).is_near(40.0 / 73.0, 0.01)
+}
+
+test "a red cross marks each stitch that would hang over his edge" {
+  tab = open_game()
+  paw = Point(370, 560)
+  drag(tab, home(0), paw)
+  gaps = seam.route(story.puzzle(0).scraps[0].moved_to(paw).outline(), []).gaps
+  expect gaps.size > 5
+  expect gaps.map(gap => color_at(tab, gap.at)).all(color => color.r > 240 and color.g < 130)
 }
