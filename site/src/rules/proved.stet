@@ -81,7 +81,6 @@ proof fn cauchy_schwarz(x: Int, y: Int, dx: Int, dy: Int) {
   claim square(dx * y - dy * x) <= norm(dx, dy) * norm(x, y)
 
   prove square(dx * y - dy * x) + square(dx * x + dy * y) == norm(dx, dy) * norm(x, y)
-  prove square(dx * x + dy * y) >= 0
 }
 
 proof fn scaling_keeps_order(low: Int, high: Int, factor: Int) {
@@ -98,8 +97,6 @@ proof fn heads_away(x: Int, y: Int, dx: Int, dy: Int, radius: Int, step: Int, st
   require step >= 0 and steps > 0 and norm(x, y) > square(radius) and x * dx + y * dy >= 0
   claim norm(steps * x + step * dx, steps * y + step * dy) > square(steps) * square(radius)
 
-  scaling_keeps_order(square(radius), norm(x, y), square(steps))
-  scaling_keeps_order(0, x * dx + y * dy, step * steps)
   prove norm(step * dx, step * dy) >= 0
 }
 
@@ -110,7 +107,6 @@ proof fn passes_wide(x: Int, y: Int, dx: Int, dy: Int, radius: Int, step: Int, s
   (far_x, far_y) = (steps * x + step * dx, steps * y + step * dy)
   cauchy_schwarz(far_x, far_y, dx, dy)
   scaling_keeps_order(square(radius) * norm(dx, dy), square(dx * y - dy * x), square(steps))
-  scaling_keeps_order(norm(far_x, far_y), square(steps) * square(radius), norm(dx, dy))
 }
 
 proof fn falls_short(x: Int, y: Int, dx: Int, dy: Int, radius: Int, side: Int, scale: Int) {
@@ -119,7 +115,6 @@ proof fn falls_short(x: Int, y: Int, dx: Int, dy: Int, radius: Int, side: Int, s
   claim scale * side + (dx * y - dy * x) >= 0
 
   cauchy_schwarz(x, y, dx, dy)
-  scaling_keeps_order(norm(x, y), square(scale) * square(radius), norm(dx, dy))
   scaling_keeps_order(square(radius) * norm(dx, dy), square(side), square(scale))
   smaller_square(dx * y - dy * x, scale * side)
 }
@@ -139,5 +134,7 @@ proof fn keeps_its_side(line: Segment, other: Segment, step: Int, steps: Int) {
   claim if start < 0 and end < 0 { side_of(spot_on(line, step, steps), other) < 0 }
 
   prove side_of(spot_on(line, step, steps), other) == steps * start + step * (end - start)
+
+  // The distance from the other line changes evenly, so it lies between those of the two ends.
   stays_between(start, end, step, steps)
 }
