@@ -70,7 +70,7 @@ fn Segment.progress(self, point: Point) -> Int {
   (@to.x - @from.x) * (point.x - @from.x) + (@to.y - @from.y) * (point.y - @from.y)
 }
 
-fn Segment.length_squared(self) -> Int { @progress(@to) }
+pub fn Segment.length_squared(self) -> Int { @progress(@to) }
 
 // Whether the whole disc is on the right of the segment's line.
 pub fn Segment.has_on_right(self, disc: Disc) -> Bool {

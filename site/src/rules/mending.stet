@@ -41,57 +41,99 @@ pub type Mending {
   claim every patch in @patches { patch.outline == patch.scrap.outline() }
   // No patch covers an eye or his nose, stiffens a joint or hides a hole that it doesn't mend.
   claim every patch in @patches { does_no_harm(patch.outline, @holes) }
+  // No thread is spent on a patch that mends nothing.
+  claim every patch in @patches {
+    any hole in @holes { has_margin(patch.outline, hole) }
+  }
+
+// The hole, and the margin all round it, are inside every edge.
+spec fn has_margin(outline: Polygon, hole: Disc) -> Bool {
+  reach = hole.radius + margin
+  every edge in outline.edges {
+    side = edge.side(hole.center)
+    side >= 0 and side * side >= reach * reach * edge.length_squared()
+  }
+}
 
 spec fn does_no_harm(outline: Polygon, holes: [Disc]) -> Bool {
   (every eye in bear.eyes { not outline.touches(eye) })
     and not outline.touches(bear.snout)
     and (every joint in bear.joints { not outline.meets(joint) })
-    and (every hole in holes { mends(outline, hole) or not outline.touches(hole) })
+    and (every hole in holes { has_margin(outline, hole) or not outline.touches(hole) })
 }
 
-pub fn mends(outline: Polygon, hole: Disc) -> Bool { outline.covers(hole.widened(margin)) }
+pub fn mends(outline: Polygon, hole: Disc) -> Bool {
+  claim result == has_margin(outline, hole)
+
+  outline.covers(hole.widened(margin))
+}
 
 pub fn Mending.new(take holes: List<Disc>, spool: Size) -> Mending {
+  claim result.holes == holes and result.spool == spool and result.patches.is_empty()
+
   Mending { holes, spool, thread_left: spool }
 }
 
+spec fn Mending.has_patch_for(self, hole: Disc) -> Bool {
+  any patch in @patches { has_margin(patch.outline, hole) }
+}
+
 pub fn Mending.is_mended(self, hole: Disc) -> Bool {
-  claim result == any patch in @patches {
-    every edge in patch.outline.edges { edge.has_on_right(hole.widened(margin)) }
-  }
+  claim result == @has_patch_for(hole)
 
   @patches.any(patch => mends(patch.outline, hole))
 }
 
-pub fn Mending.open_holes(self) -> List<Disc> { @holes.filter(hole => not @is_mended(hole)) }
-pub fn Mending.mended_count(self) -> Int { @holes.count(hole => @is_mended(hole)) }
-pub fn Mending.thread_used(self) -> Int { @spool - @thread_left }
+pub fn Mending.open_holes(self) -> List<Disc> {
+  claim result == @holes.filter(hole => not @has_patch_for(hole))
+
+  // A hole that's shown as open has no patch over any part of it.
+  claim every hole in result {
+    every patch in @patches { not patch.outline.touches(hole) }
+  }
+
+  @holes.filter(hole => not @is_mended(hole))
+}
+
+pub fn Mending.mended_count(self) -> Int {
+  claim result == @holes.count(hole => @has_patch_for(hole))
+
+  @holes.count(hole => @is_mended(hole))
+}
+
+pub fn Mending.thread_used(self) -> Int {
+  claim result == @patches.sum(patch => patch.stitches.size)
+
+  @spool - @thread_left
+}
 
 pub fn Mending.is_done(self) -> Bool {
-  claim result == every hole in @holes { @is_mended(hole) }
+  claim result == every hole in @holes { @has_patch_for(hole) }
 
   @holes.all(hole => @is_mended(hole))
 }
 
 pub fn Mending.plan(self, scrap: Scrap) -> Plan {
   claim result.outline == scrap.outline()
-  claim seam.are_safe(result.seam.stitches, @holes)
-  claim if result.snag is none {
-    does_no_harm(result.outline, @holes)
-      and result.seam.stitches.size == seam.stitches_needed(result.outline)
-      and result.seam.stitches.size <= @thread_left
-  }
+  claim result.seam == seam.route(result.outline, @holes)
+  claim (result.snag is none) == @allows(result.outline, result.seam)
 
   outline = scrap.outline()
   routed = seam.route(outline, @holes)
   Plan { outline, seam: routed, snag: @snag(outline, routed) }
 }
 
+// A scrap is refused for nothing but these.
+spec fn Mending.allows(self, outline: Polygon, routed: Seam) -> Bool {
+  does_no_harm(outline, @holes)
+    and (any hole in @holes { has_margin(outline, hole) })
+    and (every patch in @patches { not patch.outline.is_near(outline, elbow_room) })
+    and routed.gaps.is_empty()
+    and routed.stitches.size <= @thread_left
+}
+
 fn Mending.snag(self, outline: Polygon, routed: Seam) -> Snag? {
-  claim if result is none { does_no_harm(outline, @holes) }
-  claim if result is none {
-    routed.gaps.is_empty() and routed.stitches.size <= @thread_left
-  }
+  claim (result is none) == @allows(outline, routed)
 
   if bear.eyes.any(eye => outline.touches(eye)) { return :over(:eye) }
   if outline.touches(bear.snout) { return :over(:snout) }
@@ -107,7 +149,15 @@ fn Mending.snag(self, outline: Polygon, routed: Seam) -> Snag? {
 
 // Returns false, and changes nothing, if there's a snag.
 pub fn Mending.sew(edit self, scrap: Scrap) -> Bool {
-  claim if result { @patches.size == old @patches.size + 1 } else { identical(self, old self) }
+  spec planned = (old self).plan(scrap)
+  claim result == (planned.snag is none)
+  claim @holes == old @holes and @spool == old @spool
+  claim if result {
+    @patches
+      == old @patches + [Patch { scrap, outline: planned.outline, stitches: planned.seam.stitches }]
+  } else {
+    identical(self, old self)
+  }
 
   plan = @plan(scrap)
   if plan.snag is not none { return false }
@@ -119,6 +169,13 @@ pub fn Mending.sew(edit self, scrap: Scrap) -> Bool {
 
 // Takes a patch off, and winds its thread back onto the spool.
 pub fn Mending.unpick(edit self, id: Int) -> Scrap? {
+  claim @holes == old @holes and @spool == old @spool
+  claim match (old @patches).find_where(patch => patch.scrap.id == id) {
+    some(i) => result == (old @patches)[i].scrap
+      and @patches == (old @patches)[..i] + (old @patches)[i + 1..]
+    none => result is none and identical(self, old self)
+  }
+
   index = try @patches.find_where(patch => patch.scrap.id == id)
   patch = @patches.remove(index)
   @thread_left += patch.stitches.size
@@ -127,6 +184,8 @@ pub fn Mending.unpick(edit self, id: Int) -> Scrap? {
 
 // How things look while the needle still has the last `pending` stitches to make.
 pub fn Mending.needlework(self, pending: Size = 0) -> Needlework {
+  spec sewn = @patches.flat_map(patch => patch.stitches)
+  claim result.stitches == sewn[..max(sewn.size - pending, 0)]
   claim @spool - result.thread_left == result.stitches.size
   claim if pending == 0 { result.thread_left == @thread_left }
   claim seam.are_safe(result.stitches, @holes)
@@ -137,6 +196,7 @@ pub fn Mending.needlework(self, pending: Size = 0) -> Needlework {
 }
 
 fn Mending.stitches(self) -> List<Segment> {
+  claim result == @patches.flat_map(patch => patch.stitches)
   claim result.size == @patches.sum(patch => patch.stitches.size)
   claim seam.are_safe(result, @holes)
 

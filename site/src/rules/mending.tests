@@ -74,3 +74,36 @@ test "the spool runs down as the stitches appear" {
   partway = mending.needlework(pending: 5)
   expect partway.stitches == mending.patches[0].stitches[..13] and partway.thread_left == 87
 }
+
+// Each of these mends one hole of a column of three, with 12, 13 and 14 stitches.
+const column: List<Disc> = [disc(0, 500, 10), disc(0, 600, 10), disc(0, 700, 10)]
+
+const strips = List.filled_by(
+  3,
+  id => laid(box(-26 - 4 * id, 474 + 100 * id, 26 + 4 * id, 526 + 100 * id), id: id),
+)
+
+type StripId = Int where 0 <= it <= 2
+type Move = sew(StripId) | unpick(StripId)
+
+test "any run of sewing and unpicking agrees with a plain list" (moves: List<Move>) {
+  var mending = Mending(column, 26), sewn = List<Int>()
+  for move in moves {
+    match move {
+      :sew(id) => {
+        is_allowed = not sewn.has(id) and sewn.sum(other => 12 + other) + 12 + id <= 26
+        expect mending.sew(strips[id]) == is_allowed
+        if is_allowed { sewn.push(id) }
+      }
+      :unpick(id) => {
+        expect mending.unpick(id) == if sewn.has(id) { some(strips[id]) } else { none }
+        sewn.retain(other => other != id)
+      }
+    }
+
+    expect mending.patches.map(patch => patch.scrap.id) == sewn
+    expect mending.thread_left == 26 - sewn.sum(id => 12 + id)
+    expect mending.mended_count() == sewn.size
+    expect mending.open_holes() == [0, 1, 2].filter(id => not sewn.has(id)).map(id => column[id])
+  }
+}
