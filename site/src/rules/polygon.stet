@@ -3,6 +3,22 @@ import ./geometry { Disc, Point, Segment }
 
 // The edges run clockwise, so the inside is on the right of each.
 pub type Polygon { pub readonly edges: List<Segment> }
+  claim is_convex_loop(@edges)
+
+// Each edge ends where the next begins, and has every corner but its own two strictly on its right.
+// So the edges go round just once, clockwise, with no dent and no flat corner.
+pub spec fn is_convex_loop(edges: [Segment]) -> Bool {
+  edges.size >= 3
+    and (every i in 1..edges.size { edges[i - 1].to == edges[i].from })
+    and edges[edges.size - 1].to == edges[0].from
+    and every i in 0..edges.size { has_the_rest_on_right(edges, i) }
+}
+
+spec fn has_the_rest_on_right(edges: [Segment], i: Int) -> Bool {
+  every j, other in edges {
+    j == i or j == i + 1 or j == i + 1 - edges.size or edges[i].side(other.from) > 0
+  }
+}
 
 // The smallest convex polygon that holds the points. It's none if they're all in a line.
 pub fn Polygon.around(points: [Point]) -> Polygon? {
@@ -10,12 +26,35 @@ pub fn Polygon.around(points: [Point]) -> Polygon? {
   corners = half_hull(sorted) + half_hull(sorted.reversed())
   if corners.size < 3 { return none }
 
+  joining(corners) else panic("a hull is convex")
+}
+
+// Every polygon is made here. It's none unless the corners go clockwise round a convex shape.
+fn joining(corners: [Point]) -> Polygon? {
+  require corners.size >= 3
+
   edges = List.filled_by(corners.size, i => Segment {
     from: corners[i],
-    to: corners[(i + 1) % corners.size],
+    to: corners[if i + 1 == corners.size { 0 } else { i + 1 }],
   })
 
+  for i in 0..edges.size {
+    if not bounds_the_rest(edges, i) { return none }
+  }
+
   Polygon { edges }
+}
+
+fn bounds_the_rest(edges: [Segment], i: Int) -> Bool {
+  require 0 <= i < edges.size
+  claim result == has_the_rest_on_right(edges, i)
+
+  next = if i + 1 == edges.size { 0 } else { i + 1 }
+  for j, other in edges {
+    if j != i and j != next and edges[i].side(other.from) <= 0 { return false }
+  }
+
+  true
 }
 
 // This is one pass of Andrew's monotone chain. It leaves the last point for the other pass.

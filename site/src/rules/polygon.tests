@@ -21,6 +21,30 @@ test "a polygon holds every point that it was made around" (pairs: List<(i8, i8)
   expect shape.corners().all(corner => points.has(corner))
 }
 
+test "corners that go the wrong way, dent, run flat or go round twice make no polygon" {
+  (a, b, c, d, e) = (Point(5, 0), Point(10, 4), Point(8, 10), Point(2, 10), Point(0, 4))
+  expect joining([a, b, c, d, e])?.corners() == [a, b, c, d, e]
+  expect joining([e, d, c, b, a]) is none
+  expect joining([a, b, Point(5, 5), d, e]) is none
+  expect joining([a, b, c, Point(5, 10), d, e]) is none
+  expect joining([a, c, e, b, d]) is none
+}
+
+// A small grid is full of ties and of points in a line, which is where a hull goes wrong.
+test "every set of points on a small grid has a hull, unless they're in a line" {
+  for mask in 0..1 << 12 {
+    points =
+      List.filled_by(12, i => i).filter(i => ((mask >> i) & 1) == 1).map(i => Point(i % 4, i / 4))
+    is_flat = points.all(a => points.all(b => points.all(c => b.minus(a).cross(c.minus(a)) == 0)))
+    shape = Polygon.around(points + points.reversed())
+    expect (shape is none) == is_flat
+    if shape is some(hull) {
+      expect points.all(point => hull.contains(point))
+      expect hull.corners().all(corner => points.has(corner))
+    }
+  }
+}
+
 test "covering takes all of a disc, and touching takes any of it" {
   shape = box(0, 0, 40, 40)
   expect shape.covers(disc(10, 10, 10)) and not shape.covers(disc(9, 10, 10))

@@ -1,6 +1,7 @@
 // The rules lean on three quick tests in geometry.stet. These theorems say what each test means for
 // every point, even those between the grid's, so that a slip in a formula can't weaken a rule.
 import ./geometry { Disc, Point, Segment }
+import ./polygon { Polygon }
 
 // The point at (x / scale, y / scale).
 spec data Spot { x: Int, y: Int, scale: Int }
@@ -71,6 +72,41 @@ pub proof fn no_point_is_beyond_the_edge(edge: Segment, disc: Disc, x: Int, y: I
   )
 }
 
+// The spot is an average of the triangle's corners, in which none has a negative weight.
+spec fn is_in_triangle(spot: Spot, a: Point, b: Point, c: Point) -> Bool {
+  of_a = side_of(spot, Segment { from: b, to: c })
+  of_b = side_of(spot, Segment { from: c, to: a })
+  of_c = side_of(spot, Segment { from: a, to: b })
+  total = of_a + of_b + of_c
+  of_a >= 0
+    and of_b >= 0
+    and of_c >= 0
+    and total > 0
+    and total * spot.x == spot.scale * (of_a * a.x + of_b * b.x + of_c * c.x)
+    and total * spot.y == spot.scale * (of_a * a.y + of_b * b.y + of_c * c.y)
+}
+
+// Inside every edge means under the cloth: each point of a covered hole, or of its margin, lies
+// between three of the patch's corners.
+pub proof fn every_point_is_under_the_cloth(
+  patch: Polygon,
+  disc: Disc,
+  x: Int,
+  y: Int,
+  scale: Int,
+) {
+  require scale > 0 and patch.covers(disc) and is_in(Spot { x, y, scale }, disc)
+  claim any edge in patch.edges {
+    is_in_triangle(Spot { x, y, scale }, patch.edges[0].from, edge.from, edge.to)
+  }
+
+  prove every edge in patch.edges { side_of(Spot { x, y, scale }, edge) >= 0 } by {
+    no_point_is_beyond_the_edge(edge, disc, x, y, scale)
+  }
+
+  is_in_the_fan(patch.edges, Spot { x, y, scale }, 1)
+}
+
 // The rest are the lemmas that those need. In them, (x, y) is measured from the disc's center, and
 // (dx, dy) runs along the segment.
 
@@ -137,4 +173,38 @@ proof fn keeps_its_side(line: Segment, other: Segment, step: Int, steps: Int) {
 
   // The distance from the other line changes evenly, so it lies between those of the two ends.
   stays_between(start, end, step, steps)
+}
+
+// Lines from the first corner cut a polygon into a fan of triangles. This tries them in turn.
+proof fn is_in_the_fan(edges: [Segment], spot: Spot, i: Int) {
+  require polygon.is_convex_loop(edges) and spot.scale > 0 and 1 <= i < edges.size - 1
+  require every edge in edges { side_of(spot, edge) >= 0 }
+  require side_of(spot, Segment { from: edges[0].from, to: edges[i].from }) >= 0
+  claim any edge in edges { is_in_triangle(spot, edges[0].from, edge.from, edge.to) }
+  decreases edges.size - i
+
+  (a, b, c) = (edges[0].from, edges[i].from, edges[i].to)
+  prove edges[i + 1].from == c
+  if side_of(spot, Segment { from: c, to: a }) >= 0 {
+    prove edges[i].side(a) > 0
+    is_between_corners(spot, a, b, c)
+  } else {
+    prove side_of(spot, edges[i + 1]) >= 0
+    prove i + 1 < edges.size - 1
+    prove side_of(spot, Segment { from: a, to: c }) >= 0
+    is_in_the_fan(edges, spot, i + 1)
+  }
+}
+
+proof fn is_between_corners(spot: Spot, a: Point, b: Point, c: Point) {
+  spec of_a = side_of(spot, Segment { from: b, to: c })
+  spec of_b = side_of(spot, Segment { from: c, to: a })
+  spec of_c = side_of(spot, Segment { from: a, to: b })
+
+  require spot.scale > 0 and Segment { from: b, to: c }.side(a) > 0
+  require of_a >= 0 and of_b >= 0 and of_c >= 0
+
+  claim is_in_triangle(spot, a, b, c)
+
+  prove of_a + of_b + of_c == spot.scale * Segment { from: b, to: c }.side(a)
 }
