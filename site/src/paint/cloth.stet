@@ -4,6 +4,7 @@ import random
 import ../rules/geometry { Point, Segment }
 import ../rules/mending { Patch }
 import ../rules/scrap { Fabric, Scrap }
+import ../rules/seam
 import ./paths { Pen }
 
 const thread = "#fff0b4"
@@ -107,7 +108,7 @@ pub fn draw_old_patch(pen: Pen, patch: Patch) {
 }
 
 pub fn draw_stitches(pen: Pen, stitches: [Segment]) {
-  paths.lines(pen, stitches, "rgb(46 24 10 / 0.8)", 6.0)
+  paths.lines(pen, stitches, "rgb(46 24 10 / 0.8)", F64(seam.thread_width))
   paths.lines(pen, stitches, thread, 3.6)
 }
 

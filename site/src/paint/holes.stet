@@ -4,10 +4,13 @@ import random { Rng }
 import ../rules/geometry { Disc, Point, Segment }
 import ./paths { Pen }
 
-// The ragged edge stays within the disc that the rules use.
+// The ragged edge stays within the disc that the rules use, even when its points are rounded.
 pub fn draw(pen: Pen, hole: Disc) {
   var rng = random.new(hole.center.x * 1000 + hole.center.y)
-  rim = List.filled_by(15, i => hole.center.plus(Point.polar(hole.radius - rng.below(4), 24 * i)))
+  rim = List.filled_by(
+    15,
+    i => hole.center.plus(Point.polar(hole.radius - 1 - rng.below(3), 24 * i)),
+  )
   paths.glow(pen, hole.center, hole.radius + 13, "84 52 26", 1.0)
   paths.trace(pen, rim)
   paths.fill(pen, "#24130a")

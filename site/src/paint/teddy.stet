@@ -21,7 +21,7 @@ pub fn draw(pen: Pen) {
   }
 
   paths.lines(pen, bear.joints, "rgb(84 48 18 / 0.3)", 9.0)
-  paths.lines(pen, bear.joints, "#573417", 3.0)
+  paths.lines(pen, bear.joints, "#43260f", F64(bear.joint_width))
   for side in [-1, 1] { draw_pads(pen, side) }
   draw_snout(pen)
   draw_glass_eye(pen, bear.eyes[0])

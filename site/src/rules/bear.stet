@@ -34,6 +34,9 @@ pub const parts: List<Polygon> = [
 // There's a joint wherever one part's edge lies over another part.
 pub const joints: List<Segment> = find_joints()
 
+// A joint is a dark line that's this wide.
+pub const joint_width = 2
+
 pub fn is_cloth(point: Point) -> Bool { parts.any(shape => shape.contains(point)) }
 
 pub fn within_frame(point: Point) -> Point {

@@ -5,6 +5,8 @@ import json { Json }
 // The table is under 1,500 units across. Within these limits, no product below can overflow.
 pub type Coordinate = Int where -10_000 <= it <= 10_000
 pub type Radius = Int where 0 <= it <= 1000
+pub type Distance = Int where 0 <= it <= 2000
+pub type Offset = Int where -20_000 <= it <= 20_000
 
 pub data Point { x: Coordinate, y: Coordinate }
 pub data Segment { from: Point, to: Point }
@@ -89,16 +91,44 @@ pub fn Segment.touches(self, disc: Disc) -> Bool {
 
 // Whether the two segments have a point in common.
 pub fn Segment.meets(self, other: Segment) -> Bool {
-  not (@ends_before(other) or other.ends_before(self) or @passes(other) or other.passes(self))
+  not (@ends_before(other, 0) or other.ends_before(self, 0) or @passes(other) or other.passes(self))
 }
 
-fn Segment.ends_before(self, other: Segment) -> Bool {
-  max(@from.x, @to.x) < min(other.from.x, other.to.x)
-    or max(@from.y, @to.y) < min(other.from.y, other.to.y)
+fn Segment.ends_before(self, other: Segment, gap: Distance) -> Bool {
+  max(@from.x, @to.x) + gap < min(other.from.x, other.to.x)
+    or max(@from.y, @to.y) + gap < min(other.from.y, other.to.y)
 }
 
 // Whether all of the other segment is on one side of this one's line.
 fn Segment.passes(self, other: Segment) -> Bool {
   (first, second) = (@side(other.from), @side(other.to))
   (first > 0 and second > 0) or (first < 0 and second < 0)
+}
+
+// Whether every point of the segment is more than `gap` from the disc.
+pub fn Segment.is_clear_of(self, disc: Disc, gap: Radius) -> Bool {
+  @is_apart_from(Segment { from: disc.center, to: disc.center }, disc.radius + gap)
+}
+
+// Whether every point of the segment is more than `gap` from every point of the other. The shortest
+// way between two segments is square to one of them, or joins two ends, so those are the ways to
+// try. The first two tests are only there for speed.
+pub fn Segment.is_apart_from(self, other: Segment, gap: Distance) -> Bool {
+  @ends_before(other, gap)
+    or other.ends_before(self, gap)
+    or @is_apart_along(other, @from.y - @to.y, @to.x - @from.x, gap)
+    or @is_apart_along(other, other.from.y - other.to.y, other.to.x - other.from.x, gap)
+    or @is_apart_along(other, other.from.x - @from.x, other.from.y - @from.y, gap)
+    or @is_apart_along(other, other.from.x - @to.x, other.from.y - @to.y, gap)
+    or @is_apart_along(other, other.to.x - @from.x, other.to.y - @from.y, gap)
+    or @is_apart_along(other, other.to.x - @to.x, other.to.y - @to.y, gap)
+}
+
+// Whether someone who walks in the direction (x, y) passes all of one segment, and then goes more
+// than `gap` before reaching the other.
+pub fn Segment.is_apart_along(self, other: Segment, x: Offset, y: Offset, gap: Distance) -> Bool {
+  (a, b) = (x * @from.x + y * @from.y, x * @to.x + y * @to.y)
+  (c, d) = (x * other.from.x + y * other.from.y, x * other.to.x + y * other.to.y)
+  space = max(min(c, d) - max(a, b), min(a, b) - max(c, d))
+  space > 0 and space * space > gap * gap * (x * x + y * y)
 }

@@ -1,4 +1,4 @@
-import ./shapes { segment }
+import ./shapes { distance_between, segment }
 
 type Small = Int where -12 <= it <= 12
 type SmallRadius = Int where 0 <= it <= 12
@@ -44,4 +44,18 @@ test "touching agrees with a walk along the segment" (ends: [Small; 4], radius: 
   if not nearest.is_near(F64(radius), 0.02) {
     expect line.touches(Disc { ..coin, radius }) == (nearest < F64(radius))
   }
+}
+
+test "segments that are just the gap from each other aren't apart" {
+  expect segment(0, 0, 9, 0).is_apart_from(segment(3, 7, 5, 20), 6)
+  expect not segment(0, 0, 9, 0).is_apart_from(segment(3, 6, 5, 20), 6)
+  expect segment(-9, 9, 9, 9).is_clear_of(coin, 3) and not segment(-9, 8, 9, 8).is_clear_of(coin, 3)
+}
+
+// It's proved that segments which pass are apart. This shows that none is refused for nothing.
+test "being apart agrees with the measured distance" (ends: [Small; 8], gap: SmallRadius) {
+  a = segment(ends[0], ends[1], ends[2], ends[3])
+  b = segment(ends[4], ends[5], ends[6], ends[7])
+  expect a.is_apart_from(b, gap) == (distance_between(a, b) > F64(gap) + 1e-9)
+  expect a.meets(b) == (distance_between(a, b) < 1e-9)
 }

@@ -1,6 +1,6 @@
-// The rules lean on three quick tests in geometry.stet. These theorems say what each test means for
+// The rules lean on some quick tests in geometry.stet. These theorems say what each test means for
 // every point, even those between the grid's, so that a slip in a formula can't weaken a rule.
-import ./geometry { Disc, Point, Segment }
+import ./geometry { Disc, Distance, Offset, Point, Radius, Segment }
 import ./polygon { Polygon }
 
 // The point at (x / scale, y / scale).
@@ -25,7 +25,7 @@ spec fn side_of(spot: Spot, line: Segment) -> Int {
     - (line.to.y - line.from.y) * (spot.x - spot.scale * line.from.x)
 }
 
-// A stitch that doesn't touch a hole or an eye is outside it along its whole length.
+// An edge that doesn't touch a hole or an eye is outside it along its whole length.
 pub proof fn no_point_is_in_an_untouched_disc(line: Segment, disc: Disc, step: Int, steps: Int) {
   require 0 <= step <= steps and steps > 0 and not line.touches(disc)
   claim not is_in(spot_on(line, step, steps), disc)
@@ -41,7 +41,7 @@ pub proof fn no_point_is_in_an_untouched_disc(line: Segment, disc: Disc, step: I
   }
 }
 
-// A stitch that doesn't meet a joint has no point in common with it.
+// An edge that doesn't meet a joint has no point in common with it.
 pub proof fn no_point_is_shared(a: Segment, b: Segment, a_step: Int, b_step: Int, steps: Int) {
   require 0 <= a_step <= steps and 0 <= b_step <= steps and steps > 0 and not a.meets(b)
   claim spot_on(a, a_step, steps) != spot_on(b, b_step, steps)
@@ -52,6 +52,78 @@ pub proof fn no_point_is_shared(a: Segment, b: Segment, a_step: Int, b_step: Int
   stays_between(b.from.y, b.to.y, b_step, steps)
   keeps_its_side(a, b, a_step, steps)
   keeps_its_side(b, a, b_step, steps)
+}
+
+// Two spots of the same scale are more than `gap` apart.
+spec fn are_apart(a: Spot, b: Spot, gap: Int) -> Bool {
+  norm(b.x - a.x, b.y - a.y) > square(a.scale) * square(gap)
+}
+
+// A stitch that's apart from a joint, or from another stitch, is so along the whole length of both.
+pub proof fn every_point_is_apart(
+  a: Segment,
+  b: Segment,
+  gap: Distance,
+  a_step: Int,
+  b_step: Int,
+  steps: Int,
+) {
+  require 0 <= a_step <= steps and 0 <= b_step <= steps and steps > 0 and a.is_apart_from(b, gap)
+  claim are_apart(spot_on(a, a_step, steps), spot_on(b, b_step, steps), gap)
+
+  is_apart_by(a, b, 1, 0, gap, a_step, b_step, steps)
+  is_apart_by(a, b, 0, 1, gap, a_step, b_step, steps)
+  is_apart_by(a, b, a.from.y - a.to.y, a.to.x - a.from.x, gap, a_step, b_step, steps)
+  is_apart_by(a, b, b.from.y - b.to.y, b.to.x - b.from.x, gap, a_step, b_step, steps)
+  is_apart_by(a, b, b.from.x - a.from.x, b.from.y - a.from.y, gap, a_step, b_step, steps)
+  is_apart_by(a, b, b.from.x - a.to.x, b.from.y - a.to.y, gap, a_step, b_step, steps)
+  is_apart_by(a, b, b.to.x - a.from.x, b.to.y - a.from.y, gap, a_step, b_step, steps)
+  is_apart_by(a, b, b.to.x - a.to.x, b.to.y - a.to.y, gap, a_step, b_step, steps)
+  prove a.is_apart_along(b, 1, 0, gap)
+    == (max(a.from.x, a.to.x) + gap < min(b.from.x, b.to.x)
+      or max(b.from.x, b.to.x) + gap < min(a.from.x, a.to.x))
+  prove a.is_apart_along(b, 0, 1, gap)
+    == (max(a.from.y, a.to.y) + gap < min(b.from.y, b.to.y)
+      or max(b.from.y, b.to.y) + gap < min(a.from.y, a.to.y))
+}
+
+// Thread is painted as far as `gap` from its stitch. If the stitch is that clear of a hole or an
+// eye, then no point of the thread is in it.
+pub proof fn no_thread_is_in_a_disc(
+  stitch: Segment,
+  disc: Disc,
+  gap: Radius,
+  step: Int,
+  steps: Int,
+  x: Int,
+  y: Int,
+) {
+  spec paint = Spot { x, y, scale: steps }
+
+  require 0 <= step <= steps and steps > 0 and stitch.is_clear_of(disc, gap)
+  require not are_apart(spot_on(stitch, step, steps), paint, gap)
+
+  claim not is_in(paint, disc)
+
+  middle = spot_on(stitch, step, steps)
+  every_point_is_apart(
+    stitch,
+    Segment { from: disc.center, to: disc.center },
+    disc.radius + gap,
+    step,
+    0,
+    steps,
+  )
+  if is_in(paint, disc) {
+    triangle_inequality(
+      x - middle.x,
+      y - middle.y,
+      steps * disc.center.x - x,
+      steps * disc.center.y - y,
+      steps * gap,
+      steps * disc.radius,
+    )
+  }
 }
 
 // No point of a covered hole, or of its margin, is beyond an edge of the patch.
@@ -127,6 +199,11 @@ proof fn scaling_keeps_order(low: Int, high: Int, factor: Int) {
 proof fn smaller_square(small: Int, large: Int) {
   require large >= 0 and square(small) <= square(large)
   claim large + small >= 0
+}
+
+proof fn larger_square(small: Int, large: Int) {
+  require 0 <= small <= large
+  claim square(small) <= square(large)
 }
 
 proof fn heads_away(x: Int, y: Int, dx: Int, dy: Int, radius: Int, step: Int, steps: Int) {
@@ -207,4 +284,59 @@ proof fn is_between_corners(spot: Spot, a: Point, b: Point, c: Point) {
   claim is_in_triangle(spot, a, b, c)
 
   prove of_a + of_b + of_c == spot.scale * Segment { from: b, to: c }.side(a)
+}
+
+proof fn triangle_inequality(x: Int, y: Int, dx: Int, dy: Int, first: Int, second: Int) {
+  require first >= 0 and second >= 0
+  require norm(x, y) <= square(first) and norm(dx, dy) <= square(second)
+  claim norm(x + dx, y + dy) <= square(first + second)
+
+  cauchy_schwarz(x, y, -dy, dx)
+  scaling_keeps_order(norm(x, y), square(first), norm(dx, dy))
+  scaling_keeps_order(norm(dx, dy), square(second), square(first))
+  smaller_square(-(x * dx + y * dy), first * second)
+}
+
+proof fn is_apart_by(
+  a: Segment,
+  b: Segment,
+  x: Offset,
+  y: Offset,
+  gap: Distance,
+  a_step: Int,
+  b_step: Int,
+  steps: Int,
+) {
+  require 0 <= a_step <= steps and 0 <= b_step <= steps and steps > 0
+  claim if a.is_apart_along(b, x, y, gap) {
+    are_apart(spot_on(a, a_step, steps), spot_on(b, b_step, steps), gap)
+  }
+
+  if a.is_apart_along(b, x, y, gap) {
+    (a_from, a_to) = (x * a.from.x + y * a.from.y, x * a.to.x + y * a.to.y)
+    (b_from, b_to) = (x * b.from.x + y * b.from.y, x * b.to.x + y * b.to.y)
+    (p, q) = (spot_on(a, a_step, steps), spot_on(b, b_step, steps))
+    stays_between(a_from, a_to, a_step, steps)
+    stays_between(b_from, b_to, b_step, steps)
+    prove x * p.x + y * p.y == steps * a_from + a_step * (a_to - a_from)
+    prove x * q.x + y * q.y == steps * b_from + b_step * (b_to - b_from)
+    ahead = min(b_from, b_to) - max(a_from, a_to)
+    behind = min(a_from, a_to) - max(b_from, b_to)
+    if ahead >= behind {
+      is_far_along(q.x - p.x, q.y - p.y, x, y, ahead, gap, steps)
+    } else {
+      is_far_along(q.x - p.x, q.y - p.y, -x, -y, behind, gap, steps)
+    }
+  }
+}
+
+proof fn is_far_along(x: Int, y: Int, dx: Int, dy: Int, space: Int, gap: Int, steps: Int) {
+  require steps > 0 and space > 0 and square(space) > square(gap) * norm(dx, dy)
+  require dx * x + dy * y >= steps * space
+  claim norm(x, y) > square(steps) * square(gap)
+
+  cauchy_schwarz(x, y, -dy, dx)
+  larger_square(steps * space, dx * x + dy * y)
+  scaling_keeps_order(square(gap) * norm(dx, dy), square(space), square(steps))
+  scaling_keeps_order(norm(x, y), square(steps) * square(gap), norm(dx, dy))
 }

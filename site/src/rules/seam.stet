@@ -1,10 +1,18 @@
 // Routes stitches around a patch. Each is a short segment that straddles the patch's edge.
 import ./bear
-import ./geometry { Disc, Point, Segment }
+import ./geometry { Disc, Point, Radius, Segment }
 import ./polygon { Polygon }
 
 // How far a stitch reaches to each side of the edge.
 pub const reach = 6
+
+// How far it reaches out onto the bear if its thread would touch something, in order of preference.
+const outer_reaches = [reach, 4, 2, 1]
+
+// A stitch is painted this wide, with round ends, and all of that has to keep clear.
+pub const thread_width = 6
+const thread_radius = thread_width.ceil_div(2)
+const joint_clearance = (thread_width + bear.joint_width).ceil_div(2)
 
 // The widest spacing of stitches, before any is moved.
 const pitch = 18.0
@@ -19,10 +27,10 @@ pub data Gap { at: Point, hazard: Hazard }
 pub data Seam { stitches: List<Segment> = [], gaps: List<Gap> = [] }
 
 spec fn is_safe(stitch: Segment, holes: [Disc]) -> Bool {
-  (every hole in holes { not stitch.touches(hole) })
-    and (every eye in bear.eyes { not stitch.touches(eye) })
-    and (every joint in bear.joints { not stitch.meets(joint) })
-    and not stitch.touches(bear.snout)
+  (every hole in holes { stitch.is_clear_of(hole, thread_radius) })
+    and (every eye in bear.eyes { stitch.is_clear_of(eye, thread_radius) })
+    and (every joint in bear.joints { stitch.is_apart_from(joint, joint_clearance) })
+    and stitch.is_clear_of(bear.snout, thread_radius)
     and bear.is_cloth(stitch.from)
     and bear.is_cloth(stitch.to)
 }
@@ -31,14 +39,21 @@ pub spec fn are_safe(stitches: [Segment], holes: [Disc]) -> Bool {
   every stitch in stitches { is_safe(stitch, holes) }
 }
 
-fn hazard_under(stitch: Segment, holes: [Disc]) -> Hazard? {
+// What's in the way of a line that has no width.
+fn hazard_under(line: Segment, holes: [Disc]) -> Hazard? { hazard_within(line, holes, 0, 0) }
+
+fn hazard_to_thread(stitch: Segment, holes: [Disc]) -> Hazard? {
   claim (result is none) == is_safe(stitch, holes)
 
-  if bear.eyes.any(eye => stitch.touches(eye)) { return :eye }
-  if stitch.touches(bear.snout) { return :snout }
-  if bear.joints.any(joint => stitch.meets(joint)) { return :joint }
-  if not (bear.is_cloth(stitch.from) and bear.is_cloth(stitch.to)) { return :thin_air }
-  if holes.any(hole => stitch.touches(hole)) { return :hole }
+  hazard_within(stitch, holes, thread_radius, joint_clearance)
+}
+
+fn hazard_within(line: Segment, holes: [Disc], gap: Radius, joint_gap: Radius) -> Hazard? {
+  if not bear.eyes.all(eye => line.is_clear_of(eye, gap)) { return :eye }
+  if not line.is_clear_of(bear.snout, gap) { return :snout }
+  if not bear.joints.all(joint => line.is_apart_from(joint, joint_gap)) { return :joint }
+  if not (bear.is_cloth(line.from) and bear.is_cloth(line.to)) { return :thin_air }
+  if not holes.all(hole => line.is_clear_of(hole, gap)) { return :hole }
   none
 }
 
@@ -56,31 +71,55 @@ pub fn route(outline: Polygon, holes: [Disc]) -> Seam {
   spacing = outline.perimeter() / F64(count)
   var seam = Seam {}
   for i in 0..count {
-    stitch = best_stitch_near(outline, spacing * F64(i), holes)
-    match hazard_under(stitch, holes) {
-      some(hazard) => seam.gaps.push(Gap { at: stitch.middle(), hazard })
-      none => seam.stitches.push(stitch)
+    distance = spacing * F64(i)
+    match best_stitch_near(outline, distance, holes) {
+      some(stitch) => seam.stitches.push(stitch)
+      none => seam.gaps.push(gap_at(outline, distance, holes))
     }
   }
 
   seam
 }
 
-fn best_stitch_near(outline: Polygon, distance: F64, holes: [Disc]) -> Segment {
+// The cloth has to be sound for a stitch's full reach, even if the stitch is then made shorter.
+fn best_stitch_near(outline: Polygon, distance: F64, holes: [Disc]) -> Segment? {
+  claim if result is some(stitch) { is_safe(stitch, holes) }
+
   for slide in slides {
-    stitch = stitch_at(outline, distance + slide)
-    if hazard_under(stitch, holes) is none { return stitch }
+    place = place_at(outline, distance + slide)
+    if hazard_under(place.stitch(), holes) is not none { continue }
+
+    for outer in outer_reaches {
+      stitch = place.stitch(outer: outer)
+      if hazard_to_thread(stitch, holes) is none { return stitch }
+    }
   }
 
-  stitch_at(outline, distance)
+  none
 }
 
-// The stitch is square to a short chord of the outline, so stitches fan out around a corner. It
-// runs from the patch out to the bear.
-fn stitch_at(outline: Polygon, distance: F64) -> Segment {
+fn gap_at(outline: Polygon, distance: F64, holes: [Disc]) -> Gap {
+  place = place_at(outline, distance)
+  hazard = hazard_under(place.stitch(), holes)
+    else hazard_to_thread(place.stitch(), holes)
+    else panic("a stitch would have gone here")
+  Gap { at: place.at, hazard }
+}
+
+// A point on a patch's edge, and the direction from there into the patch.
+data Place { at: Point, inward: Int }
+
+// A stitch is square to a short chord of the outline, so stitches fan out around a corner.
+fn place_at(outline: Polygon, distance: F64) -> Place {
   behind = outline.point_along(distance - pitch / 2.0)
   ahead = outline.point_along(distance + pitch / 2.0)
-  inward = Point.polar(reach, behind.degrees_to(ahead) + 90)
-  middle = outline.point_along(distance)
-  Segment { from: middle.plus(inward), to: middle.minus(inward) }
+  Place { at: outline.point_along(distance), inward: behind.degrees_to(ahead) + 90 }
+}
+
+// It runs from the patch out to the bear.
+fn Place.stitch(self, inner: Int = reach, outer: Int = reach) -> Segment {
+  Segment {
+    from: @at.plus(Point.polar(inner, @inward)),
+    to: @at.minus(Point.polar(outer, @inward)),
+  }
 }

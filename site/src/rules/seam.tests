@@ -1,4 +1,5 @@
-import ./shapes { box, disc, segment }
+import ./shapes { box, disc, distance_between, distance_to_point, outline_of, segment }
+import ./story
 
 // This is 360 round, which is twenty stitches.
 const tummy_patch = box(-45, 550, 45, 640)
@@ -20,7 +21,35 @@ expect stitches_needed(box(-45, 550, 46, 640)) == 21
 test "a stitch slides along the edge to miss a hole beside it" {
   seam = route(tummy_patch, [disc(-27, 532, 12)])
   expect seam.gaps.is_empty()
-  expect seam.stitches[1] == segment(-24, 556, -24, 544)
+  expect seam.stitches[1] == segment(-24, 556, -24, 548)
+}
+
+test "a stitch is made shorter if its thread would touch a hole that its line misses" {
+  seam = route(tummy_patch, [disc(-27, 531, 12)])
+  expect seam.gaps.is_empty()
+  expect seam.stitches[1] == segment(-27, 556, -27, 548)
+}
+
+// The thread is 6 wide, and a joint's line is 2 wide.
+fn expect_thread_keeps_clear(stitches: [Segment], holes: [Disc]) {
+  for stitch in stitches {
+    for it in holes + bear.eyes + [bear.snout] {
+      expect distance_to_point(stitch, it.center) > F64(it.radius + 3)
+    }
+
+    expect bear.joints.all(joint => distance_between(stitch, joint) > 4.0)
+  }
+}
+
+test "the thread that once lay in a hole, and on his nose, now keeps out" {
+  (visit, outline) = each(
+    (11, outline_of([263, 781, 294, 757, 340, 766, 353, 791, 334, 841, 299, 860])),
+    (4, outline_of([-36, 160, 53, 46, 114, 103, 61, 188, -1, 226, -35, 208])),
+  )
+  holes = story.puzzle(visit).holes
+  seam = route(outline, holes)
+  expect seam.gaps.is_empty()
+  expect_thread_keeps_clear(seam.stitches, holes)
 }
 
 test "a stitch that can't get clear leaves a gap" {
