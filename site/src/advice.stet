@@ -39,6 +39,7 @@ fn explain(snag: Snag) -> Text {
     :over(:joint) => "That would sew up a joint. Move, turn or trim the scrap."
     :over(:thin_air) => "It hangs over his edge, where there's nothing to sew into."
     :over(:hole) => "A stitch would land in a hole. Cover its whole ring, or keep clear."
+    :over(:sharp_point) => "The stitches would run into each other there. Trim off the sharp point."
     :thin_margin => "A hole is too near the edge. Cover the whole ring around it."
     :crowded => "That's too near another new patch. Leave room for the stitches."
     :no_holes => "Slide it over some holes, and drag a white knob to turn it."

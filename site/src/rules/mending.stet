@@ -37,6 +37,8 @@ pub type Mending {
   claim every patch in @patches { seam.are_safe(patch.stitches, @holes) }
   // No patch is left with stitches missing.
   claim every patch in @patches { patch.stitches.size == seam.stitches_needed(patch.outline) }
+  // They go all the way round its edge, and none touches another.
+  claim every patch in @patches { seam.goes_round(patch.stitches, patch.outline) }
   // The outline that the rules judge is that of the cloth that's drawn.
   claim every patch in @patches { patch.outline == patch.scrap.outline() }
   // No patch covers an eye or his nose, stiffens a joint or hides a hole that it doesn't mend.

@@ -6,8 +6,9 @@ import ./polygon { Polygon }
 // How far a stitch reaches to each side of the edge.
 pub const reach = 6
 
-// How far it reaches out onto the bear if its thread would touch something, in order of preference.
-const outer_reaches = [reach, 4, 2, 1]
+// A stitch is made shorter if its thread would touch something. These are in order of preference.
+const shallow = 2
+const reaches = [reach, 4, shallow, 1]
 
 // A stitch is painted this wide, with round ends, and all of that has to keep clear.
 pub const thread_width = 6
@@ -20,7 +21,14 @@ const pitch = 18.0
 // How far along the edge a stitch may slide to miss something, in order of preference.
 const slides = [0.0, 3.0, -3.0, 6.0, -6.0]
 
-pub type Hazard = eye | snout | joint | thin_air | hole
+// These limit a stitch once it has slid and been rounded to the grid. A span is from the middle of
+// one stitch to the middle of the next.
+const longest_stitch = 14
+const furthest_from_mark = 8
+const widest_span = 26
+
+// At a sharp point, the stitches from its two sides would run into each other.
+pub type Hazard = eye | snout | joint | thin_air | hole | sharp_point
 
 // A place that needs a stitch, and can't have one.
 pub data Gap { at: Point, hazard: Hazard }
@@ -37,6 +45,37 @@ spec fn is_safe(stitch: Segment, holes: [Disc]) -> Bool {
 
 pub spec fn are_safe(stitches: [Segment], holes: [Disc]) -> Bool {
   every stitch in stitches { is_safe(stitch, holes) }
+}
+
+// A whole seam has a stitch across the edge at each of its marks, and no two of them touch.
+pub spec fn goes_round(stitches: [Segment], outline: Polygon) -> Bool {
+  stitches.size == stitches_needed(outline)
+    and follows_edge(stitches, outline, marks_round(outline))
+    and are_neighbors(stitches[stitches.size - 1], stitches[0])
+}
+
+spec fn follows_edge(stitches: [Segment], outline: Polygon, marks: [Place]) -> Bool {
+  stitches.size <= marks.size
+    and (every i, stitch in stitches { straddles(stitch, outline, marks[i].at) })
+    and (every i in 1..stitches.size { are_neighbors(stitches[i - 1], stitches[i]) })
+    and every i, later in stitches {
+      every j in 0..i { later.is_apart_from(stitches[j], thread_width) }
+    }
+}
+
+// It's a short stitch near the mark, with one end on the patch and the other beyond it.
+fn straddles(stitch: Segment, outline: Polygon, near: Point) -> Bool {
+  outline.contains(stitch.from)
+    and not outline.contains(stitch.to)
+    and stitch.length_squared() <= longest_stitch * longest_stitch
+    and stitch.touches(Disc { center: near, radius: furthest_from_mark })
+}
+
+// Each sum is twice a middle, which keeps this in whole numbers.
+fn are_neighbors(a: Segment, b: Segment) -> Bool {
+  x = (b.from.x + b.to.x) - (a.from.x + a.to.x)
+  y = (b.from.y + b.to.y) - (a.from.y + a.to.y)
+  x * x + y * y <= 4 * widest_span * widest_span
 }
 
 // What's in the way of a line that has no width.
@@ -63,57 +102,103 @@ pub fn stitches_needed(outline: Polygon) -> Int {
   max((outline.perimeter() / pitch).ceil().to_int_clamped(), 3)
 }
 
-pub fn route(outline: Polygon, holes: [Disc]) -> Seam {
-  claim are_safe(result.stitches, holes)
-  claim result.stitches.size + result.gaps.size == stitches_needed(outline)
+// The marks are evenly spaced round the edge, and there's one for each stitch.
+fn marks_round(outline: Polygon) -> List<Place> {
+  claim result.size == stitches_needed(outline)
 
   count = stitches_needed(outline)
   spacing = outline.perimeter() / F64(count)
+  List.filled_by(count, i => place_at(outline, spacing * F64(i)))
+}
+
+pub fn route(outline: Polygon, holes: [Disc]) -> Seam {
+  claim are_safe(result.stitches, holes)
+  claim result.stitches.size + result.gaps.size == stitches_needed(outline)
+  claim if result.gaps.is_empty() { goes_round(result.stitches, outline) }
+
+  marks = marks_round(outline)
+  stubs = marks.map(place => place.stitch(inner: shallow))
   var seam = Seam {}
-  for i in 0..count {
-    distance = spacing * F64(i)
-    match best_stitch_near(outline, distance, holes) {
+  for i, place in marks {
+    invariant seam.stitches.size + seam.gaps.size == i and are_safe(seam.stitches, holes)
+    invariant if seam.gaps.is_empty() { follows_edge(seam.stitches, outline, marks) }
+    invariant if seam.gaps.is_empty() and i == marks.size {
+      are_neighbors(seam.stitches[i - 1], seam.stitches[0])
+    }
+
+    match seam.next_stitch(outline, holes, place, stubs[i + 1..]) {
       some(stitch) => seam.stitches.push(stitch)
-      none => seam.gaps.push(gap_at(outline, distance, holes))
+      none => seam.gaps.push(gap_at(place, holes))
     }
   }
 
   seam
 }
 
-// The cloth has to be sound for a stitch's full reach, even if the stitch is then made shorter.
-fn best_stitch_near(outline: Polygon, distance: F64, holes: [Disc]) -> Segment? {
-  claim if result is some(stitch) { is_safe(stitch, holes) }
+// `stubs` are shallow stitches at the marks that are still to come. Near a corner, this stitch
+// reaches less far into the patch, to leave room for them.
+fn Seam.next_stitch(
+  self,
+  outline: Polygon,
+  holes: [Disc],
+  wanted: Place,
+  stubs: [Segment],
+) -> Segment? {
+  claim if result is some(stitch) {
+    is_safe(stitch, holes)
+      and straddles(stitch, outline, wanted.at)
+      and @can_take(stitch, stubs.is_empty())
+  }
 
+  deepest =
+    reaches.first_where(inner => is_apart_from_all(wanted.stitch(inner: inner), stubs)) else shallow
   for slide in slides {
-    place = place_at(outline, distance + slide)
+    place = if slide == 0.0 { wanted } else { place_at(outline, wanted.distance + slide) }
+
+    // The cloth has to be sound for a stitch's full reach, even if the stitch is then made shorter.
     if hazard_under(place.stitch(), holes) is not none { continue }
 
-    for outer in outer_reaches {
-      stitch = place.stitch(outer: outer)
-      if hazard_to_thread(stitch, holes) is none { return stitch }
+    for outer in reaches {
+      for inner in reaches {
+        stitch = place.stitch(inner: inner, outer: outer)
+        if inner <= max(deepest, shallow)
+            and straddles(stitch, outline, wanted.at)
+            and @can_take(stitch, stubs.is_empty())
+            and hazard_to_thread(stitch, holes) is none {
+          return stitch
+        }
+      }
     }
   }
 
   none
 }
 
-fn gap_at(outline: Polygon, distance: F64, holes: [Disc]) -> Gap {
-  place = place_at(outline, distance)
-  hazard = hazard_under(place.stitch(), holes)
-    else hazard_to_thread(place.stitch(), holes)
-    else panic("a stitch would have gone here")
-  Gap { at: place.at, hazard }
+// A seam that has a gap will never be sewn, so its spans don't matter.
+fn Seam.can_take(self, stitch: Segment, is_last: Bool) -> Bool {
+  previous = @stitches.last() else return true
+  is_close =
+    are_neighbors(previous, stitch) and (not is_last or are_neighbors(stitch, @stitches[0]))
+  (is_close or not @gaps.is_empty()) and is_apart_from_all(stitch, @stitches)
 }
 
-// A point on a patch's edge, and the direction from there into the patch.
-data Place { at: Point, inward: Int }
+fn is_apart_from_all(stitch: Segment, others: [Segment]) -> Bool {
+  others.all(other => stitch.is_apart_from(other, thread_width))
+}
+
+fn gap_at(place: Place, holes: [Disc]) -> Gap {
+  hazard = hazard_under(place.stitch(), holes) else hazard_to_thread(place.stitch(), holes)
+  Gap { at: place.at, hazard: hazard else :sharp_point }
+}
+
+// A point on a patch's edge, how far round that is, and the direction from there into the patch.
+data Place { at: Point, distance: F64, inward: Int }
 
 // A stitch is square to a short chord of the outline, so stitches fan out around a corner.
 fn place_at(outline: Polygon, distance: F64) -> Place {
   behind = outline.point_along(distance - pitch / 2.0)
   ahead = outline.point_along(distance + pitch / 2.0)
-  Place { at: outline.point_along(distance), inward: behind.degrees_to(ahead) + 90 }
+  Place { at: outline.point_along(distance), distance, inward: behind.degrees_to(ahead) + 90 }
 }
 
 // It runs from the patch out to the bear.
