@@ -41,7 +41,7 @@ fn explain(snag: Snag) -> Text {
     :over(:hole) => "A stitch would land in a hole. Cover its whole ring, or keep clear."
     :over(:sharp_point) => "The stitches would run into each other there. Trim off the sharp point."
     :thin_margin => "A hole is too near the edge. Cover the whole ring around it."
-    :crowded => "That's too near another new patch. Leave room for the stitches."
+    :crowded | :over(:thread) => "That's too near another new patch. Leave room for the stitches."
     :no_holes => "Slide it over some holes, and drag a white knob to turn it."
     :short_of_thread(count) => "You're {count.with_noun("stitch", "stitches")} short of thread. Trim this, or unpick a patch."
   }

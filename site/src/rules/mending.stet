@@ -47,6 +47,13 @@ pub type Mending {
   claim every patch in @patches {
     any hole in @holes { has_margin(patch.outline, hole) }
   }
+  // No two patches overlap or crowd each other, and their threads never touch.
+  claim every i, later in @patches {
+    every j in 0..i {
+      not @patches[j].outline.is_near(later.outline, elbow_room)
+        and seam.are_apart(later.stitches, @patches[j].stitches)
+    }
+  }
 
 // The hole, and the margin all round it, are inside every edge.
 spec fn has_margin(outline: Polygon, hole: Disc) -> Bool {
@@ -117,11 +124,11 @@ pub fn Mending.is_done(self) -> Bool {
 
 pub fn Mending.plan(self, scrap: Scrap) -> Plan {
   claim result.outline == scrap.outline()
-  claim result.seam == seam.route(result.outline, @holes)
+  claim result.seam == seam.route(result.outline, @holes, others: @stitches())
   claim (result.snag is none) == @allows(result.outline, result.seam)
 
   outline = scrap.outline()
-  routed = seam.route(outline, @holes)
+  routed = seam.route(outline, @holes, others: @stitches())
   Plan { outline, seam: routed, snag: @snag(outline, routed) }
 }
 

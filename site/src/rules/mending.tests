@@ -1,4 +1,4 @@
-import ./shapes { box, disc, laid }
+import ./shapes { box, disc, distance_between, laid }
 
 const left_hole = disc(-30, 600, 10)
 const right_hole = disc(30, 600, 10)
@@ -58,6 +58,17 @@ test "a patch keeps clear of the others' stitches" {
   expect mending.sew(laid(box(-54, 576, -6, 624)))
   expect mending.is_mended(left_hole) and not mending.is_mended(right_hole)
   expect mending.plan(laid(box(6, 576, 54, 624), id: 1)).snag == :crowded
+}
+
+test "a patch's stitches give way to those of a close neighbor" {
+  // The facing edges have stitches that are level with each other, and reach 6 toward each other.
+  gap = each(13..=20)
+  var mending = Mending([disc(-27, 600, 10), disc(27 + gap, 600, 10)], 100)
+  expect mending.sew(laid(box(-54, 573, 0, 627)))
+  expect mending.sew(laid(box(gap, 573, 54 + gap, 627), id: 1))
+  for left in mending.patches[0].stitches {
+    expect mending.patches[1].stitches.all(right => distance_between(left, right) > 6.0)
+  }
 }
 
 test "unpicking gives back the scrap and the thread" {

@@ -2,7 +2,7 @@
 // read, so a save that's been tampered with can't bring in a bad one.
 import json { Json }
 import ./bench { Bench }
-import ./geometry { Disc, Point }
+import ./geometry { Disc, Point, Segment }
 import ./mending { Mending, Patch }
 import ./polygon { Polygon }
 import ./scrap { Fabric, Scrap }
@@ -55,10 +55,12 @@ pub fn old_patches(repairs: [Repair], fresh_holes: [Disc]) -> List<Patch> {
 
   var patches = List<Patch>()
   for repair in repairs[max(repairs.size - visits_that_show, 0)..] {
+    var sewn = List<Segment>()
     for scrap in repair.sewn.filter_map(saved => saved.restored()) {
       outline = scrap.outline()
-      stitches = seam.route(outline, repair.holes).stitches
-        .filter(stitch => not fresh_holes.any(hole => stitch.touches(hole)))
+      routed = seam.route(outline, repair.holes, others: sewn).stitches
+      sewn.extend(routed)
+      stitches = routed.filter(stitch => not fresh_holes.any(hole => stitch.touches(hole)))
       patches.push(Patch { scrap, outline, stitches })
     }
   }

@@ -48,6 +48,15 @@ test "old patches keep their stitches, apart from any that fresh wear has broken
   expect worn[0].stitches == work.patches[0].stitches[1..]
 }
 
+test "a photo has the very stitches that were charged for, even where two patches are close" {
+  puzzle = story.puzzle(each(0..20))
+  var work = Mending(puzzle.holes, puzzle.spool)
+  for fitting in puzzle.answer { expect work.sew(fitting.trimmed) }
+  repair = Repair.of(work, puzzle)
+  expect old_patches([repair], []) == work.patches
+  expect work.patches.sum(patch => patch.stitches.size) == repair.thread_used
+}
+
 test "only the latest twelve visits' patches show" {
   expect old_patches(List.filled(20, Repair.of(bench_with(3).mending, dealt)), []).size == 36
 }

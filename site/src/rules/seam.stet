@@ -28,7 +28,7 @@ const furthest_from_mark = 8
 const widest_span = 26
 
 // At a sharp point, the stitches from its two sides would run into each other.
-pub type Hazard = eye | snout | joint | thin_air | hole | sharp_point
+pub type Hazard = eye | snout | joint | thin_air | hole | sharp_point | thread
 
 // A place that needs a stitch, and can't have one.
 pub data Gap { at: Point, hazard: Hazard }
@@ -61,6 +61,13 @@ spec fn follows_edge(stitches: [Segment], outline: Polygon, marks: [Place]) -> B
     and every i, later in stitches {
       every j in 0..i { later.is_apart_from(stitches[j], thread_width) }
     }
+}
+
+// No thread of one seam touches any of the other's.
+pub spec fn are_apart(stitches: [Segment], others: [Segment]) -> Bool {
+  every stitch in stitches {
+    every other in others { stitch.is_apart_from(other, thread_width) }
+  }
 }
 
 // It's a short stitch near the mark, with one end on the patch and the other beyond it.
@@ -111,8 +118,9 @@ fn marks_round(outline: Polygon) -> List<Place> {
   List.filled_by(count, i => place_at(outline, spacing * F64(i)))
 }
 
-pub fn route(outline: Polygon, holes: [Disc]) -> Seam {
-  claim are_safe(result.stitches, holes)
+// `others` are the stitches of the patches that have already been sewn.
+pub fn route(outline: Polygon, holes: [Disc], others: [Segment] = []) -> Seam {
+  claim are_safe(result.stitches, holes) and are_apart(result.stitches, others)
   claim result.stitches.size + result.gaps.size == stitches_needed(outline)
   claim if result.gaps.is_empty() { goes_round(result.stitches, outline) }
 
@@ -121,14 +129,15 @@ pub fn route(outline: Polygon, holes: [Disc]) -> Seam {
   var seam = Seam {}
   for i, place in marks {
     invariant seam.stitches.size + seam.gaps.size == i and are_safe(seam.stitches, holes)
+    invariant are_apart(seam.stitches, others)
     invariant if seam.gaps.is_empty() { follows_edge(seam.stitches, outline, marks) }
     invariant if seam.gaps.is_empty() and i == marks.size {
       are_neighbors(seam.stitches[i - 1], seam.stitches[0])
     }
 
-    match seam.next_stitch(outline, holes, place, stubs[i + 1..]) {
+    match seam.next_stitch(outline, holes, others, place, stubs[i + 1..]) {
       some(stitch) => seam.stitches.push(stitch)
-      none => seam.gaps.push(gap_at(place, holes))
+      none => seam.gaps.push(gap_at(place, holes, others))
     }
   }
 
@@ -141,11 +150,13 @@ fn Seam.next_stitch(
   self,
   outline: Polygon,
   holes: [Disc],
+  others: [Segment],
   wanted: Place,
   stubs: [Segment],
 ) -> Segment? {
   claim if result is some(stitch) {
     is_safe(stitch, holes)
+      and is_apart_from_all(stitch, others)
       and straddles(stitch, outline, wanted.at)
       and @can_take(stitch, stubs.is_empty())
   }
@@ -164,7 +175,8 @@ fn Seam.next_stitch(
         if inner <= max(deepest, shallow)
             and straddles(stitch, outline, wanted.at)
             and @can_take(stitch, stubs.is_empty())
-            and hazard_to_thread(stitch, holes) is none {
+            and is_apart_from_all(stitch, others)
+          and hazard_to_thread(stitch, holes) is none {
           return stitch
         }
       }
@@ -186,9 +198,11 @@ fn is_apart_from_all(stitch: Segment, others: [Segment]) -> Bool {
   others.all(other => stitch.is_apart_from(other, thread_width))
 }
 
-fn gap_at(place: Place, holes: [Disc]) -> Gap {
-  hazard = hazard_under(place.stitch(), holes) else hazard_to_thread(place.stitch(), holes)
-  Gap { at: place.at, hazard: hazard else :sharp_point }
+fn gap_at(place: Place, holes: [Disc], others: [Segment]) -> Gap {
+  stitch = place.stitch()
+  hazard = hazard_under(stitch, holes) else hazard_to_thread(stitch, holes)
+    else if is_apart_from_all(stitch, others) { Hazard.sharp_point } else { Hazard.thread }
+  Gap { at: place.at, hazard }
 }
 
 // A point on a patch's edge, how far round that is, and the direction from there into the patch.
