@@ -24,7 +24,8 @@ pub live cut: Cut? = cut_along(@blade)
 
 fn cut_along(line: Segment?) -> Cut? {
   if (try line).length() < shortest_blade { return none }
-  (try game.chosen_scrap).cut(try line, game.bench.mending.open_holes())
+  pieces = try (try game.chosen_scrap).cut(try line, game.bench.mending.open_holes())
+  if game.bench.has_cloth_for(pieces.kept) { pieces } else { none }
 }
 
 task put_away_when_idle {

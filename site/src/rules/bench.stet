@@ -9,10 +9,42 @@ const shifts: List<Point> = [3, 6, 10]
   .sorted_by(shift => shift.dot(shift))
 
 // The loose scraps are in order from the bottom of the pile to the top.
-pub type Bench { pub readonly mending: Mending, pub readonly loose: List<Scrap> }
+pub type Bench {
+  pub readonly mending: Mending,
+  pub readonly loose: List<Scrap>,
+  pub readonly dealt: List<Scrap>,
+}
+  // No scrap grows, or changes its fabric.
+  claim every scrap in @loose { comes_from(scrap, @dealt) }
+  claim every patch in @mending.patches { comes_from(patch.scrap, @dealt) }
+  // No scrap is lost or doubled.
+  claim every id: Int {
+    @loose.count(scrap => scrap.id == id) + @mending.patches.count(patch => patch.scrap.id == id)
+      == @dealt.count(scrap => scrap.id == id)
+  }
 
-pub fn Bench.new(take mending: Mending, take loose: List<Scrap>) -> Bench {
-  Bench { mending, loose }
+spec fn comes_from(scrap: Scrap, dealt: [Scrap]) -> Bool {
+  any original in dealt { scrap.is_cut_from(original) }
+}
+
+pub fn Bench.new(take mending: Mending, take dealt: List<Scrap>) -> Bench {
+  require mending.patches.is_empty()
+  claim result.mending == mending and result.loose == dealt and result.dealt == dealt
+
+  Bench { mending, loose: dealt, dealt }
+}
+
+// The holes, the spool and the scraps that were dealt never change during a visit.
+pub spec fn Bench.is_same_visit(self, other: Bench) -> Bool {
+  @dealt == other.dealt
+    and @mending.holes == other.mending.holes
+    and @mending.spool == other.mending.spool
+}
+
+pub fn Bench.has_cloth_for(self, scrap: Scrap) -> Bool {
+  claim result == comes_from(scrap, @dealt)
+
+  @dealt.any(original => scrap.is_cut_from(original))
 }
 
 pub fn Bench.scrap(self, id: Int) -> Scrap? { @loose.first_where(scrap => scrap.id == id) }
@@ -21,19 +53,29 @@ pub fn Bench.patch(self, id: Int) -> Patch? {
   @mending.patches.first_where(patch => patch.scrap.id == id)
 }
 
-// Puts a loose scrap on top of the pile, in place of its old self. One that's sewn on stays put.
+// Puts a loose scrap on top of the pile, in place of its old self. One that's sewn on stays put,
+// and one that wasn't cut from what was dealt is refused.
 pub fn Bench.lay(edit self, scrap: Scrap) {
+  claim @is_same_visit(old self) and @mending == old @mending
+
+  if not @has_cloth_for(scrap) { return }
   index = @loose.find_where(other => other.id == scrap.id) else return
   _ = @loose.remove(index)
   @loose.push(scrap)
 }
 
 pub fn Bench.sew(edit self, id: Int) {
+  claim @is_same_visit(old self)
+  claim identical(self, old self)
+    or any scrap in old @loose { scrap.id == id and @mending.patches.last()?.scrap == scrap }
+
   index = @loose.find_where(scrap => scrap.id == id and scrap.at is not none) else return
   if @mending.sew(@loose[index]) { _ = @loose.remove(index) }
 }
 
 pub fn Bench.unpick(edit self, id: Int) {
+  claim @is_same_visit(old self)
+
   if @mending.unpick(id) is some(scrap) { @loose.push(scrap) }
 }
 

@@ -32,6 +32,14 @@ test "a patch can't be moved" {
   expect bench.loose == [spare] and bench.patch(0)?.scrap == square
 }
 
+test "a scrap can be laid down smaller, but not larger or of another fabric" {
+  var bench = new_bench()
+  bench.lay(each(laid(box(-30, 570, 33, 630)), Scrap { ..square, fabric: :rose_felt }))
+  expect bench == new_bench()
+  bench.lay(laid(box(-30, 570, 25, 630)))
+  expect bench.scrap(0)?.shape == box(-30, 570, 25, 630)
+}
+
 test "a near miss settles into place, but a fit or a wide miss stays" {
   bench = new_bench()
   expect bench.settled(square.moved_to(Point(9, 600))).at == Point(6, 600)

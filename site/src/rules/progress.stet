@@ -38,6 +38,8 @@ pub fn hearts_for(thread_used: Int, dealt: Puzzle) -> Hearts {
 }
 
 pub fn Repair.of(work: Mending, dealt: Puzzle) -> Repair {
+  claim result.thread_used == work.patches.sum(patch => patch.stitches.size)
+
   Repair {
     holes: work.holes,
     sewn: work.patches.map(patch => SavedScrap.of(patch.scrap)),
@@ -75,14 +77,26 @@ pub fn SavedBench.of(work: Bench) -> SavedBench {
   }
 }
 
-// It's none unless it has just this puzzle's scraps. A patch that breaks a rule comes back loose.
+// It's none unless it has just this puzzle's scraps, whole or trimmed. A patch that breaks a rule
+// comes back loose.
 pub fn SavedBench.restored(self, dealt: Puzzle) -> Bench? {
+  claim if result is some(work) { is_for(work, dealt) }
+
   scraps = (@sewn + @loose).filter_map(saved => saved.restored())
   if scraps.map(it => it.id).sorted() != dealt.scraps.map(it => it.id) { return none }
 
-  var work = Bench(Mending(dealt.holes, dealt.spool), scraps)
+  var work = Bench(Mending(dealt.holes, dealt.spool), dealt.scraps)
+  if not scraps.all(scrap => work.has_cloth_for(scrap)) { return none }
+
+  for scrap in scraps { work.lay(scrap) }
   for saved in @sewn { work.sew(saved.id) }
   work
+}
+
+spec fn is_for(work: Bench, dealt: Puzzle) -> Bool {
+  work.dealt == dealt.scraps
+    and work.mending.holes == dealt.holes
+    and work.mending.spool == dealt.spool
 }
 
 fn SavedScrap.of(piece: Scrap) -> SavedScrap {

@@ -1,3 +1,4 @@
+import random
 import ./shapes { disc }
 import ./story
 
@@ -31,6 +32,36 @@ test "a save with a doubled or flattened scrap isn't used" {
   expect SavedBench { ..saved, loose: saved.loose + saved.sewn }.restored(dealt) is none
   flat = SavedScrap { ..saved.sewn[0], corners: [Point(0, 0), Point(90, 0), Point(200, 1)] }
   expect SavedBench { ..saved, sewn: [flat] }.restored(dealt) is none
+}
+
+test "a save can't swap a scrap for a larger one, another fabric or another of those dealt" {
+  saved = SavedBench.of(bench_with(0))
+  first = saved.loose[0]
+  swapped = each(
+    SavedScrap { ..first, corners: first.corners + [first.corners[0].minus(Point(3, 0))] },
+    SavedScrap { ..first, fabric: saved.loose[1].fabric },
+    SavedScrap { ..saved.loose[1], id: 0 },
+  )
+  expect saved.restored(dealt) is not none
+  expect SavedBench { ..saved, loose: [swapped] + saved.loose[1..] }.restored(dealt) is none
+}
+
+test "scraps that have been turned and cut many times come back from a save" (seed: u32) {
+  var rng = random.new(seed), work = bench_with(0)
+  for _ in 0..30 {
+    scrap = work.loose[rng.below(3)].turned(rng.below(360)).moved_to(Point(0, 600))
+
+    // The blade shaves the edge, as a player's does.
+    facing = rng.below(360)
+    from = (scrap.outline().corners().max_by(it => it.dot(Point.polar(1000, facing)))
+      else return).minus(Point.polar(rng.between(2, 15), facing))
+    to = from.plus(Point.polar(200, facing + 90))
+    kept = scrap.cut(Segment { from, to }, [])?.kept else scrap
+    work.lay(kept)
+    expect work.scrap(kept.id) == kept
+  }
+
+  expect SavedBench.of(work).restored(dealt) == work
 }
 
 test "par earns three hearts, and half of the fourteen spare stitches earn two" {

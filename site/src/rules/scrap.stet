@@ -6,6 +6,9 @@ import ./polygon { Polygon }
 // Anything smaller would be too fiddly to pick up.
 const least_area = 1500
 
+// A cut rounds its new corners to the grid, which can leave them just outside the old edge.
+const most_rounding = 2
+
 pub table Fabric | label: Str {
   red_gingham    | "red gingham"
   blue_gingham   | "blue gingham"
@@ -45,6 +48,16 @@ pub fn Scrap.outline(self) -> Polygon {
   origin = @origin()
   Polygon.around(@shape.corners().map(corner => corner.turned(@degrees).plus(origin)))
     else panic("only a sliver can be rounded flat")
+}
+
+// Whether this is the original, or a piece of it, wherever it lies and however it's turned.
+pub fn Scrap.is_cut_from(self, original: Scrap) -> Bool {
+  @id == original.id
+    and @fabric == original.fabric
+    and (@shape == original.shape or @shape.edges.all(edge => original.shape.touches(Disc {
+      center: edge.from,
+      radius: most_rounding,
+    })))
 }
 
 // Cuts right across the scrap, along the blade's line. The piece that's over more holes is kept, or

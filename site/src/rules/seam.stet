@@ -176,7 +176,7 @@ fn Seam.next_stitch(
             and straddles(stitch, outline, wanted.at)
             and @can_take(stitch, stubs.is_empty())
             and is_apart_from_all(stitch, others)
-          and hazard_to_thread(stitch, holes) is none {
+            and hazard_to_thread(stitch, holes) is none {
           return stitch
         }
       }
@@ -200,7 +200,8 @@ fn is_apart_from_all(stitch: Segment, others: [Segment]) -> Bool {
 
 fn gap_at(place: Place, holes: [Disc], others: [Segment]) -> Gap {
   stitch = place.stitch()
-  hazard = hazard_under(stitch, holes) else hazard_to_thread(stitch, holes)
+  hazard = hazard_under(stitch, holes)
+    else hazard_to_thread(stitch, holes)
     else if is_apart_from_all(stitch, others) { Hazard.sharp_point } else { Hazard.thread }
   Gap { at: place.at, hazard }
 }
