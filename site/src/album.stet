@@ -11,7 +11,10 @@ pub view Album(on.close) {
 
   live first = @page * photos_per_page
   live hearts = game.repairs.sum(repair => Int(repair.hearts))
-  live stitches = game.repairs.sum(repair => repair.thread_used)
+
+  // A count that no spool could hold comes from an edited save, and is left out.
+  live stitches =
+    game.repairs.map(repair => repair.thread_used).filter(count => 0 <= count < 10_000).sum()
 
   action begin_again() {
     skip if running

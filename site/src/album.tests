@@ -20,6 +20,14 @@ test "the album has each visit's year, thread and hearts, and adds them up" {
   expect text_of(tab, "#totals") == "145 stitches, and 3 of 6 hearts"
 }
 
+test "the album still opens if an edited save has more stitches than can be added up" {
+  tab = open_game()
+  repair = `{"holes":[],"sewn":[],"thread_used":9000000000000000000,"hearts":1}`
+  tab.store(:local, "progress", `{"repairs":[` + repair + "," + repair + "]}")
+  tab.click("Album")
+  expect text_of(tab, "#totals") == "0 stitches, and 2 of 6 hearts"
+}
+
 test "a long album has pages" {
   tab = open_visit(9)
   tab.click("Album")

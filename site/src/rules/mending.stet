@@ -65,10 +65,24 @@ spec fn has_margin(outline: Polygon, hole: Disc) -> Bool {
 }
 
 spec fn does_no_harm(outline: Polygon, holes: [Disc]) -> Bool {
+  spares_him(outline)
+    and (every hole in holes { has_margin(outline, hole) or not outline.touches(hole) })
+}
+
+pub spec fn spares_him(outline: Polygon) -> Bool {
   (every eye in bear.eyes { not outline.touches(eye) })
     and not outline.touches(bear.snout)
     and (every joint in bear.joints { not outline.meets(joint) })
-    and (every hole in holes { has_margin(outline, hole) or not outline.touches(hole) })
+}
+
+// The part of him that a patch here would hide or stiffen.
+pub fn part_under(outline: Polygon) -> Hazard? {
+  claim (result is none) == spares_him(outline)
+
+  if bear.eyes.any(eye => outline.touches(eye)) { return :eye }
+  if outline.touches(bear.snout) { return :snout }
+  if bear.joints.any(joint => outline.meets(joint)) { return :joint }
+  none
 }
 
 pub fn mends(outline: Polygon, hole: Disc) -> Bool {
@@ -125,6 +139,7 @@ pub fn Mending.is_done(self) -> Bool {
 pub fn Mending.plan(self, scrap: Scrap) -> Plan {
   claim result.outline == scrap.outline()
   claim result.seam == seam.route(result.outline, @holes, others: @stitches())
+  claim every patch in @patches { seam.are_apart(result.seam.stitches, patch.stitches) }
   claim (result.snag is none) == @allows(result.outline, result.seam)
 
   outline = scrap.outline()
@@ -144,9 +159,7 @@ spec fn Mending.allows(self, outline: Polygon, routed: Seam) -> Bool {
 fn Mending.snag(self, outline: Polygon, routed: Seam) -> Snag? {
   claim (result is none) == @allows(outline, routed)
 
-  if bear.eyes.any(eye => outline.touches(eye)) { return :over(:eye) }
-  if outline.touches(bear.snout) { return :over(:snout) }
-  if bear.joints.any(joint => outline.meets(joint)) { return :over(:joint) }
+  if part_under(outline) is some(part) { return :over(part) }
   if @patches.any(patch => patch.outline.is_near(outline, elbow_room)) { return :crowded }
   if routed.gaps.first() is some(gap) { return :over(gap.hazard) }
   if @holes.any(hole => outline.touches(hole) and not mends(outline, hole)) { return :thin_margin }
@@ -206,6 +219,10 @@ pub fn Mending.needlework(self, pending: Size = 0) -> Needlework {
 
 fn Mending.stitches(self) -> List<Segment> {
   claim result == @patches.flat_map(patch => patch.stitches)
+  claim every patch in @patches {
+    every stitch in patch.stitches { result.has(stitch) }
+  }
+
   claim result.size == @patches.sum(patch => patch.stitches.size)
   claim seam.are_safe(result, @holes)
 

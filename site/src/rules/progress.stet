@@ -1,6 +1,7 @@
 // What's saved between sessions. It holds no stitches: they're routed again by the rules when it's
 // read, so a save that's been tampered with can't bring in a bad one.
 import json { Json }
+import ./bear
 import ./bench { Bench }
 import ./geometry { Disc, Point, Segment }
 import ./mending { Mending, Patch }
@@ -49,21 +50,23 @@ pub fn Repair.of(work: Mending, dealt: Puzzle) -> Repair {
 }
 
 // The patches that he's wearing after these repairs, from the oldest to the newest. A stitch is
-// left out if a fresh hole has worn through it.
+// left out if a fresh hole has worn through it, and so is a patch that could never have been sewn
+// where the save has it.
 pub fn old_patches(repairs: [Repair], fresh_holes: [Disc]) -> List<Patch> {
-  claim every patch in result {
-    every stitch in patch.stitches { not fresh_holes.any(hole => stitch.touches(hole)) }
-  }
+  claim every patch in result { seam.are_safe(patch.stitches, fresh_holes) }
+  claim every patch in result { mending.spares_him(patch.outline) }
+  claim every patch in result { patch.outline == patch.scrap.outline() }
 
   var patches = List<Patch>()
   for repair in repairs[max(repairs.size - visits_that_show, 0)..] {
     var sewn = List<Segment>()
     for scrap in repair.sewn.filter_map(saved => saved.restored()) {
       outline = scrap.outline()
+      if mending.part_under(outline) is not none or not bear.is_cloth(outline.center()) { continue }
+
       routed = seam.route(outline, repair.holes, others: sewn).stitches
       sewn.extend(routed)
-      stitches = routed.filter(stitch => not fresh_holes.any(hole => stitch.touches(hole)))
-      patches.push(Patch { scrap, outline, stitches })
+      patches.push(Patch { scrap, outline, stitches: seam.survivors(routed, fresh_holes) })
     }
   }
 

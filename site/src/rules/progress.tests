@@ -1,5 +1,5 @@
 import random
-import ./shapes { disc }
+import ./shapes { box, disc, laid }
 import ./story
 
 const dealt = story.puzzle(1)
@@ -77,6 +77,33 @@ test "old patches keep their stitches, apart from any that fresh wear has broken
   broken = work.patches[0].stitches[0].middle()
   worn = old_patches(repairs, [disc(broken.x, broken.y, 3)])
   expect worn[0].stitches == work.patches[0].stitches[1..]
+}
+
+test "an old stitch goes if a fresh hole touches its thread, though not its line" {
+  repairs = [repair_with(box(-45, 550, 45, 640))]
+
+  // The second stitch ends at (-27, 544).
+  expect old_patches(repairs, [disc(-27, 530, 10)])[0].stitches.size == 20
+  expect old_patches(repairs, [disc(-27, 531, 10)])[0].stitches.size == 19
+}
+
+fn repair_with(shape: Polygon) -> Repair {
+  Repair { holes: [], sewn: [SavedScrap.of(laid(shape))], thread_used: 20, hearts: 1 }
+}
+
+test "an edited save can't put an old patch over his eyes, his nose or a joint, or in the air" {
+  shape = each(
+    box(-110, 170, 110, 231),
+    box(-30, 250, 30, 320),
+    box(-60, 560, 260, 640),
+    box(300, 150, 400, 250),
+  )
+  expect old_patches([repair_with(shape)], []).is_empty()
+}
+
+test "nothing that a save can hold makes the rules panic" (saved: Progress) {
+  _ = old_patches(saved.repairs, dealt.holes)
+  _ = saved.bench?.restored(dealt)
 }
 
 test "a photo has the very stitches that were charged for, even where two patches are close" {

@@ -103,6 +103,14 @@ fn hazard_within(line: Segment, holes: [Disc], gap: Radius, joint_gap: Radius) -
   none
 }
 
+// The stitches that are left once these holes have worn through any that they touch.
+pub fn survivors(stitches: [Segment], holes: [Disc]) -> List<Segment> {
+  claim result == stitches.filter(stitch => is_safe(stitch, holes))
+  claim are_safe(result, holes)
+
+  stitches.filter(stitch => hazard_to_thread(stitch, holes) is none)
+}
+
 pub fn stitches_needed(outline: Polygon) -> Int {
   claim result >= 3
 
