@@ -5,7 +5,7 @@ import ./layout { Layout }
 import ./rules/geometry { Point }
 import ./rules/mending { Mending }
 import ./rules/polygon { Polygon }
-import ./rules/progress { Progress, Repair }
+import ./rules/progress { Progress, Repair, SavedBench }
 import ./rules/story
 
 pub fn open_game() -> BrowserTab {
@@ -15,7 +15,7 @@ pub fn open_game() -> BrowserTab {
 }
 
 // Opens the game with each earlier visit mended as its answer does.
-pub fn open_visit(visit: Size) -> BrowserTab {
+pub fn open_visit(visit: Size, bench: SavedBench? = none) -> BrowserTab {
   repairs = List.filled_by(visit, earlier => {
     dealt = story.puzzle(earlier)
     var work = Mending(dealt.holes, dealt.spool)
@@ -24,7 +24,7 @@ pub fn open_visit(visit: Size) -> BrowserTab {
   })
 
   tab = open_blank_tab()
-  tab.store(:local, "progress", json.encode(Progress { repairs }))
+  tab.store(:local, "progress", json.encode(Progress { repairs, bench }))
   tab.visit("/")
   wait(100ms)
   tab
@@ -98,7 +98,9 @@ pub fn count_stitches(tab: BrowserTab, outline: Polygon) -> Int {
 
   var count = 0
   for i, is_thread in samples {
-    if is_thread and not samples[(i + 1) % samples.size] { count += 1 }
+    // At a corner, the walk can step off a stitch and straight back onto it.
+    (next, after) = (samples[(i + 1) % samples.size], samples[(i + 2) % samples.size])
+    if is_thread and not next and not after { count += 1 }
   }
 
   count

@@ -108,6 +108,11 @@ pub fn draw_old_patch(pen: Pen, patch: Patch) {
 }
 
 pub fn draw_stitches(pen: Pen, stitches: [Segment]) {
+  // It paints these stitches, and no wider than the rules allow for.
+  claim before paths.lines(_, segments, _, width, _) {
+    segments == stitches and width <= F64(seam.thread_width)
+  }
+
   paths.lines(pen, stitches, "rgb(46 24 10 / 0.8)", F64(seam.thread_width))
   paths.lines(pen, stitches, thread, 3.6)
 }
