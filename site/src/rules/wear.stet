@@ -90,6 +90,9 @@ fn find_fitting(
     shape = rough_shape(edit rng, holes, excess)
     rough = Scrap { id, fabric, shape, at: shape.center() }
     fitting = trim(rough, holes, if excess == 0 { 0 } else { cuts_per_scrap })
+
+    // Most tries end here, which saves routing their stitches.
+    if mending.part_under(fitting.trimmed.outline()) is not none { continue }
     if sewn(others + [fitting]) is not none { return fitting }
   }
 
