@@ -1,4 +1,4 @@
-import ./rules/shapes { box, disc, laid }
+import ./rules/shapes { box, disc, laid, outline_of }
 
 const square = laid(box(-30, 570, 30, 630))
 
@@ -12,6 +12,14 @@ test "a fit counts only the holes under the scrap" {
 test "a shortage says how much thread is missing" {
   work = two_holes(11)
   expect on_plan(work.plan(square), work).text.starts_with("You're 3 stitches short of thread.")
+}
+
+test "a point that's too sharp to sew round is refused until it's trimmed off" {
+  work = Mending([disc(0, 760, 2)], 100)
+  spike = laid(outline_of([0, 400, 20, 800, -20, 800]))
+  expect on_plan(work.plan(spike), work).text.ends_with("Trim off the sharp point.")
+  blunt = laid(outline_of([-10, 600, 10, 600, 20, 800, -20, 800]))
+  expect on_plan(work.plan(blunt), work).tone == :good
 }
 
 expect on_progress(two_holes(9), 0).text.starts_with("You're out of scraps.")

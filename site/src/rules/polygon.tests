@@ -1,4 +1,7 @@
-import ./shapes { box, disc, segment }
+import ./shapes { box, disc, distance_between, segment }
+
+type Small = Int where -15 <= it <= 15
+type SmallRadius = Int where 0 <= it <= 12
 
 test "a polygon is measured" {
   shape = box(10, 20, 50, 50)
@@ -65,4 +68,51 @@ test "a cut leaves what's on the right of the blade" {
   expect shape.right_of(segment(5, 10, 0, 10)) == box(0, 0, 40, 10)
   expect shape.right_of(segment(0, -5, 5, -5)) == shape
   expect shape.right_of(segment(0, 40, 5, 40)) is none
+}
+
+fn hull_of(pairs: [(Small, Small)]) -> Polygon? {
+  Polygon.around(pairs.map(((x, y)) => Point(x, y)))
+}
+
+// A ray to the right crosses the outline an odd number of times. This doesn't rely on convexity.
+fn is_enclosed(shape: Polygon, point: Point) -> Bool {
+  crossings = shape.edges.count(edge => {
+    (a, b) = (edge.from, edge.to)
+    (a.y > point.y) != (b.y > point.y)
+      and F64(point.x - a.x) < F64(b.x - a.x) * F64(point.y - a.y) / F64(b.y - a.y)
+  })
+
+  crossings % 2 == 1
+}
+
+fn distance_to_edge(shape: Polygon, line: Segment) -> F64 {
+  var nearest = F64.infinity()
+  for edge in shape.edges { nearest = min(nearest, distance_between(edge, line)) }
+  nearest
+}
+
+fn distance_to_cloth(shape: Polygon, line: Segment) -> F64 {
+  if is_enclosed(shape, line.from) { 0.0 } else { distance_to_edge(shape, line) }
+}
+
+// The claims are worded with these four, so a slip in one would change a rule and its claim alike.
+test "covering, touching, meeting and nearness agree with measured distances" (
+  first: [(Small, Small); 5],
+  second: [(Small, Small); 4],
+  radius: SmallRadius,
+) {
+  shape = hull_of(first) else return
+  other = hull_of(second) else return
+  for edge in other.edges {
+    (round, dot) = (Disc { center: edge.from, radius }, Segment { ..edge, to: edge.from })
+    expect shape.touches(round) == (distance_to_cloth(shape, dot) < F64(radius) + 1e-9)
+    expect shape.meets(edge) == (distance_to_cloth(shape, edge) < 1e-9)
+    expect shape.covers(round)
+      == (distance_to_cloth(shape, dot) < 1e-9
+        and distance_to_edge(shape, dot) > F64(radius) - 1e-9)
+  }
+
+  is_near = other.edges.any(edge => distance_to_cloth(shape, edge) < F64(radius) + 1e-9)
+    or is_enclosed(other, shape.edges[0].from)
+  expect shape.is_near(other, radius) == is_near
 }

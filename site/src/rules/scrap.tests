@@ -9,6 +9,14 @@ test "a scrap turns about its center" {
   expect strip.moved_to(Point(0, 0)).outline() == box(-100, -30, 100, 30)
 }
 
+test "however it's turned, a scrap keeps its size and stays where it's put" {
+  outline = strip.turned(each(0..360)).outline()
+  lengths = outline.edges.map(edge => edge.length())
+  expect lengths.count(it => it.is_near(200.0, 1.5)) == 2
+  expect lengths.count(it => it.is_near(60.0, 1.5)) == 2
+  expect outline.corners().all(corner => corner.distance_to(Point(100, 530)).is_near(104.4, 1.5))
+}
+
 test "a cut keeps the larger piece where it lay, whichever way the blade goes" {
   blade = each(segment(150, 400, 150, 600), segment(150, 600, 150, 400))
   cut = strip.cut(blade, []) else panic("the blade missed")
