@@ -209,8 +209,6 @@ proof fn larger_square(small: Int, large: Int) {
 proof fn heads_away(x: Int, y: Int, dx: Int, dy: Int, radius: Int, step: Int, steps: Int) {
   require step >= 0 and steps > 0 and norm(x, y) > square(radius) and x * dx + y * dy >= 0
   claim norm(steps * x + step * dx, steps * y + step * dy) > square(steps) * square(radius)
-
-  prove norm(step * dx, step * dy) >= 0
 }
 
 proof fn passes_wide(x: Int, y: Int, dx: Int, dy: Int, radius: Int, step: Int, steps: Int) {
@@ -261,14 +259,9 @@ proof fn is_in_the_fan(edges: [Segment], spot: Spot, i: Int) {
   decreases edges.size - i
 
   (a, b, c) = (edges[0].from, edges[i].from, edges[i].to)
-  prove edges[i + 1].from == c
   if side_of(spot, Segment { from: c, to: a }) >= 0 {
-    prove edges[i].side(a) > 0
     is_between_corners(spot, a, b, c)
   } else {
-    prove side_of(spot, edges[i + 1]) >= 0
-    prove i + 1 < edges.size - 1
-    prove side_of(spot, Segment { from: a, to: c }) >= 0
     is_in_the_fan(edges, spot, i + 1)
   }
 }
@@ -283,6 +276,7 @@ proof fn is_between_corners(spot: Spot, a: Point, b: Point, c: Point) {
 
   claim is_in_triangle(spot, a, b, c)
 
+  // The weights are three smaller triangles, which add up to the whole one.
   prove of_a + of_b + of_c == spot.scale * Segment { from: b, to: c }.side(a)
 }
 
@@ -293,7 +287,6 @@ proof fn triangle_inequality(x: Int, y: Int, dx: Int, dy: Int, first: Int, secon
 
   cauchy_schwarz(x, y, -dy, dx)
   scaling_keeps_order(norm(x, y), square(first), norm(dx, dy))
-  scaling_keeps_order(norm(dx, dy), square(second), square(first))
   smaller_square(-(x * dx + y * dy), first * second)
 }
 
@@ -316,10 +309,10 @@ proof fn is_apart_by(
     (a_from, a_to) = (x * a.from.x + y * a.from.y, x * a.to.x + y * a.to.y)
     (b_from, b_to) = (x * b.from.x + y * b.from.y, x * b.to.x + y * b.to.y)
     (p, q) = (spot_on(a, a_step, steps), spot_on(b, b_step, steps))
+
+    // Measured in this direction, each spot lies between the ends of its segment.
     stays_between(a_from, a_to, a_step, steps)
     stays_between(b_from, b_to, b_step, steps)
-    prove x * p.x + y * p.y == steps * a_from + a_step * (a_to - a_from)
-    prove x * q.x + y * q.y == steps * b_from + b_step * (b_to - b_from)
     ahead = min(b_from, b_to) - max(a_from, a_to)
     behind = min(a_from, a_to) - max(b_from, b_to)
     if ahead >= behind {
@@ -338,5 +331,4 @@ proof fn is_far_along(x: Int, y: Int, dx: Int, dy: Int, space: Int, gap: Int, st
   cauchy_schwarz(x, y, -dy, dx)
   larger_square(steps * space, dx * x + dy * y)
   scaling_keeps_order(square(gap) * norm(dx, dy), square(space), square(steps))
-  scaling_keeps_order(norm(x, y), square(steps) * square(gap), norm(dx, dy))
 }

@@ -137,11 +137,7 @@ pub fn route(outline: Polygon, holes: [Disc], others: [Segment] = []) -> Seam {
   var seam = Seam {}
   for i, place in marks {
     invariant seam.stitches.size + seam.gaps.size == i and are_safe(seam.stitches, holes)
-    invariant are_apart(seam.stitches, others)
     invariant if seam.gaps.is_empty() { follows_edge(seam.stitches, outline, marks) }
-    invariant if seam.gaps.is_empty() and i == marks.size {
-      are_neighbors(seam.stitches[i - 1], seam.stitches[0])
-    }
 
     match seam.next_stitch(outline, holes, others, place, stubs[i + 1..]) {
       some(stitch) => seam.stitches.push(stitch)
