@@ -1,5 +1,5 @@
 import random
-import ./shapes { box, disc, laid }
+import ./shapes { box, disc, laid, outline_of }
 import ./story
 
 const dealt = story.puzzle(1)
@@ -18,6 +18,32 @@ test "a bench comes back from its JSON just as it was" {
   work = bench_with(each(0..=3))
   text = json.encode(Progress { bench: SavedBench.of(work) })
   expect json.decode<Progress>(text).bench?.restored(dealt) == work
+}
+
+// Two close patches, of which the first has been unpicked and sewn again. So it's now the later
+// one, though it was the other's stitches that gave way.
+fn resewn(puzzle: Puzzle) -> Bench {
+  first = outline_of([-84, 505, -61, 458, -12, 479, 13, 497, 56, 761, -70, 785])
+  second = outline_of([-28, 438, 129, 400, 145, 461, 94, 522, 93, 522, -4, 505])
+  var work = Bench(Mending(puzzle.holes, puzzle.spool), puzzle.scraps)
+  work.lay(Scrap { ..puzzle.scraps[0], shape: first, at: Point(-34, 625), degrees: 163 })
+  work.lay(Scrap { ..puzzle.scraps[1], shape: second, at: Point(63, 466), degrees: 359 })
+  for id in [0, 1] { work.sew(id) }
+  work.unpick(0)
+  work.sew(0)
+  expect work.mending.patches.size == 2
+  work
+}
+
+test "a patch that was sewn again beside another is still sewn on when the save is read" {
+  puzzle = story.puzzle(6)
+  expect SavedBench.of(resewn(puzzle)).restored(puzzle)?.mending.patches.size == 2
+}
+
+test "a patch that was sewn again beside another has all of its stitches in the photo" {
+  puzzle = story.puzzle(6)
+  repair = Repair.of(resewn(puzzle).mending, puzzle)
+  expect old_patches([repair], []).sum(patch => patch.stitches.size) == repair.thread_used
 }
 
 test "a saved patch that's been moved onto his eye comes back loose" {
