@@ -46,6 +46,41 @@ test "a patch that was sewn again beside another has all of its stitches in the 
   expect old_patches([repair], []).sum(patch => patch.stitches.size) == repair.thread_used
 }
 
+// In this visit's answer, two patches are so close that one's stitches give way to the other's.
+const crowded = story.puzzle(7)
+
+type CrowdedId = Int where 0 <= it <= 3
+type Shift = Int where -2 <= it <= 2
+type Move = unpick(CrowdedId) | sew(CrowdedId) | sew_again(CrowdedId, x: Shift, y: Shift)
+
+test "after any run of moves, a save and a photo have the very stitches that were sewn" (
+  moves: [Move; 6],
+) {
+  var work = Bench(Mending(crowded.holes, crowded.spool), crowded.scraps)
+  for fitting in crowded.answer {
+    work.lay(fitting.trimmed)
+    work.sew(fitting.trimmed.id)
+  }
+
+  for move in moves {
+    match move {
+      :unpick(id) => work.unpick(id)
+      :sew(id) => work.sew(id)
+      :sew_again(id, x, y) => {
+        scrap = crowded.answer[id].trimmed
+        work.unpick(id)
+        work.lay(scrap.moved_to(scrap.at?.plus(Point(x, y))))
+        work.sew(id)
+      }
+    }
+  }
+
+  saved = Progress { repairs: [Repair.of(work.mending, crowded)], bench: SavedBench.of(work) }
+  read_back = json.decode<Progress>(json.encode(saved))
+  expect read_back.bench?.restored(crowded) == work
+  expect old_patches(read_back.repairs, []) == work.mending.patches
+}
+
 test "a saved patch that's been moved onto his eye comes back loose" {
   var saved = SavedBench.of(bench_with(1))
   saved.sewn[0].at = Point(70, 212)
