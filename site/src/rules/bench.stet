@@ -1,5 +1,5 @@
 // The work in hand: the bear's mending, and the scraps that aren't yet part of it.
-import ./geometry { Point }
+import ./geometry { Point, Segment }
 import ./mending { Mending, Patch }
 import ./scrap { Scrap }
 
@@ -64,13 +64,13 @@ pub fn Bench.lay(edit self, scrap: Scrap) {
   @loose.push(scrap)
 }
 
-pub fn Bench.sew(edit self, id: Int) {
+pub fn Bench.sew(edit self, id: Int, saved: [Segment] = []) {
   claim @is_same_visit(old self)
   claim identical(self, old self)
     or any scrap in old @loose { scrap.id == id and @mending.patches.last()?.scrap == scrap }
 
   index = @loose.find_where(scrap => scrap.id == id and scrap.at is not none) else return
-  if @mending.sew(@loose[index]) { _ = @loose.remove(index) }
+  if @mending.sew(@loose[index], saved: saved) { _ = @loose.remove(index) }
 }
 
 pub fn Bench.unpick(edit self, id: Int) {

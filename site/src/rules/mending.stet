@@ -136,14 +136,15 @@ pub fn Mending.is_done(self) -> Bool {
   @holes.all(hole => @is_mended(hole))
 }
 
-pub fn Mending.plan(self, scrap: Scrap) -> Plan {
+// `saved` are the stitches that a save has for the scrap.
+pub fn Mending.plan(self, scrap: Scrap, saved: [Segment] = []) -> Plan {
   claim result.outline == scrap.outline()
-  claim result.seam == seam.route(result.outline, @holes, others: @stitches())
+  claim result.seam == seam.route(result.outline, @holes, others: @stitches(), saved: saved)
   claim every patch in @patches { seam.are_apart(result.seam.stitches, patch.stitches) }
   claim (result.snag is none) == @allows(result.outline, result.seam)
 
   outline = scrap.outline()
-  routed = seam.route(outline, @holes, others: @stitches())
+  routed = seam.route(outline, @holes, others: @stitches(), saved: saved)
   Plan { outline, seam: routed, snag: @snag(outline, routed) }
 }
 
@@ -170,8 +171,8 @@ fn Mending.snag(self, outline: Polygon, routed: Seam) -> Snag? {
 }
 
 // Returns false, and changes nothing, if there's a snag.
-pub fn Mending.sew(edit self, scrap: Scrap) -> Bool {
-  spec planned = (old self).plan(scrap)
+pub fn Mending.sew(edit self, scrap: Scrap, saved: [Segment] = []) -> Bool {
+  spec planned = (old self).plan(scrap, saved: saved)
   claim result == (planned.snag is none)
   claim @holes == old @holes and @spool == old @spool
   claim if result {
@@ -181,7 +182,7 @@ pub fn Mending.sew(edit self, scrap: Scrap) -> Bool {
     identical(self, old self)
   }
 
-  plan = @plan(scrap)
+  plan = @plan(scrap, saved: saved)
   if plan.snag is not none { return false }
 
   @patches.push(Patch { scrap, outline: plan.outline, stitches: plan.seam.stitches })

@@ -1,9 +1,9 @@
-// What's saved between sessions. It holds no stitches: they're routed again by the rules when it's
-// read, so a save that's been tampered with can't bring in a bad one.
+// What's saved between sessions. Its stitches are put to the rules when it's read, and routed
+// afresh if they fail, so a save that's been tampered with can't bring in a bad one.
 import json { Json }
 import ./bear
 import ./bench { Bench }
-import ./geometry { Disc, Point, Segment }
+import ./geometry { Coordinate, Disc, Point, Segment }
 import ./mending { Mending, Patch }
 import ./polygon { Polygon }
 import ./scrap { Fabric, Scrap }
@@ -19,7 +19,17 @@ type MatPoint = Point where it.x.abs() <= 1500 and it.y.abs() <= 1500
 
 pub type Hearts = Int where 1 <= it <= 3
 
-pub data SavedScrap { id: u8, fabric: Fabric, corners: List<MatPoint>, at: MatPoint?, degrees: u16 }
+pub data SavedScrap {
+  id: u8,
+  fabric: Fabric,
+  corners: List<MatPoint>,
+  at: MatPoint?,
+  degrees: u16,
+  // Each is the x and y of one end and then of the other, which takes a third of a Segment's JSON.
+  // A loose scrap has none, and nor does a patch from before stitches were saved.
+  stitches: List<[Coordinate; 4]> = [],
+}
+
 pub data SavedBench { sewn: List<SavedScrap>, loose: List<SavedScrap> }
 
 // A visit that's over.
@@ -43,7 +53,7 @@ pub fn Repair.of(work: Mending, dealt: Puzzle) -> Repair {
 
   Repair {
     holes: work.holes,
-    sewn: work.patches.map(patch => SavedScrap.of(patch.scrap)),
+    sewn: work.patches.map(SavedScrap.of_patch),
     thread_used: work.thread_used(),
     hearts: hearts_for(work.thread_used(), dealt),
   }
@@ -60,11 +70,12 @@ pub fn old_patches(repairs: [Repair], fresh_holes: [Disc]) -> List<Patch> {
   var patches = List<Patch>()
   for repair in repairs[max(repairs.size - visits_that_show, 0)..] {
     var sewn = List<Segment>()
-    for scrap in repair.sewn.filter_map(saved => saved.restored()) {
+    for saved in repair.sewn {
+      scrap = saved.restored() else continue
       outline = scrap.outline()
       if mending.part_under(outline) is not none or not bear.is_cloth(outline.center()) { continue }
 
-      routed = seam.route(outline, repair.holes, others: sewn).stitches
+      routed = seam.route(outline, repair.holes, others: sewn, saved: saved.seam()).stitches
       sewn.extend(routed)
       patches.push(Patch { scrap, outline, stitches: seam.survivors(routed, fresh_holes) })
     }
@@ -75,7 +86,7 @@ pub fn old_patches(repairs: [Repair], fresh_holes: [Disc]) -> List<Patch> {
 
 pub fn SavedBench.of(work: Bench) -> SavedBench {
   SavedBench {
-    sewn: work.mending.patches.map(patch => SavedScrap.of(patch.scrap)),
+    sewn: work.mending.patches.map(SavedScrap.of_patch),
     loose: work.loose.map(SavedScrap.of),
   }
 }
@@ -92,7 +103,7 @@ pub fn SavedBench.restored(self, dealt: Puzzle) -> Bench? {
   if not scraps.all(scrap => work.has_cloth_for(scrap)) { return none }
 
   for scrap in scraps { work.lay(scrap) }
-  for saved in @sewn { work.sew(saved.id) }
+  for saved in @sewn { work.sew(saved.id, saved: saved.seam()) }
   work
 }
 
@@ -110,6 +121,15 @@ fn SavedScrap.of(piece: Scrap) -> SavedScrap {
     at: piece.at.map(center => MatPoint(center)),
     degrees: u16(piece.degrees),
   }
+}
+
+fn SavedScrap.of_patch(patch: Patch) -> SavedScrap {
+  stitches = patch.stitches.map(it => [it.from.x, it.from.y, it.to.x, it.to.y])
+  SavedScrap { ..SavedScrap.of(patch.scrap), stitches }
+}
+
+fn SavedScrap.seam(self) -> List<Segment> {
+  @stitches.map(ends => Segment { from: Point(ends[0], ends[1]), to: Point(ends[2], ends[3]) })
 }
 
 fn SavedScrap.restored(self) -> Scrap? {

@@ -81,6 +81,24 @@ test "after any run of moves, a save and a photo have the very stitches that wer
   expect old_patches(read_back.repairs, []) == work.mending.patches
 }
 
+test "a patch whose saved stitches are missing, or break a rule, is given fresh ones" {
+  work = bench_with(3)
+  var saved = SavedBench.of(work)
+  stitches = saved.sewn[0].stitches
+  hole = dealt.holes[0].center
+  saved.sewn[0].stitches = each(
+    [],
+    stitches[1..],
+    [stitches[1]] + stitches[1..],
+    [[hole.x, hole.y, hole.x + 9, hole.y]] + stitches[1..],
+    [[-10_000, -10_000, 10_000, 10_000]] + stitches[1..],
+  )
+  expect saved.restored(dealt) == work
+
+  repair = Repair { ..Repair.of(work.mending, dealt), sewn: saved.sewn }
+  expect old_patches([repair], []) == work.mending.patches
+}
+
 test "a saved patch that's been moved onto his eye comes back loose" {
   var saved = SavedBench.of(bench_with(1))
   saved.sewn[0].at = Point(70, 212)

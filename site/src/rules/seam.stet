@@ -70,6 +70,10 @@ pub spec fn are_apart(stitches: [Segment], others: [Segment]) -> Bool {
   }
 }
 
+spec fn is_sound(stitches: [Segment], outline: Polygon, holes: [Disc], others: [Segment]) -> Bool {
+  goes_round(stitches, outline) and are_safe(stitches, holes) and are_apart(stitches, others)
+}
+
 // It's a short stitch near the mark, with one end on the patch and the other beyond it.
 fn straddles(stitch: Segment, outline: Polygon, near: Point) -> Bool {
   outline.contains(stitch.from)
@@ -126,11 +130,21 @@ fn marks_round(outline: Polygon) -> List<Place> {
   List.filled_by(count, i => place_at(outline, spacing * F64(i)))
 }
 
-// `others` are the stitches of the patches that have already been sewn.
-pub fn route(outline: Polygon, holes: [Disc], others: [Segment] = []) -> Seam {
+// `others` are the stitches of the patches that have already been sewn. `saved` are those that this
+// patch had before, which are kept if they break no rule. They may have given way to a neighbor
+// that has since been unpicked, so routing them afresh could give other stitches, or a gap.
+pub fn route(
+  outline: Polygon,
+  holes: [Disc],
+  others: [Segment] = [],
+  saved: [Segment] = [],
+) -> Seam {
   claim are_safe(result.stitches, holes) and are_apart(result.stitches, others)
   claim result.stitches.size + result.gaps.size == stitches_needed(outline)
   claim if result.gaps.is_empty() { goes_round(result.stitches, outline) }
+  claim if is_sound(saved, outline, holes, others) { result == Seam { stitches: saved } }
+
+  if can_keep(saved, outline, holes, others) { return Seam { stitches: saved } }
 
   marks = marks_round(outline)
   stubs = marks.map(place => place.stitch(inner: shallow))
@@ -146,6 +160,24 @@ pub fn route(outline: Polygon, holes: [Disc], others: [Segment] = []) -> Seam {
   }
 
   seam
+}
+
+fn can_keep(stitches: [Segment], outline: Polygon, holes: [Disc], others: [Segment]) -> Bool {
+  claim result == is_sound(stitches, outline, holes, others)
+
+  if stitches.size != stitches_needed(outline) { return false }
+
+  marks = marks_round(outline)
+  for i, stitch in stitches {
+    if not straddles(stitch, outline, marks[i].at)
+        or (i > 0 and not are_neighbors(stitches[i - 1], stitch))
+        or not is_apart_from_all(stitch, stitches[..i]) {
+      return false
+    }
+  }
+
+  are_neighbors(stitches[stitches.size - 1], stitches[0])
+    and stitches.all(it => hazard_to_thread(it, holes) is none and is_apart_from_all(it, others))
 }
 
 // `stubs` are shallow stitches at the marks that are still to come. Near a corner, this stitch
