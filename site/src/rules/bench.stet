@@ -27,6 +27,8 @@ spec fn comes_from(scrap: Scrap, dealt: [Scrap]) -> Bool {
   any original in dealt { scrap.is_cut_from(original) }
 }
 
+spec fn without<T>(items: [T], index: Int) -> [T] { items[..index] + items[index + 1..] }
+
 pub fn Bench.new(take mending: Mending, take dealt: List<Scrap>) -> Bench {
   require mending.patches.is_empty()
   claim result.mending == mending and result.loose == dealt and result.dealt == dealt
@@ -57,6 +59,10 @@ pub fn Bench.patch(self, id: Int) -> Patch? {
 // and one that wasn't cut from what was dealt is refused.
 pub fn Bench.lay(edit self, scrap: Scrap) {
   claim @is_same_visit(old self) and @mending == old @mending
+  claim match (old @loose).find_where(other => other.id == scrap.id) {
+    some(i) if comes_from(scrap, @dealt) => @loose == without(old @loose, i) + [scrap]
+    else => identical(self, old self)
+  }
 
   if not @has_cloth_for(scrap) { return }
   index = @loose.find_where(other => other.id == scrap.id) else return
@@ -66,15 +72,31 @@ pub fn Bench.lay(edit self, scrap: Scrap) {
 
 pub fn Bench.sew(edit self, id: Int, saved: [Segment] = []) {
   claim @is_same_visit(old self)
-  claim identical(self, old self)
-    or any scrap in old @loose { scrap.id == id and @mending.patches.last()?.scrap == scrap }
+  claim match (old @loose).find_where(scrap => scrap.id == id and scrap.at is not none) {
+    some(i) => {
+      scrap = (old @loose)[i]
+      plan = (old @mending).plan(scrap, saved: saved)
+      patch = Patch { scrap, outline: plan.outline, stitches: plan.seam.stitches }
+      if plan.snag is none {
+        @mending.patches == old @mending.patches + [patch] and @loose == without(old @loose, i)
+      } else {
+        identical(self, old self)
+      }
+    }
+    none => identical(self, old self)
+  }
 
   index = @loose.find_where(scrap => scrap.id == id and scrap.at is not none) else return
   if @mending.sew(@loose[index], saved: saved) { _ = @loose.remove(index) }
 }
 
 pub fn Bench.unpick(edit self, id: Int) {
+  spec patches = old @mending.patches
   claim @is_same_visit(old self)
+  claim match patches.find_where(patch => patch.scrap.id == id) {
+    some(i) => @mending.patches == without(patches, i) and @loose == old @loose + [patches[i].scrap]
+    none => identical(self, old self)
+  }
 
   if @mending.unpick(id) is some(scrap) { @loose.push(scrap) }
 }
