@@ -75,6 +75,18 @@ test "a tab that missed the news doesn't save over a later visit" {
   expect tab.stored(:local, "progress") == later
 }
 
+test "a tab that missed the news doesn't save over a patch that another has sewn" {
+  tab = open_game()
+  lay_scrap(tab, 1)
+  sew(tab)
+  newer = tab.stored(:local, "progress")
+  tab.click("Start this visit over")
+  tab.store(:local, "progress", newer, is_heard: false)
+  drag(tab, home(0), under_the_felt)
+  tab.reload()
+  expect text_of(tab, "#holes") == "2 of 5 holes mended"
+}
+
 test "the game goes on when nothing can be saved" {
   set_time_limit(120s)
   tab = open_game()
