@@ -119,21 +119,21 @@ fn show(take next: Bench) {
   if next.mending != @bench.mending { @pending_stitches = 0 }
   @adjusted = none
   @bench = next
+  save(Progress { repairs: @repairs, bench: SavedBench.of(@bench) })
+}
 
-  // A tab that has fallen behind mustn't save its scraps into another visit.
-  (number, work) = (@visit, SavedBench.of(@bench))
-  @saved.change(it => if it.repairs.size == number { it.bench = copy work })
+// A tab that has fallen behind mustn't save over another's work. Its move is dropped, and it
+// resumes from the newer save.
+fn save(next: Progress) {
+  seen = @saved.value
+  @saved.change(it => if it == seen { it = copy next })
 }
 
 // Ends this visit if he's mended, and begins the next.
 pub fn finish_visit() {
   if not @bench.mending.is_done() { return }
 
-  (number, repair) = (@visit, Repair.of(@bench.mending, @puzzle))
-  @saved.change(it => if it.repairs.size == number {
-    it = Progress { repairs: it.repairs + [repair] }
-  })
-
+  save(Progress { repairs: @repairs + [Repair.of(@bench.mending, @puzzle)] })
   resume()
 }
 
