@@ -1,5 +1,5 @@
-import test_tabs { css }
-import ./playing { open_game, open_visit, text_of }
+import test_tabs { BrowserTab, css, wait }
+import ./playing { is_green, open_game, open_visit, text_of }
 
 with test_tabs
 
@@ -47,4 +47,18 @@ test "beginning again asks first" {
   expect text_of(tab, "#holes") == "0 of 5 holes mended" and tab.count(css("dialog")) == 0
   tab.reload()
   expect text_of(tab, ".tag h2") == "Visit 1 · 1961"
+}
+
+fn photo_has_felt(tab: BrowserTab) -> Bool {
+  wait(100ms)
+  picture = tab.bounding_box(css(".photo canvas"))
+  is_green(tab.color_at(css(".photo canvas"), picture.width * 0.42, picture.height * 0.51))
+}
+
+test "a photo changes with its caption, when the tab catches up with another" {
+  tab = open_visit(1)
+  tab.click("Album")
+  expect photo_has_felt(tab)
+  tab.store(:local, "progress", `{"repairs":[{"holes":[],"sewn":[],"thread_used":0,"hearts":3}]}`)
+  expect text_of(tab, "figcaption") == "1961 · 0 stitches" and not photo_has_felt(tab)
 }
