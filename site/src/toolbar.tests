@@ -87,6 +87,15 @@ test "a run of turns is one step, and a click that moves nothing is none" {
   expect tab.is_enabled("Sew it on")
 }
 
+test "a sideways swipe on a touchpad doesn't throw away what Redo would bring back" {
+  tab = open_game()
+  lay_scrap(tab, 0)
+  tab.click("Turn left")
+  tab.click("Undo")
+  tab.scroll_by(css("#work"), 40.0, 0.0)
+  expect tab.is_enabled("Redo")
+}
+
 test "starting over puts everything back, and can be undone" {
   tab = open_game()
   lay_scrap(tab, 0)
