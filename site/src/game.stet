@@ -56,7 +56,12 @@ pub fn choose(id: Int?) { @chosen = id }
 
 pub fn choose_next() { @chosen = ((@chosen else -1) + 1) % @puzzle.scraps.size }
 
-pub fn lay(scrap: Scrap) { step(it => it.lay(scrap)) }
+pub fn lay(scrap: Scrap) {
+  if is_changed(scrap) { step(it => it.lay(scrap)) }
+}
+
+// A move that leaves its scrap as it was isn't a step, and so doesn't cost what Redo has kept.
+fn is_changed(scrap: Scrap) -> Bool { @bench.scrap(scrap.id) != scrap }
 
 pub fn fetch_or_return() {
   scrap = @chosen_scrap else return
@@ -70,6 +75,8 @@ pub fn nudge(offset: Point) {
 
 // This is for small turns and nudges, a run of which is undone as one step.
 pub fn adjust(scrap: Scrap) {
+  if not is_changed(scrap) { return }
+
   if @adjusted != scrap.id { @history.record(@bench) }
   var next = @bench
   next.lay(scrap)
