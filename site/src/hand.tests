@@ -46,6 +46,23 @@ test "a knob turns the scrap, and so does the wheel" {
   expect shows(tab, felt)
 }
 
+const overlap = Point(0, 560)
+
+// These are on just the felt and just the gingham, once both have been laid over `overlap`.
+const corners_that_show = [Point(-90, 540), Point(70, 550)]
+
+fn lay_overlapping(tab: BrowserTab, id: Int) {
+  drag(tab, home(id), overlap.plus(Point(if id == 0 { -40 } else { 20 }, 0)))
+}
+
+test "a scrap that's been clicked to the front is the one that's dragged from an overlap" {
+  tab = open_game()
+  for id in [0, 1] { lay_overlapping(tab, id) }
+  click_at(tab, corners_that_show[0])
+  drag(tab, overlap, Point(600, 560))
+  expect has_felt_at(tab, home(0))
+}
+
 test "a second finger is ignored, and an interrupted touch puts the scrap back" {
   tab = open_game()
   (first, second, target) = (pixel_of(tab, home(0)), pixel_of(tab, home(1)), pixel_of(tab, tummy))
