@@ -63,6 +63,26 @@ test "a scrap that's been clicked to the front is the one that's dragged from an
   expect has_felt_at(tab, home(0))
 }
 
+type Choice = by_click(Int) | by_key | nothing
+
+test "however two scraps are piled and chosen, a drag takes the one that's seen to be in front" {
+  set_time_limit(120s)
+  tab = open_game()
+  for id in each([0, 1], [1, 0]) { lay_overlapping(tab, id) }
+  match each(Choice.by_click(0), Choice.by_click(1), Choice.by_key, Choice.nothing) {
+    :by_click(id) => click_at(tab, corners_that_show[id])
+    :by_key => tab.press("n")
+    :nothing => tab.press("escape")
+  }
+
+  // The gingham's red checks are dulled if they're behind the felt.
+  colors = List.filled_by(8, i => color_at(tab, overlap.plus(Point.polar(9, 45 * i))))
+  is_felt_in_front = colors.all(color => color.r < color.g + 40)
+  drag(tab, overlap, Point(600, 560))
+  expect has_felt_at(tab, home(0)) == is_felt_in_front
+  expect (color_at(tab, home(1)).a == 255) != is_felt_in_front
+}
+
 test "a second finger is ignored, and an interrupted touch puts the scrap back" {
   tab = open_game()
   (first, second, target) = (pixel_of(tab, home(0)), pixel_of(tab, home(1)), pixel_of(tab, tummy))
