@@ -48,6 +48,12 @@ fn patch_at(point: Point) -> Int? {
   game.bench.mending.patches.first_where(patch => patch.outline.contains(point))?.scrap.id
 }
 
+// The chosen scrap is painted in front of the rest of the pile.
+fn scrap_at(point: Point, layout: Layout) -> Scrap? {
+  under = game.bench.loose.filter(scrap => layout.is_under(scrap, point))
+  under.first_where(scrap => scrap.id == game.chosen and scrap.at is not none) else under.last()
+}
+
 fn grip_at(point: Point, layout: Layout) -> (Grip, Scrap)? {
   if @held is some(held) and Dial.around(held) is some(dial) {
     if dial.has_knob_at(point) and not held.outline().contains(point) {
@@ -55,7 +61,7 @@ fn grip_at(point: Point, layout: Layout) -> (Grip, Scrap)? {
     }
   }
 
-  if game.bench.loose.last_where(scrap => layout.is_under(scrap, point)) is some(scrap) {
+  if scrap_at(point, layout) is some(scrap) {
     return (:carry((scrap.at else layout.home(scrap.id).center).minus(point)), scrap)
   }
 
