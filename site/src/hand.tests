@@ -46,6 +46,25 @@ test "a knob turns the scrap, and so does the wheel" {
   expect shows(tab, felt)
 }
 
+// Walks the felt down from his tummy with the keys. After twelve strides, its middle is off him.
+fn walk_felt_down(tab: BrowserTab, strides: Int) -> Scrap {
+  for key in ["n", "p"] { tab.press(key) }
+  for _ in 0..strides { tab.press("shift+down") }
+  story.puzzle(0).scraps[0].moved_to(Point(0, 560 + 24 * strides))
+}
+
+fn turn_by_knob(tab: BrowserTab, scrap: Scrap, degrees: Int) {
+  dial = Dial.around(scrap) else panic("it's on the bear")
+  (center, knob) = (dial.ring.center, dial.knobs[1])
+  drag(tab, knob, center.plus(knob.minus(center).turned(degrees)))
+}
+
+test "a scrap that hangs off him isn't sent back to the table by its knob" {
+  tab = open_game()
+  turn_by_knob(tab, walk_felt_down(tab, 12), 15)
+  expect not has_felt_at(tab, home(0))
+}
+
 const overlap = Point(0, 560)
 
 // These are on just the felt and just the gingham, once both have been laid over `overlap`.
