@@ -65,6 +65,22 @@ test "a scrap that hangs off him isn't sent back to the table by its knob" {
   expect not has_felt_at(tab, home(0))
 }
 
+type Turner = knob | wheel | button | letter
+
+test "every way of turning turns a scrap where it lies, on him or hanging off" {
+  set_time_limit(120s)
+  tab = open_game()
+  felt = walk_felt_down(tab, each(0, 12))
+  match each(Turner.all) {
+    :knob => turn_by_knob(tab, felt, 30)
+    :wheel => for _ in 0..6 { tab.scroll_by(css("#work"), 0.0, 100.0) }
+    :button => for _ in 0..2 { tab.click("Turn right") }
+    :letter => for _ in 0..6 { tab.press("e") }
+  }
+
+  expect shows(tab, felt.turned(30)) and not shows(tab, felt)
+}
+
 const overlap = Point(0, 560)
 
 // These are on just the felt and just the gingham, once both have been laid over `overlap`.
