@@ -100,10 +100,12 @@ pub fn release(pointer: Int) {
 }
 
 pub fn put_down() {
-  scrap = (@gesture.take() else return).scrap
+  Gesture { grip, scrap } = @gesture.take() else return
   if scrap == game.chosen_scrap { return }
+
   is_on_bear = scrap.at is some(center) and bear.is_cloth(center)
-  game.lay(if is_on_bear { game.bench.settled(scrap) } else { scrap.moved_to(none) })
+  goes_back = grip is :carry(_) and not is_on_bear
+  game.lay(if goes_back { scrap.moved_to(none) } else { game.bench.settled(scrap) })
 }
 
 pub fn let_go() {
