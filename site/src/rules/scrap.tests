@@ -34,6 +34,12 @@ test "a scrap that's been turned is cut where the blade is" {
   expect cut.kept.outline() == box(70, 470, 130, 630)
 }
 
+test "a short drag cuts a turned scrap along its line, right to the far side" {
+  scrap = laid(box(0, 400, 260, 660)).turned(each(20, 30, 40))
+  cut = scrap.cut(segment(-60, 560, -40, 560), []) else panic("the blade missed")
+  expect cut.kept.outline().bounds().1.y <= 562 and cut.offcut.outline().bounds().0.y >= 558
+}
+
 test "nothing is cut by a miss, a dot or a cut that leaves a crumb, or on the table" {
   expect strip.cut(segment(250, 400, 250, 600), []) is none
   expect strip.cut(segment(100, 530, 100, 530), []) is none
