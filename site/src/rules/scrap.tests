@@ -40,6 +40,26 @@ test "a short drag cuts a turned scrap along its line, right to the far side" {
   expect cut.kept.outline().bounds().1.y <= 562 and cut.offcut.outline().bounds().0.y >= 558
 }
 
+type Degrees = Int where 0 <= it < 360
+
+// Rounding can move the blade's start, a new corner and the turned outline by 0.71 each.
+test "any drag, at any angle, leaves each piece on its own side of the line" (
+  turn: Degrees,
+  start: Degrees,
+  aim: i8,
+  extra_length: u8,
+) {
+  scrap = laid(box(0, 400, 260, 660)).turned(turn)
+  from = Point(130, 530).plus(Point.polar(200, start))
+  to = from.plus(Point.polar(20 + Int(extra_length), start + 180 + Int(aim) / 5))
+  blade = Segment { from, to }
+  cut = scrap.cut(blade, []) else panic("the blade missed")
+  for piece in [cut.kept.outline(), cut.offcut.outline()] {
+    offsets = piece.corners().map(corner => F64(blade.side(corner)) / blade.length())
+    expect offsets.all(it => it < 2.5) or offsets.all(it => it > -2.5)
+  }
+}
+
 test "nothing is cut by a miss, a dot or a cut that leaves a crumb, or on the table" {
   expect strip.cut(segment(250, 400, 250, 600), []) is none
   expect strip.cut(segment(100, 530, 100, 530), []) is none
