@@ -76,16 +76,21 @@ pub fn Scrap.cut(self, blade: Segment, holes: [Disc]) -> Cut? {
 }
 
 fn Scrap.piece_right_of(self, blade: Segment) -> Scrap? {
-  if @at is none { return none }
+  if @at is none or blade.from == blade.to { return none }
 
   origin = @origin()
   from = blade.from.minus(origin).turned(-@degrees)
-  to = blade.to.minus(origin).turned(-@degrees)
-  if from == to { return none }
-
+  to = from.plus(long_stride(blade).turned(-@degrees))
   shape = try @shape.right_of(Segment { from, to })
   if shape.is_sliver() { return none }
   Scrap { ..self, shape, at: origin.plus(shape.center().turned(@degrees)) }
+}
+
+// The blade's direction, made so long that turning it to the nearest unit hardly bends it.
+fn long_stride(blade: Segment) -> Point {
+  step = blade.to.minus(blade.from)
+  times = 1000.ceil_div(max(step.x.abs(), step.y.abs()))
+  Point(times * step.x, times * step.y)
 }
 
 fn Scrap.worth(self, holes: [Disc]) -> (Int, Int) {
