@@ -44,6 +44,18 @@ test "on a phone, the mat and the tools are all in view, and the mat keeps still
   expect is_green(color_at(tab, Point(170, 560)))
 }
 
+test "the mat is painted afresh when the window moves to a screen with other pixels" {
+  tab = open_game()
+  for ratio in [2.0, 3.0, 1.0] {
+    tab.resize(1280, 800, pixel_ratio: ratio)
+    wait(100ms)
+    pixels = (tab.bounding_box(css("#work")).width * ratio).round().to_int_clamped()
+    for layer in ["#bear", "#work"] { expect tab.attribute(css(layer), "width") == "{pixels}" }
+  }
+
+  expect is_green(color_at(tab, Layout.wide.home(0).center))
+}
+
 test "random use breaks nothing" {
   set_time_limit(120s)
   tab = open_visit(1)
