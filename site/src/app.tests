@@ -46,7 +46,7 @@ test "on a phone, the mat and the tools are all in view, and the mat keeps still
 
 test "the mat is painted afresh when the window moves to a screen with other pixels" {
   tab = open_game()
-  for ratio in [2.0, 3.0, 1.0] {
+  for ratio in [2.0, 1.1, 3.0, 1.0] {
     tab.resize(1280, 800, pixel_ratio: ratio)
     wait(100ms)
     pixels = (tab.bounding_box(css("#work")).width * ratio).round().to_int_clamped()

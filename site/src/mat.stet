@@ -11,6 +11,7 @@ import ./scissors
 
 var window_size = Window.size()
 var mat_width = 0
+var pixel_ratio = window.device_pixel_ratio
 
 live layout = if @window_size.0 <= @window_size.1 { Layout.tall } else { Layout.wide }
 
@@ -39,8 +40,16 @@ task follow_window {
   }
 }
 
+// A window that's moved to another screen may keep its size.
+task follow_screen {
+  loop {
+    _ = await window.match_media("(resolution: {@pixel_ratio}dppx)").next_change()
+    @pixel_ratio = window.device_pixel_ratio
+  }
+}
+
 task paint_bear {
-  restart on game.puzzle, game.old_patches, @mat_width, @window_size
+  restart on game.puzzle, game.old_patches, @mat_width, @window_size, @pixel_ratio
 
   await next_draw()
   pen = pen_for(document.element("canvas#bear")) else return
@@ -48,7 +57,7 @@ task paint_bear {
 }
 
 task paint_work {
-  restart on @picture, @mat_width, @window_size
+  restart on @picture, @mat_width, @window_size, @pixel_ratio
 
   await next_draw()
   @picture.draw(pen_for(document.element("canvas#work")) else return)
