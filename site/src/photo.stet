@@ -21,7 +21,7 @@ pub view Photo(earlier: List<Repair>, repair: Repair) {
 
   <figure class="photo backdrop-{earlier.size % 4}">
     <canvas
-      key={(earlier, repair)}
+      key={repair}
       role="img"
       aria-label="Humphrey in {@year}"
       on.mount={
