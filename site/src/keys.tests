@@ -1,4 +1,4 @@
-import test_tabs { BrowserTab, wait }
+import test_tabs { BrowserTab, css, wait }
 import ./playing { color_at, drag, home, is_green, lay_scrap, open_game, start_drag, text_of }
 import ./rules/story
 
@@ -65,6 +65,15 @@ test "keys don't reach the mat while the help is open" {
   expect text_of(tab, "#holes") == "0 of 5 holes mended"
   tab.press("s")
   expect text_of(tab, "#holes") == "3 of 5 holes mended"
+}
+
+test "the help lists the keys in a window of any size, since zooming in makes one narrow" {
+  (width, height) = each((320, 568), (640, 400), (1280, 800))
+  tab = open_game()
+  tab.resize(width, height)
+  tab.click("How to play")
+  for binding in bindings { expect tab.is_visible(binding.label) }
+  expect not tab.overflows_horizontally(css("dialog"))
 }
 
 test "keys still work after the focused button has been disabled" {
