@@ -32,7 +32,7 @@ pub view Help(on.close) {
           "If the thread runs short, choose a patch and unpick it to get all of its thread back."
         </li>
       </ol>
-      <div class="wide-only">
+      <div>
         <shortcuts.Sheet commands={keys.bindings}/>
         <p class="muted">"Hold Shift with an arrow to move further."</p>
       </div>
