@@ -44,6 +44,18 @@ test "on a phone, the mat and the tools are all in view, and the mat keeps still
   expect is_green(color_at(tab, Point(170, 560)))
 }
 
+test "no tool is cut off at the side of a window, from the smallest phone's up" {
+  set_time_limit(120s)
+  tab = open_game()
+  for width in [320, 360, 480, 600, 680, 1000] {
+    for height in [320, 560, 900] {
+      tab.resize(width, height)
+      wait(100ms)
+      expect not tab.overflows_horizontally(css("html"))
+    }
+  }
+}
+
 test "the mat is painted afresh when the window moves to a screen with other pixels" {
   tab = open_game()
   for ratio in [2.0, 1.1, 3.0, 1.0] {
