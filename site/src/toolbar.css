@@ -13,7 +13,7 @@
 .bad-news { color: #a3271e }
 
 .tools { display: flex; flex-wrap: wrap; justify-content: center; gap: 0.4rem 1.1rem }
-.tools > div { display: flex; gap: 0.3rem }
+.tools > div { display: flex; flex-wrap: wrap; justify-content: center; gap: 0.3rem }
 
 button { min-width: 2.6rem; min-height: 2.6rem; font-size: 1rem; touch-action: manipulation }
 button:not(.primary) { background: var(--paper); box-shadow: 0 0 0 1px rgb(60 36 12 / 0.22) }
