@@ -131,3 +131,15 @@ test "a second finger is ignored, and an interrupted touch puts the scrap back" 
   tab.cancel_touch()
   expect has_felt_at(tab, home(0)) and not has_felt_at(tab, tummy)
 }
+
+test "a palm that the screen rejects doesn't interrupt the finger that's carrying a scrap" {
+  tab = open_game()
+  (start, target) = (pixel_of(tab, home(0)), pixel_of(tab, tummy))
+  tab.finger_down(css("#work"), start.0, start.1)
+  tab.finger_move(css("#work"), target.0, target.1)
+
+  // This event's pointer isn't the finger.
+  tab.fire_event(css("#work"), "pointercancel")
+  tab.finger_up()
+  expect has_felt_at(tab, tummy)
+}
