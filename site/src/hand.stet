@@ -99,6 +99,10 @@ pub fn release(pointer: Int) {
   put_down()
 }
 
+pub fn cancel(pointer: Int) {
+  if @active_pointer == pointer { let_go() }
+}
+
 pub fn put_down() {
   Gesture { grip, scrap } = @gesture.take() else return
   if scrap == game.chosen_scrap { return }

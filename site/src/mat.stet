@@ -96,7 +96,7 @@ pub view Mat() {
       on.pointerdown={if event.button == 0 { hand.press(event.id, point_of(event), @layout) }}
       on.pointermove={hand.move(event.id, point_of(event))}
       on.pointerup={hand.release(event.id)}
-      on.pointercancel={hand.let_go()}
+      on.pointercancel={hand.cancel(event.id)}
       on.wheel={turn_by_wheel(event)}
     ></canvas>
     if scissors.is_out {
