@@ -14,20 +14,26 @@ pub fn open_game() -> BrowserTab {
   tab
 }
 
-// Opens the game with each earlier visit mended as its answer does.
-pub fn open_visit(visit: Size, bench: SavedBench? = none) -> BrowserTab {
-  repairs = List.filled_by(visit, earlier => {
+pub fn open_saved(text: Str) -> BrowserTab {
+  tab = open_blank_tab()
+  tab.store(:local, "progress", text)
+  tab.visit("/")
+  wait(100ms)
+  tab
+}
+
+// Each visit before this one, mended as its answer does.
+pub fn repairs_before(visit: Size) -> List<Repair> {
+  List.filled_by(visit, earlier => {
     dealt = story.puzzle(earlier)
     var work = Mending(dealt.holes, dealt.spool)
     for fitting in dealt.answer { _ = work.sew(fitting.trimmed) }
     Repair.of(work, dealt)
   })
+}
 
-  tab = open_blank_tab()
-  tab.store(:local, "progress", json.encode(Progress { repairs, bench }))
-  tab.visit("/")
-  wait(100ms)
-  tab
+pub fn open_visit(visit: Size, bench: SavedBench? = none) -> BrowserTab {
+  open_saved(json.encode(Progress { repairs: repairs_before(visit), bench }))
 }
 
 pub fn pixel_of(tab: BrowserTab, point: Point) -> (F64, F64) {
