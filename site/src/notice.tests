@@ -1,7 +1,14 @@
+import json
 import test_tabs { BrowserTab, css, role, wait }
-import ./playing { color_at, drag, home, is_green, open_saved, open_visit, text_of }
+import ./playing {
+  color_at, drag, home, is_green, lay_scrap, mend_everything, open_game, open_saved, open_visit,
+  repairs_before, sew, text_of,
+}
+import ./rules/bench { Bench }
 import ./rules/geometry { Point }
-import ./rules/progress { SavedBench }
+import ./rules/mending { Mending }
+import ./rules/progress { Progress, SavedBench }
+import ./rules/story
 
 with test_tabs
 
@@ -9,6 +16,9 @@ const game_lost = "Your saved game couldn't be read, so his story is starting ag
 
 const work_lost =
   "This visit's work couldn't be read, so the visit is starting again. Your album is safe."
+
+const patch_lost =
+  "Some of this visit's stitches couldn't be read, and need sewing again. Your album is safe."
 
 // What a screen reader is told, which is also what shows.
 fn message(tab: BrowserTab) -> Text {
@@ -38,4 +48,132 @@ test "work that can't be read is reported, and the album is safe" {
   expect text_of(tab, "#thread") == "97 of 97 stitches left" and message(tab) == work_lost
   tab.click("Album")
   expect tab.count(css("figure")) == 2
+}
+
+// Two visits are over, and the third has one patch, which mends three holes.
+const good_save = part_way_through()
+
+fn part_way_through() -> Progress {
+  dealt = story.puzzle(2)
+  var work = Bench(Mending(dealt.holes, dealt.spool), dealt.scraps)
+  work.lay(dealt.answer[0].trimmed)
+  work.sew(0)
+  Progress { repairs: repairs_before(2), bench: SavedBench.of(work) }
+}
+
+type Edit =
+  | untouched
+  | from_before_stitches_were_saved
+  | from_a_later_version
+  | emptied
+  | cut_short
+  | something_else
+  | album_misnamed
+  | too_many_hearts
+  | unknown_fabric
+  | scrap_missing
+  | scrap_doubled
+  | another_visit
+  | patch_on_his_eye
+  | patch_on_the_table
+
+fn save_after(change: Edit) -> Text {
+  text = json.encode(good_save)
+  var repairs = copy good_save.repairs, work = copy good_save.bench else panic("it has a patch")
+  match change {
+    :untouched => {}
+    :from_before_stitches_were_saved => return text.replace(`"stitches"`, `"skipped"`)
+    :from_a_later_version => return text.replace(`{"repairs"`, `{"name":"Ivy","repairs"`)
+    :emptied => return ""
+    :cut_short => return text.first_bytes(text.size / 2)
+    :something_else => return `{"level":3}`
+    :album_misnamed => return text.replace(`"repairs"`, `"repaiss"`)
+    :too_many_hearts => return text.replace(`"hearts":3`, `"hearts":9`)
+    :unknown_fabric => return text.replace("felt", "silk")
+    :scrap_missing => _ = work.loose.pop()
+    :scrap_doubled => work.loose.push(work.sewn[0])
+    :another_visit => repairs.truncate(1)
+    :patch_on_his_eye => work.sewn[0].at = Point(70, 212)
+    :patch_on_the_table => work.sewn[0].at = none
+  }
+
+  json.encode(Progress { repairs, bench: work })
+}
+
+// This goes by what the player has been left with, and not by why.
+fn message_owed(tab: BrowserTab) -> Text {
+  if text_of(tab, ".tag h2") == "Visit 1 · 1961" { return game_lost }
+  if tab.is_disabled("Start this visit over") { return work_lost }
+  if text_of(tab, "#holes") == "3 of 8 holes mended" { "" } else { patch_lost }
+}
+
+test "whatever has become of a save, the page reports just what didn't come back" {
+  set_time_limit(120s)
+  text = save_after(each(Edit.all))
+  tab = open_game()
+  tab.store(:local, "progress", text)
+  expect message(tab) == message_owed(tab)
+  tab.reload()
+  expect message(tab) == message_owed(tab)
+
+  // An album that's lost can still be got back, and a move puts an end to the message.
+  is_album_lost = message(tab) == game_lost
+  for key in ["n", "p", "left"] { tab.press(key) }
+  tab.reload()
+  expect message(tab) == ""
+  if is_album_lost { expect tab.stored(:local, "progress.unread") == text }
+}
+
+fn is_quiet_after_reload(tab: BrowserTab) -> Bool {
+  before = message(tab)
+  tab.reload()
+  before == "" and message(tab) == ""
+}
+
+test "there's no message for a new player, or at any stage of a game that's been saved" {
+  set_time_limit(120s)
+  tab = open_game()
+  expect is_quiet_after_reload(tab)
+  mend_everything(tab)
+  for label in ["Send him home", "3 years later…"] { tab.click(label) }
+  expect is_quiet_after_reload(tab) and text_of(tab, ".tag h2") == "Visit 2 · 1964"
+  lay_scrap(tab, 0, visit: 1)
+  sew(tab)
+  expect is_quiet_after_reload(tab) and text_of(tab, "#holes") == "3 of 7 holes mended"
+  for label in ["Album", "Begin his story again", "Empty the album"] { tab.click(label) }
+  expect is_quiet_after_reload(tab) and text_of(tab, ".tag h2") == "Visit 1 · 1961"
+}
+
+test "a message that's been closed stays closed, even if the bad save can't be replaced" {
+  set_time_limit(120s)
+  tab = open_saved("not a save")
+  tab.set_storage_full(true)
+  tab.click("Close the message")
+  mend_everything(tab)
+  for label in ["Send him home", "3 years later…"] { tab.click(label) }
+  expect message(tab) == "" and text_of(tab, ".tag h2") == "Visit 2 · 1964"
+  expect tab.stored(:local, "progress") == "not a save"
+}
+
+test "the keys still work once the message has been closed" {
+  tab = open_saved("not a save")
+  tab.press_in("Close the message", "enter")
+  for key in ["n", "p"] { tab.press(key) }
+  expect message(tab) == "" and tab.is_enabled("Undo")
+}
+
+test "the message is in view in any window, and covers nothing" {
+  set_time_limit(120s)
+  tab = open_saved("not a save")
+  for (width, height) in [
+    (1280, 800), (1366, 650), (390, 800), (320, 568), (568, 320), (844, 390),
+  ] {
+    tab.resize(width, height)
+    expect message(tab) == game_lost
+    frame = tab.bounding_box(css(".notice"))
+    expect frame.x >= 0.0 and frame.x + frame.width <= F64(width)
+    expect frame.y >= 0.0 and frame.y + frame.height <= F64(height)
+    others = tab.bounding_boxes(css(".mat, .toolbar, .gauges, .tag, .extras"))
+    expect not others.any(other => other.overlaps(frame))
+  }
 }
