@@ -38,6 +38,7 @@ body {
 }
 
 .workshop > header { grid-area: title }
+.letters { grid-area: letter }
 
 h1 {
   margin: 0;
@@ -94,6 +95,11 @@ dl.shortcuts { gap: 0.2rem 1rem; font-size: 0.92rem }
 
   h1 { font-size: 1.6rem; line-height: 0.95 }
   h1 small { font-size: 0.55em }
+}
+
+/* In a low window the notice takes the title's room, so that it doesn't push the tools out of view. */
+@media (orientation: landscape) and (max-height: 48rem) {
+  .has-notice > header { position: absolute; clip-path: inset(50%) }
 }
 
 /* This is for a phone on its side, which needs all of its height for the mat. */

@@ -2,17 +2,19 @@ import widgets/dialog
 import widgets/tooltips
 import ./album { Album }
 import ./commands
+import ./game
 import ./help { Help }
 import ./homecoming { Homecoming }
 import ./keys
 import ./mat { Mat }
+import ./notice { Notice }
 import ./sidebar { Extras, Gauges, Tag }
 import ./toolbar { Toolbar }
 
 view Page() {
-  <main class="workshop" on.keydown={keys.press(event)}>
+  <main class="workshop" class.has-notice={game.loss is not none} on.keydown={keys.press(event)}>
     <header><h1>"Patches " <small>"for an Old Bear"</small></h1></header>
-    <Tag/>
+    <div class="letters"><Notice/><Tag/></div>
     <Gauges/>
     <div class="stage"><Mat/></div>
     <Toolbar/>

@@ -5,14 +5,14 @@ import ./rules/bear
 import ./rules/bench { Bench }
 import ./rules/geometry { Point }
 import ./rules/mending { Mending, Patch }
-import ./rules/progress { Progress, Repair, SavedBench }
+import ./rules/progress { Loss, Progress, Repair, SavedBench }
 import ./rules/scrap { Scrap }
 import ./rules/story
 import ./sound
 
 const time_per_stitch = 45ms
 
-live saved = storage.slot("progress", Progress {}, on.outside_change: resume())
+live saved = storage.slot("progress", Progress {}, from_text: progress.read, on.outside_change: catch_up())
 
 pub live repairs = @saved.value.repairs
 pub live visit = @repairs.size
@@ -23,6 +23,9 @@ pub live old_patches = progress.old_patches(@repairs, @puzzle.holes)
 live untouched = Bench(Mending(@puzzle.holes, @puzzle.spool), @puzzle.scraps)
 pub var bench = saved_bench()
 pub live is_started = @bench != @untouched
+
+// What couldn't be read from a save. It's kept until the player dismisses it.
+pub var loss: Loss? = none
 
 var history = History<Bench>.new()
 pub live can_undo = @history.can_undo()
@@ -51,6 +54,17 @@ task run_needle {
     @pending_stitches = max(@pending_stitches - 1, 0)
   }
 }
+
+// This checks the save that the page opens with, and one that goes bad without changing the game.
+task check_save {
+  restart on @saved.is_unreadable
+
+  // A screen reader announces only what's added to a page that's already there.
+  await next_draw()
+  note_loss()
+}
+
+pub fn dismiss_loss() { @loss = none }
 
 pub fn choose(id: Int?) { @chosen = id }
 
@@ -147,6 +161,20 @@ pub fn finish_visit() {
 pub fn begin_again() {
   @saved.set(Progress {})
   resume()
+}
+
+// Takes in a save that this tab didn't make.
+fn catch_up() {
+  resume()
+  note_loss()
+}
+
+fn note_loss() {
+  if @saved.is_unreadable {
+    @loss = :game
+  } else if @saved.value.bench?.loss(@puzzle) is some(loss) {
+    @loss = loss
+  }
 }
 
 // Carries on from whatever is saved.

@@ -1,5 +1,5 @@
 import json
-import test_tabs { BrowserTab, css, role, wait }
+import test_tabs { BrowserTab, css, wait }
 import ./playing {
   color_at, drag, home, is_green, lay_scrap, mend_everything, open_game, open_saved, open_visit,
   repairs_before, sew, text_of,
@@ -20,10 +20,10 @@ const work_lost =
 const patch_lost =
   "Some of this visit's stitches couldn't be read, and need sewing again. Your album is safe."
 
-// What a screen reader is told, which is also what shows.
+// What a screen reader is told, which is also what shows. Stet's own notices are outside `main`.
 fn message(tab: BrowserTab) -> Text {
   wait(100ms)
-  tab.texts(role(:alert)).join("|")
+  text_of(tab, "main [role=alert]")
 }
 
 test "a game that can't be read is reported until the message is closed, and its save is kept" {
@@ -51,9 +51,7 @@ test "work that can't be read is reported, and the album is safe" {
 }
 
 // Two visits are over, and the third has one patch, which mends three holes.
-const good_save = part_way_through()
-
-fn part_way_through() -> Progress {
+fn good_save() -> Progress {
   dealt = story.puzzle(2)
   var work = Bench(Mending(dealt.holes, dealt.spool), dealt.scraps)
   work.lay(dealt.answer[0].trimmed)
@@ -78,8 +76,9 @@ type Edit =
   | patch_on_the_table
 
 fn save_after(change: Edit) -> Text {
-  text = json.encode(good_save)
-  var repairs = copy good_save.repairs, work = copy good_save.bench else panic("it has a patch")
+  saved = good_save()
+  text = json.encode(saved)
+  var repairs = copy saved.repairs, work = copy saved.bench else panic("it has a patch")
   match change {
     :untouched => {}
     :from_before_stitches_were_saved => return text.replace(`"stitches"`, `"skipped"`)

@@ -1,5 +1,4 @@
 .tag {
-  grid-area: letter;
   position: relative;
   margin-top: 0.5rem;
   padding: 2.3rem 1.3rem 0.9rem;

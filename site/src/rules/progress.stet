@@ -38,6 +38,16 @@ pub data Repair { holes: List<Disc>, sewn: List<SavedScrap>, thread_used: Int, h
 pub data Progress { repairs: List<Repair> = [], bench: SavedBench? = none }
 pub Progress is Json
 
+// How much of a save couldn't be read: all of it, the visit in hand, or some of that visit's sewing.
+pub type Loss = game | visit | sewing
+
+// Every version has saved its album, even when that's empty. So JSON that has none is a damaged
+// save, and mustn't pass for a new game.
+pub fn read(text: Str) -> Progress? {
+  has_album = json.parse(text).at("repairs").has_value() catch _ { false }
+  if has_album { json.try_decode<Progress>(text) } else { none }
+}
+
 pub fn hearts_for(thread_used: Int, dealt: Puzzle) -> Hearts {
   if thread_used <= dealt.par {
     3
@@ -105,6 +115,11 @@ pub fn SavedBench.restored(self, dealt: Puzzle) -> Bench? {
   for scrap in scraps { work.lay(scrap) }
   for saved in @sewn { work.sew(saved.id, saved: saved.seam()) }
   work
+}
+
+pub fn SavedBench.loss(self, dealt: Puzzle) -> Loss? {
+  work = @restored(dealt) else return :visit
+  if work.mending.patches.size < @sewn.size { :sewing } else { none }
 }
 
 spec fn is_for(work: Bench, dealt: Puzzle) -> Bool {
