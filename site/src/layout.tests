@@ -1,0 +1,45 @@
+// These measure the page on a phone that's held sideways.
+import test_tabs { BoundingBox, BrowserTab, css, wait }
+import ./playing { drag, open_visit, sew, text_of }
+import ./rules/bear
+import ./rules/story
+
+with test_tabs
+
+fn layout_of(tab: BrowserTab) -> Layout {
+  frame = tab.bounding_box(css("#work"))
+  if frame.width > frame.height { :wide } else { :tall }
+}
+
+// From the tips of his ears to the soles of his feet, in pixels.
+fn bear_height(tab: BrowserTab) -> F64 {
+  levels = bear.parts.flat_map(part => part.corners().map(corner => corner.y)).sorted()
+  scale = tab.bounding_box(css("#work")).width / F64(layout_of(tab).width)
+  F64(levels[levels.size - 1] - levels[0]) * scale
+}
+
+fn resize(tab: BrowserTab, width: Int, height: Int) {
+  tab.resize(width, height)
+  wait(100ms)
+}
+
+test "on a phone that's held sideways he's large enough to mend, and the mat keeps still" {
+  set_time_limit(120s)
+  (width, height, least) = each((568, 320, 224.0), (667, 375, 263.0))
+  tab = open_visit(7)
+  resize(tab, width, height)
+  expect bear_height(tab) >= least
+
+  frame = tab.bounding_box(css("#work"))
+  (dealt, place) = (story.puzzle(7).scraps[0], story.puzzle(7).answer[0])
+  drag(tab, layout_of(tab).home(0).center, Point(0, 600))
+  expect tab.bounding_box(css("#work")) == frame
+  for _ in 0..dealt.degrees / 15 { tab.click("Turn left") }
+  drag(tab, Point(0, 600), place.rough.at else panic("the answer is on the bear"))
+  tab.click("Trim")
+  for blade in place.cuts { drag(tab, blade.from, blade.point_at(0.4)) }
+  expect tab.bounding_box(css("#work")) == frame
+  sew(tab)
+  expect text_of(tab, "#holes") == "4 of 12 holes mended"
+  expect tab.bounding_box(css("#work")) == frame
+}
