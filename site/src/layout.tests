@@ -2,6 +2,7 @@
 import test_tabs { BoundingBox, BrowserTab, css, wait }
 import ./playing { drag, open_visit, sew, text_of }
 import ./rules/bear
+import ./rules/progress { SavedBench }
 import ./rules/story
 
 with test_tabs
@@ -42,4 +43,50 @@ test "on a phone that's held sideways he's large enough to mend, and the mat kee
   sew(tab)
   expect text_of(tab, "#holes") == "4 of 12 holes mended"
   expect tab.bounding_box(css("#work")) == frame
+}
+
+fn is_in_view(part: BoundingBox, width: Int, height: Int) -> Bool {
+  part.x >= 0.0
+    and part.y >= 0.0
+    and part.x + part.width <= F64(width)
+    and part.y + part.height <= F64(height)
+}
+
+test "on any phone that's held sideways he fills 70% of its height, and all that mends him shows" {
+  set_time_limit(120s)
+  width = each(568, 600, 640, 667, 740, 812)
+
+  // This has a message, a hint's long caption, and two lines of advice.
+  tab = open_visit(7, bench: SavedBench { sewn: [], loose: [] })
+  tab.click("Hint")
+  for height in [320, 345, 375] {
+    resize(tab, width, height)
+    expect bear_height(tab) >= 0.7 * F64(height)
+
+    buttons = tab.bounding_boxes(css(".tools button"))
+    expect buttons.size == 9 and buttons.all(it => it.width >= 37.5 and it.height >= 41.5)
+    beside = buttons + tab.bounding_boxes(css("#holes, #thread, .advice, .notice"))
+    on_mat = tab.bounding_boxes(css(".mat, .banner"))
+    expect (beside + on_mat).all(part => is_in_view(part, width, height))
+    expect not beside.any(part => on_mat.any(other => other.overlaps(part)))
+  }
+}
+
+test "he keeps his size in other windows" {
+  set_time_limit(120s)
+  tab = open_visit(7)
+  for (width, height, least) in [
+    (844, 390, 316.0),
+    (780, 320, 271.0),
+    (932, 430, 373.0),
+    (1024, 512, 434.0),
+    (600, 560, 147.0),
+    (1024, 768, 430.0),
+    (1280, 800, 601.0),
+    (320, 560, 262.0),
+    (390, 800, 350.0),
+  ] {
+    resize(tab, width, height)
+    expect bear_height(tab) >= least
+  }
 }
