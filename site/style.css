@@ -85,7 +85,7 @@ dialog header { display: flex; align-items: center; justify-content: space-betwe
 .steps { display: grid; align-content: start; gap: 0.8rem; margin: 0; font-size: 1.05rem }
 dl.shortcuts { gap: 0.2rem 1rem; font-size: 0.92rem }
 
-/* An upright screen has everything in one column. It has the tall mat too, by the same test. */
+/* An upright screen has everything in one column. */
 @media (orientation: portrait) {
   .workshop {
     grid-template: "title" "letter" "gauges" "stage" minmax(21rem, 1fr) "tools" / minmax(0, 1fr);
@@ -105,15 +105,17 @@ dl.shortcuts { gap: 0.2rem 1rem; font-size: 0.92rem }
 /* This is for a phone on its side, which needs all of its height for the mat. */
 @media (orientation: landscape) and (max-height: 32rem) {
   .workshop {
+    /* The tools give up some of their width, if the tall mat needs it to reach its full height. */
+    --side: clamp(18rem, 100vw - 1.5rem - (100dvh - 1.6rem) * 860 / 1180, 21rem);
     grid-template:
       "gauges stage" auto
       "tools stage" 1fr
       "letter stage" auto
-      "extras stage" auto / 21rem minmax(0, 1fr);
-    gap: 0.45rem 0.8rem;
+      "extras stage" auto / var(--side) minmax(0, 1fr);
+    gap: 0.45rem 0.5rem;
     height: auto;
     min-height: 100dvh;
-    padding: 0.8rem;
+    padding: 0.8rem 0.5rem;
   }
 
   .workshop > header { position: absolute; clip-path: inset(50%) }

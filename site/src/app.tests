@@ -26,7 +26,7 @@ test "each hole is drawn where the rules have it" {
 }
 
 test "on a phone, the mat and the tools are all in view, and the mat keeps still under a finger" {
-  (width, height) = each((390, 760), (844, 390))
+  (width, height) = each((390, 760), (844, 390), (568, 320), (667, 375))
   tab = open_game()
   tab.resize(width, height)
   wait(100ms)
@@ -34,7 +34,7 @@ test "on a phone, the mat and the tools are all in view, and the mat keeps still
   frame = tab.bounding_box(css("#work"))
   for part in [frame, tab.bounding_box("Sew it on")] { expect part.y + part.height <= F64(height) }
 
-  shape = if width < height { Layout.tall } else { Layout.wide }
+  shape = if frame.width < frame.height { Layout.tall } else { Layout.wide }
   (from, to) = (pixel_of(tab, shape.home(0).center), pixel_of(tab, Point(190, 560)))
   tab.finger_down(css("#work"), from.0, from.1)
   tab.finger_move(css("#work"), to.0, to.1)

@@ -69,6 +69,7 @@ test "on any phone that's held sideways he fills 70% of its height, and all that
     on_mat = tab.bounding_boxes(css(".mat, .banner"))
     expect (beside + on_mat).all(part => is_in_view(part, width, height))
     expect not beside.any(part => on_mat.any(other => other.overlaps(part)))
+    if layout_of(tab) == :tall { expect not on_mat[0].overlaps(on_mat[1]) }
   }
 }
 

@@ -1,8 +1,8 @@
-/* The proportions are those of the layouts in layout.stet. */
-.mat-wide { --shape: calc(1380 / 1000) }
-.mat-tall { --shape: calc(860 / 1180) }
-
 .mat {
+  /* These proportions are those of the layouts in layout.stet. */
+  --wide: calc(1380 / 1000);
+  --tall: calc(860 / 1180);
+  --shape: var(--wide);
   --rule: rgb(255 255 255 / 0.07) 0 1px, transparent 1px 100%;
   position: relative;
   width: min(100cqw, 100cqh * var(--shape));
@@ -39,6 +39,31 @@ canvas {
   background: var(--paper);
   box-shadow: 0 2px 8px rgb(20 12 4 / 0.4);
   pointer-events: none;
+}
+
+@media (orientation: portrait) {
+  .mat { --shape: var(--tall) }
+}
+
+@media (orientation: landscape) and (max-height: 32rem) {
+  .banner { font-size: min(0.92rem, 3.7cqw); line-height: 1.2 }
+
+  /* A phone on its side has the tall mat wherever that makes him larger. */
+  @container (aspect-ratio < 1380 / 1180) {
+    .mat { --shape: var(--tall) }
+
+    /* On a mat this narrow it would hide his head, so it goes below the tools. */
+    .banner {
+      inset: auto calc(50% + 50cqw + 0.5rem) calc(50% - 50cqh - 0.5rem) auto;
+      translate: none;
+      width: var(--side);
+      font-size: 0.82rem;
+      text-align: center;
+      white-space: normal;
+      color: #fff;
+      background: #2f5553;
+    }
+  }
 }
 
 @media (prefers-reduced-motion: no-preference) {

@@ -9,11 +9,11 @@ import ./paint/scene { Scene }
 import ./rules/geometry { Point }
 import ./scissors
 
-var window_size = Window.size()
-var mat_width = 0
+var mat_size = (0, 0)
 var pixel_ratio = window.device_pixel_ratio
 
-live layout = if @window_size.0 <= @window_size.1 { Layout.tall } else { Layout.wide }
+// mat.css chooses the mat's shape.
+live layout = if @mat_size.0 < @mat_size.1 { Layout.tall } else { Layout.wide }
 
 live picture = Scene {
   layout: @layout,
@@ -33,13 +33,6 @@ live picture = Scene {
 live description =
   "An old teddy bear with {game.bench.mending.open_holes().size.with_noun("hole", "holes")} to mend"
 
-task follow_window {
-  loop {
-    await Window.wait_for(["resize"])
-    @window_size = Window.size()
-  }
-}
-
 // A window that's moved to another screen may keep its size.
 task follow_screen {
   loop {
@@ -49,7 +42,7 @@ task follow_screen {
 }
 
 task paint_bear {
-  restart on game.puzzle, game.old_patches, @mat_width, @window_size, @pixel_ratio
+  restart on game.puzzle, game.old_patches, @mat_size, @pixel_ratio
 
   await next_draw()
   pen = pen_for(document.element("canvas#bear")) else return
@@ -57,7 +50,7 @@ task paint_bear {
 }
 
 task paint_work {
-  restart on @picture, @mat_width, @window_size, @pixel_ratio
+  restart on @picture, @mat_size, @pixel_ratio
 
   await next_draw()
   @picture.draw(pen_for(document.element("canvas#work")) else return)
@@ -68,7 +61,7 @@ fn pen_for(canvas: HTMLCanvasElement?) -> Pen? {
 }
 
 fn measure(mat: HTMLElement) {
-  ResizeObserver(_ => @mat_width = mat.client_width).observe(mat)
+  ResizeObserver(_ => @mat_size = (mat.client_width, mat.client_height)).observe(mat)
 }
 
 fn point_of(event: PointerEvent) -> Point {
@@ -85,7 +78,7 @@ fn turn_by_wheel(event: PointerEvent) {
 }
 
 pub view Mat() {
-  <div class="mat mat-{@layout.name}" on.mount={measure(element)}>
+  <div class="mat" on.mount={measure(element)}>
     <canvas id="bear" key={game.visit} aria-hidden="true"></canvas>
     <canvas
       id="work"

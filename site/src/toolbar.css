@@ -29,3 +29,10 @@ button[aria-pressed="true"] { color: #fff; background: #2f5553 }
   button { min-width: 2.35rem; font-size: 0.94rem }
   .main { width: 9.2rem; padding-inline: 0 }
 }
+
+/* A small phone on its side still has its tools in two rows. */
+@media (orientation: landscape) and (max-height: 32rem) and (max-width: 42rem) {
+  .tools { column-gap: 0.3rem }
+  button:not(.icon) { padding-inline: 0.35rem }
+  .main { width: 8.6rem }
+}
