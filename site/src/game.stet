@@ -12,7 +12,8 @@ import ./sound
 
 const time_per_stitch = 45ms
 
-live saved = storage.slot("progress", Progress {}, from_text: progress.read, on.outside_change: catch_up())
+live saved =
+  storage.slot("progress", Progress {}, from_text: progress.read, on.outside_change: catch_up())
 
 pub live repairs = @saved.value.repairs
 pub live visit = @repairs.size

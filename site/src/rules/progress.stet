@@ -38,7 +38,8 @@ pub data Repair { holes: List<Disc>, sewn: List<SavedScrap>, thread_used: Int, h
 pub data Progress { repairs: List<Repair> = [], bench: SavedBench? = none }
 pub Progress is Json
 
-// How much of a save couldn't be read: all of it, the visit in hand, or some of that visit's sewing.
+// How much of a save couldn't be read: all of it, the visit in hand, or some of that visit's
+// sewing.
 pub type Loss = game | visit | sewing
 
 // Every version has saved its album, even when that's empty. So JSON that has none is a damaged
