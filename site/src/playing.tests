@@ -40,7 +40,7 @@ pub fn pixel_of(tab: BrowserTab, point: Point) -> (F64, F64) {
   pixel_in(tab.bounding_box(css("#work")), point)
 }
 
-fn pixel_in(frame: BoundingBox, point: Point) -> (F64, F64) {
+pub fn pixel_in(frame: BoundingBox, point: Point) -> (F64, F64) {
   shape = if frame.width > frame.height { Layout.wide } else { Layout.tall }
   scale = frame.width / F64(shape.width)
   (F64(point.x - shape.left) * scale, F64(point.y - shape.top) * scale)
