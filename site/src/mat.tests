@@ -101,6 +101,16 @@ test "no thread is painted in an open hole that it comes close to" {
   expect_no_thread_at(work.mending.holes.flat_map(hole => rim_near(hole, stitches)), 1, work)
 }
 
+test "an open hole's ring hides no stitch, even on the smallest phone" {
+  set_time_limit(120s)
+  work = beside_a_hole(1)
+  patch = work.mending.patches[0]
+  tab = open_visit(1, bench: SavedBench.of(work))
+  tab.resize(568, 320, pixel_ratio: 5.0)
+  wait(100ms)
+  expect count_stitches(tab, patch.outline) == patch.stitches.size
+}
+
 test "a hole's ragged edge is painted inside the disc that the rules use" {
   tab = open_visit(0)
   tab.resize(1300, 800, pixel_ratio: 3.0)

@@ -1,7 +1,12 @@
 // These read the holes' rings back from the canvas's pixels.
+import json
 import test_tabs { BoundingBox, BrowserTab, TestColor, css, wait }
-import ./playing { open_visit, pixel_in }
+import ./playing { is_green, open_saved, open_visit, pixel_in, repairs_before }
+import ./rules/bench { Bench }
 import ./rules/geometry { Disc, Point }
+import ./rules/mending { Mending }
+import ./rules/progress { Progress, SavedBench }
+import ./rules/scrap { Fabric }
 import ./rules/story
 
 with test_tabs
@@ -12,9 +17,12 @@ data Spot { x: F64, y: F64, angle: F64 }
 fn spots_round(frame: BoundingBox, hole: Disc, count: Size) -> List<Spot> {
   (x, y) = pixel_in(frame, hole.center)
   radius = pixel_in(frame, hole.center.plus(Point(hole.radius + 14, 0))).0 - x
+
+  // A canvas has whole pixels, and is stretched a little to fill a frame that doesn't.
+  stretch = frame.height / frame.height.round() * frame.width.round() / frame.width
   List.filled_by(count, i => {
     angle = (360.0 * F64(i) / F64(count)).to_radians()
-    Spot { x: x + radius * angle.cos(), y: y + radius * angle.sin(), angle }
+    Spot { x: x + radius * angle.cos(), y: stretch * (y + radius * angle.sin()), angle }
   })
 }
 
@@ -45,5 +53,73 @@ test "on a phone, all ten rings of Visit 16 can be followed the whole way round"
   for ratio in [1.0, 3.0] {
     tab.resize(390, 800, pixel_ratio: ratio)
     expect holes.size == 10 and faint_spots(tab, holes, 24).size == 0
+  }
+}
+
+const windows = [(568, 320), (320, 568), (390, 800), (1280, 800)]
+
+test "a ring stands out on fur and on every faded fabric, in any window" {
+  set_time_limit(120s)
+  fabric: Fabric? = each([none] + Fabric.all.map(it => some(it)))
+
+  // The second visit's own answer stands in for the first's, so each hole is in an old patch.
+  var repair = copy repairs_before(2)[1]
+  if fabric is some(faded) {
+    for edit patch in repair.sewn { patch.fabric = faded }
+  } else {
+    repair.sewn = []
+  }
+
+  tab = open_saved(json.encode(Progress { repairs: [repair] }))
+  for (width, height) in windows {
+    tab.resize(width, height, pixel_ratio: 2.0)
+    expect faint_spots(tab, story.puzzle(1).holes, 8).size == 0
+  }
+}
+
+type Ink = dark | red | green
+
+fn Ink.matches(self, color: TestColor) -> Bool {
+  color.a > 240 and match self {
+    :dark => brightness(color) < 110 and color.r < 110
+    :red => color.r > 240 and color.g < 130
+    :green => is_green(color) and color.g > 190
+  }
+}
+
+// How many CSS pixels the ring's line reaches from the true margin, outward (1.0) or inward (-1.0).
+fn Spot.reach(self, tab: BrowserTab, ink: Ink, way: F64) -> F64 {
+  var distance = 0.0
+  while distance < 4.0 and ink.matches(@color(tab, way * distance)) { distance += 0.125 }
+  max(distance - 0.125, 0.0)
+}
+
+test "a ring's line is 1.5 pixels wide or more, and on the true margin, in any window or color" {
+  set_time_limit(120s)
+  ink = each(Ink.all)
+  dealt = story.puzzle(0)
+  hole = dealt.holes[3]
+
+  // The gingham's answer covers this hole's ring, and further to the left it covers only part.
+  gingham = dealt.answer[1].trimmed
+  var work = Bench(Mending(dealt.holes, dealt.spool), dealt.scraps)
+  if ink == :green { work.lay(gingham) }
+  if ink == :red { work.lay(gingham.moved_to(gingham.at?.minus(Point(30, 0)))) }
+  tab = open_visit(0, bench: SavedBench.of(work))
+  if ink != :dark {
+    for key in ["n", "n"] { tab.press(key) }
+  }
+
+  for (width, height) in windows {
+    tab.resize(width, height, pixel_ratio: 4.0)
+    wait(100ms)
+    spots = spots_round(tab.bounding_box(css("#work")), hole, 12)
+    sound = spots.count(spot => {
+      (inner, outer) = (spot.reach(tab, ink, -1.0), spot.reach(tab, ink, 1.0))
+      inner + outer >= 1.5 and (outer - inner).abs() <= 0.5
+    })
+
+    // Only a red ring is dashed. The others are unbroken, as no row of stitches is.
+    expect sound >= if ink == :red { 4 } else { 12 }
   }
 }
