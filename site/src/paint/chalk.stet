@@ -13,23 +13,37 @@ const bad = "#ff3b30"
 const blue = "#9fe3ff"
 const backing = "rgb(30 16 8 / 0.55)"
 
-// Rings a hole with its sewing margin, colored by whether the scrap covers all of that.
-pub fn draw_margin(pen: Pen, hole: Disc, plan: Plan?) {
-  paths.trace_disc(pen, hole.widened(mending.margin))
-  match plan {
-    some(it) if mending.mends(it.outline, hole) => {
-      paths.stroke(pen, backing, 6.5)
-      paths.stroke(pen, good, 3.5)
-    }
-    some(it) if it.outline.touches(hole) => {
-      paths.stroke(pen, white, 6.5)
-      paths.stroke(pen, bad, 4.0, dashes: [7.0, 8.0])
-    }
-    else => {
-      paths.stroke(pen, "rgb(60 32 12 / 0.3)", 4.5)
-      paths.stroke(pen, white, 2.2, dashes: [1.0, 6.0])
-    }
+// A ring's line is never thinner than this many CSS pixels, however small he is.
+const thinnest_ring = 2.0
+
+// Rings each hole with its sewing margin, colored by whether the scrap covers all of that. A line
+// has a rim of the opposite shade, so that it shows on any cloth.
+pub fn draw_margins(pen: Pen, holes: [Disc], plan: Plan?) {
+  width = max(3.5, thinnest_ring * paths.pixel(pen))
+
+  // Rings cross, so the rims go first, where none can break another's line.
+  for hole in holes {
+    paths.trace_disc(pen, hole.widened(mending.margin))
+    paths.stroke(pen, cover_of(hole, plan).rim, 1.75 * width)
   }
+
+  for hole in holes {
+    cover = cover_of(hole, plan)
+    paths.trace_disc(pen, hole.widened(mending.margin))
+    dashes: List<F64> = if cover == :part { [2.0 * width, 2.0 * width] } else { [] }
+    paths.stroke(pen, cover.line, width, dashes: dashes)
+  }
+}
+
+table Cover | line: Str | rim: Str {
+  bare      | "#1c1440" | "#fff"
+  part      | bad       | "#fff"
+  whole     | good      | "#1e1008"
+}
+
+fn cover_of(hole: Disc, plan: Plan?) -> Cover {
+  outline = plan?.outline else return :bare
+  if mending.mends(outline, hole) { :whole } else if outline.touches(hole) { :part } else { :bare }
 }
 
 // Marks where each stitch would go, and whatever is in the way.

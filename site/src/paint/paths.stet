@@ -71,6 +71,12 @@ pub fn with_shadow(pen: Pen, color: Str, blur: F64, drop: F64, draw: fn()) {
   pen.restore()
 }
 
+// How many of the pen's units there are to a CSS pixel.
+pub fn pixel(pen: Pen) -> F64 {
+  transform = pen.get_transform()
+  max(window.device_pixel_ratio, 1.0) / transform.a.hypot(transform.b)
+}
+
 // Wipes a canvas, sizes it for the screen, and returns a pen for which it's `width` units across.
 pub fn fresh_pen(
   canvas: HTMLCanvasElement,

@@ -99,8 +99,16 @@ fn Scene.draw_on_table(self, pen: Pen, scrap: Scrap) {
   pen.restore()
 }
 
+// On a small mat a ring is wide enough to hide a stitch, so those that are near one go on top.
+fn Scene.draw_rings(self, pen: Pen) {
+  open_holes = @bench.mending.open_holes()
+  chalk.draw_margins(pen, open_holes, @plan)
+  nearby = open_holes.map(hole => hole.widened(2 * mending.margin))
+  cloth.draw_stitches(pen, @stitches.filter(stitch => nearby.any(disc => stitch.touches(disc))))
+}
+
 fn Scene.draw_marks(self, pen: Pen) {
-  for hole in @bench.mending.open_holes() { chalk.draw_margin(pen, hole, @plan) }
+  @draw_rings(pen)
   if @hint is some(hint) {
     chalk.draw_hint(pen, hint.rough.outline(), hint.trimmed.outline())
   }
