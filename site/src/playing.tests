@@ -96,11 +96,16 @@ pub fn sew(tab: BrowserTab) {
 // thread.
 pub fn count_stitches(tab: BrowserTab, outline: Polygon) -> Int {
   frame = tab.bounding_box(css("#work"))
-  samples = List.filled_by((outline.perimeter() / 1.5).to_int_clamped(), i => {
-    (x, y) = pixel_in(frame, outline.point_along(1.5 * F64(i)))
+  count_crossings(outline, point => {
+    (x, y) = pixel_in(frame, point)
     color = tab.color_at(css("#work"), x, y)
     color.r > 190 and color.g > 180 and color.b < color.g - 30
   })
+}
+
+pub fn count_crossings(outline: Polygon, has_thread: fn(Point) -> Bool) -> Int {
+  steps = (outline.perimeter() / 1.5).to_int_clamped()
+  samples = List.filled_by(steps, i => has_thread(outline.point_along(1.5 * F64(i))))
 
   var count = 0
   for i, is_thread in samples {

@@ -1,0 +1,77 @@
+// These tell bright stitches from faded ones by the pixels, on both of the mat's layers.
+import test_tabs { BrowserTab, TestColor, css, wait }
+import ./layout { Layout }
+import ./playing { count_crossings, drag, lay_scrap, mend_everything, open_game, sew, text_of }
+import ./rules/geometry { Disc, Point }
+import ./rules/mending { Mending, Patch }
+import ./rules/story
+
+with test_tabs
+
+// A canvas, with the point that's at its top left, and its CSS pixels to a unit.
+data Picture { selector: Str, corner: Point, scale: F64 }
+
+fn layer(tab: BrowserTab, selector: Str) -> Picture {
+  scale = tab.bounding_box(css(selector)).width / F64(Layout.wide.width)
+  Picture { selector, corner: Point(Layout.wide.left, Layout.wide.top), scale }
+}
+
+fn Picture.color(self, tab: BrowserTab, point: Point) -> TestColor {
+  offset = point.minus(@corner)
+  tab.color_at(css(@selector), F64(offset.x) * @scale, F64(offset.y) * @scale)
+}
+
+// Fur and faded cloth can be pale, but none is this pale and this yellow.
+fn is_bright(color: TestColor) -> Bool {
+  color.a > 200 and color.r > 245 and color.g > 228 and color.b < color.g - 40
+}
+
+// The bright stitches round a patch. Those of `newer` patches can cross its edge, and aren't its
+// own.
+fn Picture.count_bright(self, tab: BrowserTab, patch: Patch, newer: [Patch] = []) -> Int {
+  crossing = newer.flat_map(it => it.stitches)
+  count_crossings(patch.outline, center => {
+    is_bright(@color(tab, center))
+      and not crossing.any(it => it.touches(Disc { center, radius: 3 }))
+  })
+}
+
+fn Picture.count_faded(self, tab: BrowserTab, patch: Patch) -> Int {
+  patch.stitches.count(stitch => {
+    color = @color(tab, stitch.middle())
+    color.a > 200 and color.r < 170 and color.r > color.g > color.b
+  })
+}
+
+// The patches of a visit that's been mended as its hints show.
+fn patches_of(visit: Size) -> List<Patch> {
+  dealt = story.puzzle(visit)
+  var work = Mending(dealt.holes, dealt.spool)
+  for fitting in dealt.answer { _ = work.sew(fitting.trimmed) }
+  work.patches
+}
+
+test "old patches have faded stitches, and the bright ones on him are just those charged for" {
+  set_time_limit(120s)
+  tab = open_game()
+  mend_everything(tab)
+  tab.click("Send him home")
+  tab.click("3 years later…")
+  tab.resize(1300, 800, pixel_ratio: 3.0)
+  wait(2s)
+  expect text_of(tab, "#thread") == "89 of 89 stitches left"
+
+  (old, navy) = (patches_of(0), patches_of(1)[0])
+  layers = [layer(tab, "#bear"), layer(tab, "#work")]
+  expect old.map(patch => layers[0].count_faded(tab, patch)) == [33, 30]
+  expect layers.all(it => old.all(patch => it.count_bright(tab, patch) == 0))
+
+  lay_scrap(tab, 0, visit: 1)
+  tab.click("Trim")
+  for blade in story.puzzle(1).answer[0].cuts { drag(tab, blade.from, blade.point_at(0.4)) }
+  sew(tab)
+  expect layers.all(it => old.all(patch => it.count_bright(tab, patch, newer: [navy]) == 0))
+  bright = layers.sum(it => it.count_bright(tab, navy))
+  expect navy.scrap.fabric == :navy_corduroy and bright > 0
+  expect text_of(tab, "#thread") == "{89 - bright} of 89 stitches left"
+}
