@@ -1,9 +1,13 @@
 // These tell bright stitches from faded ones by the pixels, on both of the mat's layers.
 import test_tabs { BrowserTab, TestColor, css, wait }
 import ./layout { Layout }
-import ./playing { count_crossings, drag, lay_scrap, mend_everything, open_game, sew, text_of }
+import ./playing {
+  count_crossings, drag, lay_scrap, mend_everything, open_game, open_visit, repairs_before, sew,
+  text_of,
+}
 import ./rules/geometry { Disc, Point }
 import ./rules/mending { Mending, Patch }
+import ./rules/progress { SavedBench }
 import ./rules/story
 
 with test_tabs
@@ -74,4 +78,45 @@ test "old patches have faded stitches, and the bright ones on him are just those
   bright = layers.sum(it => it.count_bright(tab, navy))
   expect navy.scrap.fabric == :navy_corduroy and bright > 0
   expect text_of(tab, "#thread") == "{89 - bright} of 89 stitches left"
+}
+
+// A photo is a square of 1060 units.
+fn photo(tab: BrowserTab, selector: Str) -> Picture {
+  Picture {
+    selector,
+    corner: Point(-530, -55),
+    scale: tab.bounding_box(css(selector)).width / 1060.0,
+  }
+}
+
+test "a photo has the bright stitches that its caption counts, and none on an old patch" {
+  set_time_limit(120s)
+  tab = open_visit(2)
+  tab.resize(1300, 800, pixel_ratio: 5.0)
+  tab.click("Album")
+  wait(1s)
+  (old, new) = (patches_of(0), patches_of(1))
+  (first, second) = (photo(tab, ".backdrop-0 canvas"), photo(tab, ".backdrop-1 canvas"))
+  expect old.map(patch => patch.scrap.fabric) == [:green_felt, :red_gingham]
+  expect old.map(patch => first.count_bright(tab, patch)) == [33, 30]
+  expect old.all(patch => second.count_bright(tab, patch, newer: new) == 0)
+
+  bright = new.sum(patch => second.count_bright(tab, patch))
+  expect new.size == 3
+  expect text_of(tab, "figcaption") == "1961 · 63 stitches|1964 · {bright} stitches"
+}
+
+test "the photo on a thank-you card has the bright stitches that its caption counts" {
+  set_time_limit(120s)
+  tab = open_visit(2, bench: SavedBench { sewn: repairs_before(3)[2].sewn, loose: [] })
+  tab.resize(1300, 800, pixel_ratio: 4.0)
+  tab.click("Send him home")
+  wait(1s)
+  (card, new) = (photo(tab, ".photo canvas"), patches_of(2))
+  expect (patches_of(0) + patches_of(1)).all(
+    patch => card.count_bright(tab, patch, newer: new) == 0
+  )
+
+  bright = new.sum(patch => card.count_bright(tab, patch))
+  expect text_of(tab, "figcaption") == "{story.chapter(2).year} · {bright} stitches"
 }
