@@ -32,6 +32,9 @@ pub data Scene {
 }
 
 pub fn draw_bear(pen: Pen, old_patches: [Patch], wear: [Disc]) {
+  // Nothing on the lower layer is charged for, so none of it is in bright thread.
+  claim cloth.draw_stitches never called
+
   teddy.draw(pen)
   for patch in old_patches { cloth.draw_old_patch(pen, patch) }
   for hole in wear { holes.draw(pen, hole) }
@@ -39,6 +42,12 @@ pub fn draw_bear(pen: Pen, old_patches: [Patch], wear: [Disc]) {
 
 // The bear as he went home.
 pub fn draw_portrait(pen: Pen, old_patches: [Patch], new_patches: [Patch]) {
+  // Its bright stitches are all those of the new patches, and no others.
+  claim cloth.draw_stitches called
+  claim before cloth.draw_stitches(_, painted) {
+    painted == new_patches.flat_map(patch => patch.stitches)
+  }
+
   draw_bear(pen, old_patches, [])
   teddy.draw_mouth(pen, 1.0)
   draw_sewn(pen, new_patches, new_patches.flat_map(patch => patch.stitches))
@@ -54,6 +63,10 @@ fn draw_sewn(pen: Pen, patches: [Patch], stitches: [Segment]) {
 }
 
 pub fn Scene.draw(self, pen: Pen) {
+  // Its bright stitches are all of the scene's, and no others.
+  claim any cloth.draw_stitches(_, painted) returned _ { painted == @stitches }
+  claim before cloth.draw_stitches(_, painted) { painted.all(stitch => @stitches.has(stitch)) }
+
   work = @bench.mending
   teddy.draw_mouth(pen, F64(work.mended_count()) / F64(work.holes.size))
   @draw_patches(pen)
