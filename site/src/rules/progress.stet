@@ -59,6 +59,13 @@ pub fn hearts_for(thread_used: Int, dealt: Puzzle) -> Hearts {
   }
 }
 
+// The most thread that earns a gold thimble: nine tenths of par, rounded down.
+pub fn thimble_limit(dealt: Puzzle) -> Int {
+  claim 10 * result <= 9 * dealt.par < 10 * (result + 1)
+
+  (9 * dealt.par).floor_div(10)
+}
+
 pub fn Repair.of(work: Mending, dealt: Puzzle) -> Repair {
   claim result.thread_used == work.patches.sum(patch => patch.stitches.size)
 

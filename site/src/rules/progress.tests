@@ -148,6 +148,11 @@ test "par earns three hearts, and half of the fourteen spare stitches earn two" 
     == [3, 3, 2, 2, 1, 1]
 }
 
+test "the thimble's limits for the story are nine tenths of those for three hearts" {
+  expect List.filled_by(8, visit => thimble_limit(story.puzzle(visit)))
+    == [56, 67, 75, 84, 96, 93, 99, 106]
+}
+
 test "old patches keep their stitches, apart from any that fresh wear has broken" {
   work = bench_with(3).mending
   repairs = [Repair.of(work, dealt)]

@@ -1,4 +1,6 @@
 import ./bench { Bench }
+import ./progress
+import ./story
 
 const hardest = Recipe { clusters: [4, 3, 3, 2], excess: 50, spare_thread: 8 }
 
@@ -25,6 +27,30 @@ test "any puzzle can be finished under par, with thread to spare" (seed: u32) {
   work = solved(dealt).mending
   expect work.is_done() and work.thread_used() == dealt.par - 4 and work.thread_left == 12
   expect dealt.holes.size == 12
+}
+
+// Goes on from the answer, by cutting each scrap from twelve sides to within 2 units of its rings.
+fn trimmed_closely(dealt: Puzzle) -> Bench {
+  var bench = solved(dealt)
+  for id, fitting in dealt.answer {
+    bench.unpick(id)
+    for facing in 0..360 by 30 {
+      scrap = bench.scrap(id) else panic("it has been unpicked")
+      blade = blade_beside(fitting.holes, facing, 2)
+      if scrap.cut(blade, bench.mending.open_holes()) is some(cut) { bench.lay(cut.kept) }
+    }
+
+    bench.sew(id)
+  }
+
+  bench
+}
+
+test "each of the first hundred visits allows a gold thimble, though its hints don't earn one" {
+  dealt = story.puzzle(each(0..100))
+  (hinted, careful) = (solved(dealt).mending, trimmed_closely(dealt).mending)
+  expect careful.is_done()
+  expect careful.thread_used() <= progress.thimble_limit(dealt) < hinted.thread_used()
 }
 
 test "a seed always gives the same puzzle" {
