@@ -5,4 +5,5 @@
   padding: 0.5rem;
 }
 
-#totals { margin: 0 }
+#totals, #thimbles { margin: 0 }
+#thimbles { padding: 0.1rem 0.7rem; border-radius: 1rem; background: #f8e3a3 }

@@ -2,6 +2,7 @@
 import widgets/dialog
 import ./game
 import ./photo { Photo }
+import ./thimble
 
 // Each photo paints a whole bear, so only this many show at once.
 const photos_per_page = 8
@@ -15,6 +16,12 @@ pub view Album(on.close) {
   // A count that no spool could hold comes from an edited save, and is left out.
   live stitches =
     game.repairs.map(repair => repair.thread_used).filter(count => 0 <= count < 10_000).sum()
+
+  task count_thimbles {
+    restart on game.repairs.size
+
+    await thimble.find_limits(photos_per_page)
+  }
 
   action begin_again() {
     skip if running
@@ -44,12 +51,19 @@ pub view Album(on.close) {
       <div class="photos">
         for visit in @first..min(@first + photos_per_page, game.repairs.size) {
           repair = game.repairs.get(visit) else continue
-          <Photo earlier={game.repairs[..visit]} repair={repair}/>
+          <Photo
+            earlier={game.repairs[..visit]}
+            repair={repair}
+            has_thimble={thimble.is_earned(visit)}
+          />
         }
       </div>
       <div class="row">
         <p id="totals">
           "{@stitches.with_commas()} stitches, and {@hearts} of {3 * game.repairs.size} hearts"
+        </p>
+        <p id="thimbles">
+          {thimble.count?.with_noun("gold thimble", "gold thimbles") else "Counting thimbles…"}
         </p>
         if @page > 0 {
           <button type="button" on.click={@page -= 1}>"Earlier"</button>

@@ -19,6 +19,7 @@ pub live repairs = @saved.value.repairs
 pub live visit = @repairs.size
 pub live chapter = story.chapter(@visit)
 pub live puzzle = story.puzzle(@visit)
+pub live thimble_limit = progress.thimble_limit(@puzzle)
 pub live old_patches = progress.old_patches(@repairs, @puzzle.holes)
 
 live untouched = Bench(Mending(@puzzle.holes, @puzzle.spool), @puzzle.scraps)

@@ -6,9 +6,16 @@ import ./rules/progress { Repair }
 import ./rules/story
 import ./sound
 
-fn verdict(thread_used: Int, par: Int) -> Text {
-  if thread_used <= par { return "Not a stitch wasted. Beautiful work." }
-  "With {(thread_used - par).with_noun("stitch", "stitches")} fewer, this would earn three hearts."
+fn verdict(thread_used: Int, par: Int, thimble_limit: Int) -> Text {
+  if thread_used <= thimble_limit { return "Not a stitch wasted. You've earned a gold thimble." }
+
+  (limit, prize) = if thread_used <= par {
+    (thimble_limit, "a gold thimble")
+  } else {
+    (par, "three hearts")
+  }
+
+  "With {(thread_used - limit).with_noun("stitch", "stitches")} fewer, this would earn {prize}."
 }
 
 pub view Homecoming(on.close) {
@@ -26,12 +33,16 @@ pub view Homecoming(on.close) {
 
   <dialog.Dialog class="homecoming" aria-label="Home again" on.close={on.close()}>
     <div class="card-sides">
-      <Photo earlier={game.repairs} repair={@repair}/>
+      <Photo
+        earlier={game.repairs}
+        repair={@repair}
+        has_thimble={@repair.thread_used <= game.thimble_limit}
+      />
       <div>
         <h2>"Home again"</h2>
         <blockquote>{game.chapter.thanks}</blockquote>
         <p class="writer">"— {game.chapter.writer}"</p>
-        <p id="verdict">{verdict(@repair.thread_used, game.puzzle.par)}</p>
+        <p id="verdict">{verdict(@repair.thread_used, game.puzzle.par, game.thimble_limit)}</p>
         <div class="row">
           <button type="button" class="primary" autofocus on.click={game.finish_visit()}>
             "{@years_away.with_noun("year", "years")} later…"
@@ -43,4 +54,5 @@ pub view Homecoming(on.close) {
   </dialog.Dialog>
 }
 
-expect verdict(70, 69) == "With 1 stitch fewer, this would earn three hearts."
+expect verdict(70, 69, 62) == "With 1 stitch fewer, this would earn three hearts."
+expect verdict(69, 69, 62) == "With 7 stitches fewer, this would earn a gold thimble."

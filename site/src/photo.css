@@ -1,4 +1,5 @@
 .photo {
+  position: relative;
   margin: 0;
   padding: 0.6rem;
   background: #fff;
@@ -19,6 +20,16 @@ canvas {
     linear-gradient(transparent 76%, #efe4d2 76%),
     repeating-linear-gradient(90deg, transparent 0 5%, rgb(255 255 255 / 0.22) 5% 10%),
     var(--wall);
+}
+
+.thimble {
+  position: absolute;
+  top: 0.9rem;
+  right: 0.9rem;
+  width: 16%;
+  height: auto;
+  rotate: 12deg;
+  filter: drop-shadow(0 1px 2px rgb(60 36 12 / 0.5));
 }
 
 figcaption {

@@ -6,6 +6,7 @@ import ./paint/scene
 import ./rules/geometry { Point }
 import ./rules/progress { Repair }
 import ./rules/story
+import ./thimble { Thimble }
 
 // The picture is a square of this many units, with the bear in the middle.
 const side = 1060
@@ -16,7 +17,7 @@ fn develop(canvas: HTMLCanvasElement, earlier: [Repair], repair: Repair) {
   scene.draw_portrait(pen, progress.old_patches(earlier, []), progress.old_patches([repair], []))
 }
 
-pub view Photo(earlier: List<Repair>, repair: Repair) {
+pub view Photo(earlier: List<Repair>, repair: Repair, has_thimble: Bool) {
   live year = story.chapter(earlier.size).year
 
   <figure class="photo backdrop-{earlier.size % 4}">
@@ -30,6 +31,7 @@ pub view Photo(earlier: List<Repair>, repair: Repair) {
         develop(element, earlier, repair)
       }
     ></canvas>
+    if has_thimble { <Thimble class="thimble"/> }
     <figcaption>
       "{@year} · {repair.thread_used} stitches"
       <span class="hearts" role="img" aria-label="{repair.hearts} of 3 hearts">

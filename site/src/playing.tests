@@ -126,3 +126,21 @@ pub fn mend_everything(tab: BrowserTab, visit: Size = 0) {
     sew(tab)
   }
 }
+
+// Mends the first visit with a cut in each scrap. Where the felt is cut decides the last stitch.
+pub fn mend_1961(tab: BrowserTab, stitches: Int) {
+  require stitches is 56 | 57
+
+  felt = if stitches == 56 {
+    (Point(-20, 515), Point(-89, 555))
+  } else {
+    (Point(-3, 485), Point(-3, 565))
+  }
+
+  for id, (from, to) in [felt, (Point(14, 765), Point(-55, 805))] {
+    lay_scrap(tab, id)
+    tab.click("Trim")
+    drag(tab, from, to)
+    sew(tab)
+  }
+}

@@ -80,7 +80,15 @@
   }
 }
 
-.par { display: block; margin-top: 0.4rem; font-size: 0.88rem; color: var(--faded-ink) }
+.aims {
+  grid-column: 1 / -1;
+  display: flex;
+  flex-wrap: wrap;
+  column-gap: 0.3em;
+  margin-top: -0.6rem;
+  font-size: 0.88rem;
+  color: var(--faded-ink);
+}
 
 .extras { grid-area: extras; display: flex; align-items: end; gap: 0.1rem }
 .extras button { min-height: 2.6rem; font-size: 1rem }
@@ -100,7 +108,7 @@
 
   .gauges {
     grid-template-columns: 1fr 1.25fr;
-    gap: 0.7rem;
+    gap: 0 0.7rem;
     padding: 0;
     font-size: 0.88rem;
 
@@ -109,7 +117,7 @@
   }
 
   .spool { height: 0.9rem; border-inline-width: 0.3rem }
-  .par { margin: 0; font-size: 0.72rem }
+  .aims { justify-content: end; margin: 0; font-size: 0.72rem }
   .extras button { padding-inline: 0.4rem; font-size: 0.85rem }
 }
 

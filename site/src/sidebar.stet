@@ -33,10 +33,11 @@ pub view Gauges() {
       <div class="spool" aria-hidden="true">
         <span style.width="{100 * @thread_left / max(@work.spool, 1)}%"></span>
       </div>
-      <small class="par">
-        "Finish with {@work.spool - game.puzzle.par} left for three hearts."
-      </small>
     </div>
+    <small class="aims">
+      <span class="par">"Finish with {@work.spool - game.puzzle.par} left for three hearts."</span>
+      <span id="thimble-aim">"Leave {@work.spool - game.thimble_limit} for a thimble."</span>
+    </small>
   </section>
 }
 
