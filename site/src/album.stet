@@ -1,7 +1,9 @@
 // The family's album, with a photo from each visit.
 import widgets/dialog
+import ./close_up { CloseUp }
 import ./game
 import ./photo { Photo }
+import ./rules/story
 import ./thimble
 
 // Each photo paints a whole bear, so only this many show at once.
@@ -9,6 +11,7 @@ const photos_per_page = 8
 
 pub view Album(on.close) {
   var page = 0
+  var chosen: Size? = none
 
   live first = @page * photos_per_page
   live hearts = game.repairs.sum(repair => Int(repair.hearts))
@@ -51,11 +54,15 @@ pub view Album(on.close) {
       <div class="photos">
         for visit in @first..min(@first + photos_per_page, game.repairs.size) {
           repair = game.repairs.get(visit) else continue
-          <Photo
-            earlier={game.repairs[..visit]}
-            repair={repair}
-            has_thimble={thimble.is_earned(visit)}
-          />
+          <div class="mount">
+            <Photo earlier={game.repairs[..visit]} repair={repair} has_thimble={thimble.is_earned(visit)}/>
+            <button
+              type="button"
+              class="plain"
+              aria-label="See {story.chapter(visit).year} close up"
+              on.click={@chosen = visit}
+            ></button>
+          </div>
         }
       </div>
       <div class="row">
@@ -77,4 +84,7 @@ pub view Album(on.close) {
       </div>
     }
   </dialog.Dialog>
+  if @chosen is some(visit) and game.repairs.get(visit) is some(repair) {
+    <CloseUp visit={visit} repair={repair} on.close={@chosen = none}/>
+  }
 }

@@ -1,6 +1,6 @@
 // These measure the page on a phone that's held sideways.
-import test_tabs { BoundingBox, BrowserTab, css, wait }
-import ./playing { drag, open_visit, sew, text_of }
+import test_tabs { BrowserTab, css, wait }
+import ./playing { drag, is_in_view, open_visit, sew, text_of }
 import ./rules/bear
 import ./rules/progress { SavedBench }
 import ./rules/story
@@ -43,13 +43,6 @@ test "on a phone that's held sideways he's large enough to mend, and the mat kee
   sew(tab)
   expect text_of(tab, "#holes") == "4 of 12 holes mended"
   expect tab.bounding_box(css("#work")) == frame
-}
-
-fn is_in_view(part: BoundingBox, width: Int, height: Int) -> Bool {
-  part.x >= 0.0
-    and part.y >= 0.0
-    and part.x + part.width <= F64(width)
-    and part.y + part.height <= F64(height)
 }
 
 test "on any phone that's held sideways he fills 70% of its height, and all that mends him shows" {

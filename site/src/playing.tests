@@ -2,6 +2,7 @@
 import json
 import test_tabs { BoundingBox, BrowserTab, TestColor, css, open_blank_tab, open_tab, wait }
 import ./layout { Layout }
+import ./rules/bench { Bench }
 import ./rules/geometry { Point }
 import ./rules/mending { Mending }
 import ./rules/polygon { Polygon }
@@ -36,6 +37,28 @@ pub fn open_visit(visit: Size, bench: SavedBench? = none) -> BrowserTab {
   open_saved(json.encode(Progress { repairs: repairs_before(visit), bench }))
 }
 
+// A visit with these of its scraps sewn on where the hints show, in this order.
+pub fn bench_with(visit: Size, sewn: [Int], untrimmed: Int? = none) -> Bench {
+  dealt = story.puzzle(visit)
+  var work = Bench(Mending(dealt.holes, dealt.spool), dealt.scraps)
+  for id in sewn {
+    work.lay(if id == untrimmed { dealt.answer[id].rough } else { dealt.answer[id].trimmed })
+    work.sew(id)
+  }
+
+  work
+}
+
+// The album has 63, 79 and 81 stitches, since the navy corduroy of 1964 wasn't trimmed. The visit
+// in hand has one patch.
+pub fn game_in_1979() -> Progress {
+  var repairs = repairs_before(3)
+  repairs[1] = Repair.of(bench_with(1, [0, 1, 2], untrimmed: 0).mending, story.puzzle(1))
+  Progress { repairs, bench: SavedBench.of(bench_with(3, [0])) }
+}
+
+pub fn open_in_1979() -> BrowserTab { open_saved(json.encode(game_in_1979())) }
+
 pub fn pixel_of(tab: BrowserTab, point: Point) -> (F64, F64) {
   pixel_in(tab.bounding_box(css("#work")), point)
 }
@@ -44,6 +67,13 @@ pub fn pixel_in(frame: BoundingBox, point: Point) -> (F64, F64) {
   shape = if frame.width > frame.height { Layout.wide } else { Layout.tall }
   scale = frame.width / F64(shape.width)
   (F64(point.x - shape.left) * scale, F64(point.y - shape.top) * scale)
+}
+
+pub fn is_in_view(part: BoundingBox, width: Int, height: Int) -> Bool {
+  part.x >= 0.0
+    and part.y >= 0.0
+    and part.x + part.width <= F64(width)
+    and part.y + part.height <= F64(height)
 }
 
 pub fn color_at(tab: BrowserTab, point: Point, layer: Str = "#work") -> TestColor {
