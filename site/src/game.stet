@@ -5,7 +5,7 @@ import ./rules/bear
 import ./rules/bench { Bench }
 import ./rules/geometry { Point }
 import ./rules/mending { Mending, Patch }
-import ./rules/progress { Loss, Progress, Repair, SavedBench }
+import ./rules/progress { Change, Loss, Progress, Repair, SavedBench }
 import ./rules/scrap { Scrap }
 import ./rules/story
 import ./sound
@@ -142,13 +142,14 @@ fn show(take next: Bench) {
   if next.mending != @bench.mending { @pending_stitches = 0 }
   @adjusted = none
   @bench = next
-  save(Progress { repairs: @repairs, bench: SavedBench.of(@bench) })
+  save(:work(SavedBench.of(@bench)))
 }
 
 // A tab that has fallen behind mustn't save over another's work. Its move is dropped, and it
 // resumes from the newer save.
-fn save(next: Progress) {
+fn save(change: Change) {
   seen = @saved.value
+  next = seen.after(change)
   @saved.change(it => if it == seen { it = copy next })
 }
 
@@ -156,7 +157,7 @@ fn save(next: Progress) {
 pub fn finish_visit() {
   if not @bench.mending.is_done() { return }
 
-  save(Progress { repairs: @repairs + [Repair.of(@bench.mending, @puzzle)] })
+  save(:finish_visit(Repair.of(@bench.mending, @puzzle)))
   resume()
 }
 

@@ -35,8 +35,25 @@ pub data SavedBench { sewn: List<SavedScrap>, loose: List<SavedScrap> }
 // A visit that's over.
 pub data Repair { holes: List<Disc>, sewn: List<SavedScrap>, thread_used: Int, hearts: Hearts }
 
-pub data Progress { repairs: List<Repair> = [], bench: SavedBench? = none }
+// Another go at a visit that's in the album.
+pub data SecondTry { visit: Int, bench: SavedBench }
+
+// `bench` is the visit in hand, which waits there during a second try.
+pub data Progress {
+  repairs: List<Repair> = [],
+  bench: SavedBench? = none,
+  second_try: SecondTry? = none,
+}
+
 pub Progress is Json
+
+// These are all of the ways in which play changes a save, apart from emptying the album.
+pub type Change =
+  | work(SavedBench)
+  | finish_visit(Repair)
+  | work_on_try(SecondTry)
+  | give_up_try
+  | finish_try(Repair)
 
 // How much of a save couldn't be read: all of it, the visit in hand, or some of that visit's
 // sewing.
@@ -49,6 +66,73 @@ pub fn read(text: Str) -> Progress? {
   if has_album { json.try_decode<Progress>(text) } else { none }
 }
 
+// The visit that the saved try is for. It's none unless that's in the album.
+pub fn Progress.tried_visit(self) -> Size? {
+  claim match result {
+    some(visit) => visit < @repairs.size and @second_try?.visit == Int(visit)
+    none => not (@second_try is some(saved) and 0 <= saved.visit < @repairs.size)
+  }
+
+  visit = try @second_try?.visit
+  if 0 <= visit < @repairs.size { Size(visit) } else { none }
+}
+
+pub fn Progress.after(self, change: Change) -> Progress {
+  // No photo is lost, and none has its stitches go up or its hearts down.
+  claim result.repairs.size >= @repairs.size
+  claim every visit, was in @repairs {
+    result.repairs[visit].thread_used <= was.thread_used
+      and result.repairs[visit].hearts >= was.hearts
+  }
+
+  // A try adds no photo, and leaves alone the visit in hand and every photo but its own.
+  claim if change is :work_on_try(_) | :give_up_try | :finish_try(_) {
+    result.bench == @bench
+      and result.repairs.size == @repairs.size
+      and every visit, was in @repairs {
+        result.repairs[visit] == was or @second_try?.visit == visit
+      }
+  }
+
+  claim match change {
+    :work(bench) => result == Progress { repairs: @repairs, bench }
+    :finish_visit(repair) =>
+      result.repairs == @repairs + [repair] and result.bench is none and result.second_try is none
+    :work_on_try(saved) => result.repairs == @repairs and result.second_try == saved
+    :give_up_try => result.repairs == @repairs and result.second_try is none
+    :finish_try(repair) => result.second_try is none and every visit, was in @repairs {
+      if @second_try?.visit == visit {
+        result.repairs[visit] == if repair.beats(was) { repair } else { was }
+      }
+    }
+  }
+
+  // If there's a saved try while the visit in hand is being worked on, it couldn't be read.
+  match change {
+    :work(bench) => Progress { repairs: @repairs, bench, second_try: none }
+    :finish_visit(repair) => Progress {
+      repairs: @repairs + [repair],
+      bench: none,
+      second_try: none,
+    }
+    :work_on_try(second_try) => Progress { ..self, second_try }
+    :give_up_try => Progress { ..self, second_try: none }
+    :finish_try(repair) => {
+      var repairs = @repairs
+      if @tried_visit() is some(visit) and repair.beats(repairs[visit]) { repairs[visit] = repair }
+      Progress { repairs, bench: @bench, second_try: none }
+    }
+  }
+}
+
+// Whether a try replaces this photo. Fewer stitches earn no fewer hearts, unless the photo comes
+// from an edited save.
+pub fn Repair.beats(self, photo: Repair) -> Bool {
+  claim result == (@thread_used < photo.thread_used and @hearts >= photo.hearts)
+
+  @thread_used < photo.thread_used and @hearts >= photo.hearts
+}
+
 pub fn hearts_for(thread_used: Int, dealt: Puzzle) -> Hearts {
   if thread_used <= dealt.par {
     3
@@ -57,6 +141,11 @@ pub fn hearts_for(thread_used: Int, dealt: Puzzle) -> Hearts {
   } else {
     1
   }
+}
+
+// So a try with fewer stitches always replaces a photo whose hearts were earned.
+pub proof fn less_thread_loses_no_heart(less: Int, more: Int, dealt: Puzzle) {
+  claim if less < more { hearts_for(less, dealt) >= hearts_for(more, dealt) }
 }
 
 // The most thread that earns a gold thimble: nine tenths of par, rounded down.

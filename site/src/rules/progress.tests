@@ -202,3 +202,33 @@ test "a photo has the very stitches that were charged for, even where two patche
 test "only the latest twelve visits' patches show" {
   expect old_patches(List.filled(20, Repair.of(bench_with(3).mending, dealt)), []).size == 36
 }
+
+fn photo(thread_used: Int, hearts: Hearts) -> Repair {
+  Repair { holes: [], sewn: [], thread_used, hearts }
+}
+
+fn trying(visit: Int, repairs: [Repair]) -> Progress {
+  second_try = SecondTry { visit, bench: SavedBench.of(bench_with(3)) }
+  Progress { repairs, bench: SavedBench.of(bench_with(1)), second_try }
+}
+
+test "a try replaces its photo only with fewer stitches, and never at the cost of a heart" {
+  (was, is_replaced) =
+    each((photo(79, 2), true), (photo(78, 2), false), (photo(77, 2), false), (photo(79, 3), false))
+  (other, tried) = (photo(99, 1), photo(78, 2))
+  before = trying(1, [other, was, other])
+  repairs: List<Repair> = [other, if is_replaced { tried } else { was }, other]
+  expect before.after(:finish_try(tried)) == Progress { repairs, bench: before.bench }
+}
+
+test "a try that isn't for a visit in the album replaces nothing" {
+  before = trying(each(-1, 1, Int.max_value()), [photo(99, 1)])
+  expect before.tried_visit() is none
+  expect before.after(:finish_try(photo(50, 3))) == Progress { ..before, second_try: none }
+}
+
+test "a try comes back from its JSON, and a save from before there were tries has none" {
+  saved = trying(0, [photo(79, 2)])
+  expect read(json.encode(saved)) == saved
+  expect read(`{"repairs":[],"bench":null}`) == Progress {}
+}
