@@ -101,9 +101,8 @@ pub fn Progress.after(self, change: Change) -> Progress {
     :work_on_try(saved) => result.repairs == @repairs and result.second_try == saved
     :give_up_try => result.repairs == @repairs and result.second_try is none
     :finish_try(repair) => result.second_try is none and every visit, was in @repairs {
-      if @second_try?.visit == visit {
-        result.repairs[visit] == if repair.beats(was) { repair } else { was }
-      }
+      is_better = repair.thread_used < was.thread_used and repair.hearts >= was.hearts
+      result.repairs[visit] == if @second_try?.visit == visit and is_better { repair } else { was }
     }
   }
 
@@ -128,8 +127,6 @@ pub fn Progress.after(self, change: Change) -> Progress {
 // Whether a try replaces this photo. Fewer stitches earn no fewer hearts, unless the photo comes
 // from an edited save.
 pub fn Repair.beats(self, photo: Repair) -> Bool {
-  claim result == (@thread_used < photo.thread_used and @hearts >= photo.hearts)
-
   @thread_used < photo.thread_used and @hearts >= photo.hearts
 }
 
