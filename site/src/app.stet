@@ -8,13 +8,14 @@ import ./homecoming { Homecoming }
 import ./keys
 import ./mat { Mat }
 import ./notice { Notice }
+import ./second_try { WayBack }
 import ./sidebar { Extras, Gauges, Tag }
 import ./toolbar { Toolbar }
 
 view Page() {
   <main class="workshop" class.has-notice={game.loss is not none} on.keydown={keys.press(event)}>
     <header><h1>"Patches " <small>"for an Old Bear"</small></h1></header>
-    <div class="letters"><Notice/><Tag/></div>
+    <div class="letters"><Notice/><WayBack/><Tag/></div>
     <Gauges/>
     <div class="stage"><Mat/></div>
     <Toolbar/>

@@ -10,6 +10,7 @@
 }
 
 h3 { margin: 1.1rem 0 0; font-size: 0.8rem; letter-spacing: 0.1em; color: var(--faded-ink) }
+.again { margin-top: 1.25rem }
 
 @media (orientation: portrait) {
   .sides { grid-template-columns: minmax(0, 55dvh); justify-content: center }
@@ -21,6 +22,7 @@ h3 { margin: 1.1rem 0 0; font-size: 0.8rem; letter-spacing: 0.1em; color: var(--
   h3 { margin-top: 0.4rem; font-size: 0.72rem }
   blockquote { margin: 0.1rem 0 0; font-size: 0.9rem; line-height: 1.2 }
   .writer { font-size: 0.8rem }
+  .again { margin-top: 0.2rem }
 }
 
 /* On a phone that's held sideways the words may have to scroll, and the photo stays put. */

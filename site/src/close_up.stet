@@ -4,6 +4,7 @@ import ./game
 import ./photo { Photo }
 import ./rules/progress { Repair }
 import ./rules/story
+import ./second_try
 import ./thimble
 
 pub view CloseUp(visit: Size, repair: Repair, on.close) {
@@ -26,6 +27,9 @@ pub view CloseUp(visit: Size, repair: Repair, on.close) {
         <h3>"Home again"</h3>
         <blockquote>{@chapter.thanks}</blockquote>
         <p class="writer">"— {@chapter.writer}"</p>
+        <button type="button" class="primary again" on.click={second_try.start(visit)}>
+          "Mend this visit again"
+        </button>
       </div>
     </div>
   </dialog.Dialog>

@@ -5,9 +5,10 @@ import ./rules/bear
 import ./rules/bench { Bench }
 import ./rules/geometry { Point }
 import ./rules/mending { Mending, Patch }
-import ./rules/progress { Change, Loss, Progress, Repair, SavedBench }
+import ./rules/progress { Change, Loss, Progress, Repair, SavedBench, SecondTry }
 import ./rules/scrap { Scrap }
 import ./rules/story
+import ./rules/wear { Puzzle }
 import ./sound
 
 const time_per_stitch = 45ms
@@ -16,13 +17,24 @@ live saved =
   storage.slot("progress", Progress {}, from_text: progress.read, on.outside_change: catch_up())
 
 pub live repairs = @saved.value.repairs
-pub live visit = @repairs.size
+
+// A saved try counts only if it's for a visit in the album, and has that visit's scraps.
+live tried_visit = @saved.value.tried_visit()
+live tried_puzzle = @tried_visit.map(story.puzzle)
+pub live is_second_try =
+  @tried_puzzle is some(dealt) and @saved.value.second_try?.bench.restored(dealt) is not none
+
+// The visit that's on the mat, which is the one in hand unless there's a second try.
+pub live visit: Size =
+  if @is_second_try and @tried_visit is some(tried) { tried } else { @repairs.size }
+
+pub live photo_to_beat: Repair? = @repairs.get(@visit)
 pub live chapter = story.chapter(@visit)
 pub live puzzle = story.puzzle(@visit)
 pub live thimble_limit = progress.thimble_limit(@puzzle)
-pub live old_patches = progress.old_patches(@repairs, @puzzle.holes)
+pub live old_patches = progress.old_patches(@repairs[..@visit], @puzzle.holes)
 
-live untouched = Bench(Mending(@puzzle.holes, @puzzle.spool), @puzzle.scraps)
+live untouched = as_dealt(@puzzle)
 pub var bench = saved_bench()
 pub live is_started = @bench != @untouched
 
@@ -32,6 +44,9 @@ pub var loss: Loss? = none
 var history = History<Bench>.new()
 pub live can_undo = @history.can_undo()
 pub live can_redo = @history.can_redo()
+
+// The steps of the visit in hand wait here during a second try.
+var history_in_hand = History<Bench>.new()
 
 // This is the scrap's id if the latest step was an adjustment.
 var adjusted: Int? = none
@@ -142,23 +157,51 @@ fn show(take next: Bench) {
   if next.mending != @bench.mending { @pending_stitches = 0 }
   @adjusted = none
   @bench = next
-  save(:work(SavedBench.of(@bench)))
+  work = SavedBench.of(@bench)
+  save(if @is_second_try { :work_on_try(SecondTry { visit: @visit, bench: work }) } else { :work(work) })
 }
 
 // A tab that has fallen behind mustn't save over another's work. Its move is dropped, and it
-// resumes from the newer save.
-fn save(change: Change) {
+// resumes from the newer save. This returns false if so.
+fn save(change: Change) -> ignorable Bool {
   seen = @saved.value
   next = seen.after(change)
-  @saved.change(it => if it == seen { it = copy next })
+  @saved.change(it => {
+    is_current = it == seen
+    if is_current { it = copy next }
+    is_current
+  })
 }
 
-// Ends this visit if he's mended, and begins the next.
+// Ends this visit if he's mended, and begins the next. After a second try, that's the one in hand.
 pub fn finish_visit() {
   if not @bench.mending.is_done() { return }
+  if @is_second_try { return end_try(:finish_try(Repair.of(@bench.mending, @puzzle))) }
 
   save(:finish_visit(Repair.of(@bench.mending, @puzzle)))
   resume()
+}
+
+// Sets the visit in hand aside, or gives up the try that has already done so.
+pub fn start_try(visit: Size) {
+  if visit >= @repairs.size { return }
+
+  in_hand = if @is_second_try { @history_in_hand } else { @history }
+  fresh = SavedBench.of(as_dealt(story.puzzle(visit)))
+  if not save(:work_on_try(SecondTry { visit, bench: fresh })) { return }
+
+  resume()
+  @history_in_hand = in_hand
+}
+
+pub fn give_up_try() { end_try(:give_up_try) }
+
+fn end_try(ending: Change) {
+  if not save(ending) { return }
+
+  in_hand = @history_in_hand
+  resume()
+  @history = in_hand
 }
 
 pub fn begin_again() {
@@ -175,7 +218,7 @@ fn catch_up() {
 fn note_loss() {
   if @saved.is_unreadable {
     @loss = :game
-  } else if @saved.value.bench?.loss(@puzzle) is some(loss) {
+  } else if saved_work()?.loss(@puzzle) is some(loss) {
     @loss = loss
   }
 }
@@ -184,9 +227,17 @@ fn note_loss() {
 fn resume() {
   @bench = saved_bench()
   @history.clear()
+  @history_in_hand.clear()
   @adjusted = none
   @chosen = none
   @pending_stitches = 0
 }
 
-fn saved_bench() -> Bench { @saved.value.bench?.restored(@puzzle) else @untouched }
+// What the save has of the visit that's on the mat.
+fn saved_work() -> SavedBench? {
+  if @is_second_try { @saved.value.second_try?.bench } else { @saved.value.bench }
+}
+
+fn saved_bench() -> Bench { saved_work()?.restored(@puzzle) else @untouched }
+
+fn as_dealt(dealt: Puzzle) -> Bench { Bench(Mending(dealt.holes, dealt.spool), dealt.scraps) }

@@ -6,7 +6,7 @@ import ./rules/bench { Bench }
 import ./rules/geometry { Point }
 import ./rules/mending { Mending }
 import ./rules/polygon { Polygon }
-import ./rules/progress { Progress, Repair, SavedBench }
+import ./rules/progress { Progress, Repair, SavedBench, SecondTry }
 import ./rules/story
 
 pub fn open_game() -> BrowserTab {
@@ -149,12 +149,7 @@ pub fn count_crossings(outline: Polygon, has_thread: fn(Point) -> Bool) -> Int {
 
 // Mends every hole as the visit's answer does.
 pub fn mend_everything(tab: BrowserTab, visit: Size = 0) {
-  for id, fitting in story.puzzle(visit).answer {
-    lay_scrap(tab, id, visit: visit)
-    tab.click("Trim")
-    for blade in fitting.cuts { drag(tab, blade.from, blade.point_at(0.4)) }
-    sew(tab)
-  }
+  for id in 0..story.puzzle(visit).answer.size { sew_as_hinted(tab, id, visit) }
 }
 
 // Mends the first visit with a cut in each scrap. Where the felt is cut decides the last stitch.
@@ -173,4 +168,30 @@ pub fn mend_1961(tab: BrowserTab, stitches: Int) {
     drag(tab, from, to)
     sew(tab)
   }
+}
+
+pub fn try_again(tab: BrowserTab, year: Int) {
+  for label in ["Album", "See {year} close up", "Mend this visit again"] { tab.click(label) }
+  wait(100ms)
+}
+
+// The visit that's on the mat, and how far it has got.
+pub fn standing(tab: BrowserTab) -> Text { text_of(tab, ".tag h2, #to-beat, #holes, #thread") }
+
+// How `game_in_1979` stands.
+pub const as_left_in_1979 = "Visit 4 · 1979|4 of 9 holes mended|67 of 106 stitches left"
+
+pub fn saved_game(tab: BrowserTab) -> Progress? { progress.read(try tab.stored(:local, "progress")) }
+
+// Lays a scrap, trims it and sews it on, as its hint shows.
+pub fn sew_as_hinted(tab: BrowserTab, id: Int, visit: Size) {
+  lay_scrap(tab, id, visit: visit)
+  tab.click("Trim")
+  for blade in story.puzzle(visit).answer[id].cuts { drag(tab, blade.from, blade.point_at(0.4)) }
+  sew(tab)
+}
+
+// The game in 1979, with a second try at another visit.
+pub fn trying(visit: Int, work: Bench) -> Progress {
+  Progress { ..game_in_1979(), second_try: SecondTry { visit, bench: SavedBench.of(work) } }
 }

@@ -43,6 +43,16 @@
   b { font-size: 1.7rem; line-height: 1; font-variant-numeric: lining-nums tabular-nums }
 }
 
+#to-beat {
+  grid-column: 1 / -1;
+  margin: 0;
+  padding: 0.15rem 0.3rem;
+  border-radius: 0.3rem;
+  text-align: center;
+  color: #fff;
+  background: #2d3a63;
+}
+
 .pips {
   display: flex;
   gap: 2%;

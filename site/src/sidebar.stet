@@ -22,6 +22,9 @@ pub view Gauges() {
   live thread_left = game.needlework.thread_left
 
   <section class="gauges" aria-label="Progress">
+    if game.photo_to_beat is some(photo) {
+      <p id="to-beat">"Second try at {game.chapter.year}: {photo.thread_used} stitches to beat"</p>
+    }
     <div>
       <p id="holes"><b>"{@work.mended_count()}"</b> " of {@work.holes.size} holes mended"</p>
       <div class="pips" aria-hidden="true">

@@ -1,0 +1,6 @@
+.way-back {
+  min-height: 2.6rem;
+  font-size: 1rem;
+  background: var(--paper);
+  box-shadow: 0 0 0 1px rgb(60 36 12 / 0.22);
+}
