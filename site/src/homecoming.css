@@ -9,3 +9,4 @@
 }
 
 #verdict { margin: 1.25rem 0 }
+#comparison { margin: 1.25rem 0 -0.75rem; font-weight: 600 }

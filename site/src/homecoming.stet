@@ -4,6 +4,7 @@ import ./game
 import ./photo { Photo }
 import ./rules/progress { Repair }
 import ./rules/story
+import ./second_try
 import ./sound
 
 fn verdict(thread_used: Int, par: Int, thimble_limit: Int) -> Text {
@@ -16,6 +17,17 @@ fn verdict(thread_used: Int, par: Int, thimble_limit: Int) -> Text {
   }
 
   "With {(thread_used - limit).with_noun("stitch", "stitches")} fewer, this would earn {prize}."
+}
+
+fn comparison(tried: Repair, photo: Repair) -> Text {
+  counts = "This try took {tried.thread_used} stitches, against {photo.thread_used} in the album."
+  if tried.beats(photo) {
+    "{counts} The new photo is kept."
+  } else if tried.thread_used < photo.thread_used {
+    "{counts} The old photo is kept, since it has more hearts."
+  } else {
+    "{counts} The old photo is kept."
+  }
 }
 
 pub view Homecoming(on.close) {
@@ -34,7 +46,7 @@ pub view Homecoming(on.close) {
   <dialog.Dialog class="homecoming" aria-label="Home again" on.close={on.close()}>
     <div class="card-sides">
       <Photo
-        earlier={game.repairs}
+        earlier={game.repairs[..game.visit]}
         repair={@repair}
         has_thimble={@repair.thread_used <= game.thimble_limit}
       />
@@ -42,10 +54,15 @@ pub view Homecoming(on.close) {
         <h2>"Home again"</h2>
         <blockquote>{game.chapter.thanks}</blockquote>
         <p class="writer">"— {game.chapter.writer}"</p>
+        if game.photo_to_beat is some(photo) { <p id="comparison">{comparison(@repair, photo)}</p> }
         <p id="verdict">{verdict(@repair.thread_used, game.puzzle.par, game.thimble_limit)}</p>
         <div class="row">
           <button type="button" class="primary" autofocus on.click={game.finish_visit()}>
-            "{@years_away.with_noun("year", "years")} later…"
+            if game.is_second_try {
+              "Return to {second_try.year_in_hand}"
+            } else {
+              "{@years_away.with_noun("year", "years")} later…"
+            }
           </button>
           <button type="button" on.click={on.close()}>"Keep working"</button>
         </div>
