@@ -55,7 +55,11 @@ pub view Album(on.close) {
         for visit in @first..min(@first + photos_per_page, game.repairs.size) {
           repair = game.repairs.get(visit) else continue
           <div class="mount">
-            <Photo earlier={game.repairs[..visit]} repair={repair} has_thimble={thimble.is_earned(visit)}/>
+            <Photo
+              earlier={game.repairs[..visit]}
+              repair={repair}
+              has_thimble={thimble.is_earned(visit)}
+            />
             <button
               type="button"
               class="plain"

@@ -1,13 +1,14 @@
 // These tell bright stitches from faded ones by the pixels, on both of the mat's layers.
+import json
 import test_tabs { BrowserTab, TestColor, css, wait }
 import ./layout { Layout }
 import ./playing {
-  count_crossings, drag, lay_scrap, mend_everything, open_game, open_visit, repairs_before, sew,
-  text_of,
+  bench_with, count_crossings, drag, game_in_1979, lay_scrap, mend_everything, open_game,
+  open_in_1979, open_saved, open_visit, repairs_before, sew, text_of, try_again, trying,
 }
 import ./rules/geometry { Disc, Point }
 import ./rules/mending { Mending, Patch }
-import ./rules/progress { SavedBench }
+import ./rules/progress { Progress, SavedBench }
 import ./rules/story
 
 with test_tabs
@@ -119,4 +120,68 @@ test "the photo on a thank-you card has the bright stitches that its caption cou
 
   bright = new.sum(patch => card.count_bright(tab, patch))
   expect text_of(tab, "figcaption") == "{story.chapter(2).year} · {bright} stitches"
+}
+
+// The navy corduroy of 1964 covers the first of these whether it's trimmed or not, and the second
+// only if it isn't. The third is on it too, but under the rose felt of 1973.
+const on_the_navy = Point(110, 625)
+const on_its_offcut = Point(172, 615)
+const under_the_rose = Point(60, 545)
+
+type Cloth = fur | faded_navy | rose | other
+
+fn Picture.cloth(self, tab: BrowserTab, point: Point) -> Cloth {
+  color = @color(tab, point)
+  if color.b > color.r > 80 { return :faded_navy }
+  if color.r > color.g > color.b + 25 { return :fur }
+  if color.r > color.g + 40 { :rose } else { :other }
+}
+
+fn Picture.cloths(self, tab: BrowserTab) -> List<Cloth> {
+  [on_the_navy, on_its_offcut, under_the_rose].map(point => @cloth(tab, point))
+}
+
+test "in a second try he wears just the patches of earlier visits, and has no bright stitch" {
+  set_time_limit(120s)
+  tab = open_in_1979()
+  try_again(tab, 1964)
+  tab.resize(1300, 800, pixel_ratio: 3.0)
+  wait(2s)
+  layers = [layer(tab, "#bear"), layer(tab, "#work")]
+  expect patches_of(0).map(patch => layers[0].count_faded(tab, patch)) == [33, 30]
+  expect layers[0].cloths(tab) == [:fur, :fur, :fur]
+  expect layers[0].cloth(tab, patches_of(2)[2].outline.center()) == :fur
+
+  drawn = patches_of(0) + bench_with(3, [0]).mending.patches
+  expect layers.all(it => drawn.all(patch => it.count_bright(tab, patch) == 0))
+}
+
+test "after a replacement, he and the later photos wear the new patches at the same depth" {
+  set_time_limit(120s)
+  tab = open_saved(json.encode(trying(1, bench_with(1, [0, 1, 2]))))
+  tab.resize(1300, 800, pixel_ratio: 5.0)
+  for label in ["Send him home", "Return to 1979"] { tab.click(label) }
+  wait(2s)
+  expect layer(tab, "#bear").cloths(tab) == [:faded_navy, :fur, :rose]
+  expect layer(tab, "#work").count_bright(tab, patches_of(3)[0]) == 39
+
+  tab.click("Album")
+  wait(1s)
+  later = photo(tab, ".backdrop-2 canvas")
+  expect later.cloths(tab) == [:faded_navy, :fur, :rose]
+  expect patches_of(2).sum(patch => later.count_bright(tab, patch)) == 81
+}
+
+test "a later photo that's on show is painted afresh when another tab replaces an earlier one" {
+  set_time_limit(120s)
+  tab = open_in_1979()
+  tab.resize(1300, 800, pixel_ratio: 3.0)
+  tab.click("Album")
+  wait(1s)
+  later = photo(tab, ".backdrop-2 canvas")
+  expect later.cloths(tab) == [:faded_navy, :faded_navy, :rose]
+  replaced = Progress { ..game_in_1979(), repairs: repairs_before(3) }
+  tab.store(:local, "progress", json.encode(replaced))
+  wait(1s)
+  expect later.cloths(tab) == [:faded_navy, :fur, :rose]
 }
