@@ -31,14 +31,17 @@ fn comparison(tried: Repair, photo: Repair) -> Text {
 }
 
 pub view Homecoming(on.close) {
+  var opened_for = game.visit
+
   live repair = Repair.of(game.bench.mending, game.puzzle)
   live years_away = story.chapter(game.visit + 1).year - game.chapter.year
 
   task celebrate { sound.play_lullaby() }
 
-  // The card goes when the next visit begins, here or in another tab.
-  task close_once_worn {
-    run while not game.bench.mending.is_done()
+  // The card goes when another visit takes the mat, here or in another tab. After a second try,
+  // that may be one that's already mended.
+  task close_once_over {
+    run while game.visit != @opened_for or not game.bench.mending.is_done()
 
     on.close()
   }
