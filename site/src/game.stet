@@ -202,6 +202,7 @@ fn end_try(ending: Change) {
   in_hand = @history_in_hand
   resume()
   @history = in_hand
+  note_lost_work()
 }
 
 pub fn begin_again() {
@@ -216,10 +217,16 @@ fn catch_up() {
 }
 
 fn note_loss() {
-  if @saved.is_unreadable {
-    @loss = :game
-  } else if saved_work()?.loss(@puzzle) is some(loss) {
-    @loss = loss
+  if @saved.is_unreadable { @loss = :game } else { note_lost_work() }
+}
+
+// A visit in hand that's set aside isn't read until it's back on the mat.
+fn note_lost_work() {
+  on_mat = saved_work()?.loss(@puzzle)
+  if @saved.value.second_try is not none and not @is_second_try {
+    @loss = if on_mat is none { :second_try } else { :try_and_work }
+  } else if on_mat is not none {
+    @loss = on_mat
   }
 }
 

@@ -1,13 +1,14 @@
 import json
 import test_tabs { BrowserTab, css, wait }
 import ./playing {
-  color_at, drag, home, is_green, lay_scrap, mend_everything, open_game, open_saved, open_visit,
-  repairs_before, sew, text_of,
+  as_left_in_1979, bench_with, color_at, drag, game_in_1979, home, is_green, lay_scrap,
+  mend_everything, open_game, open_in_1979, open_saved, open_visit, repairs_before, saved_game, sew,
+  standing, text_of, try_again, trying,
 }
 import ./rules/bench { Bench }
 import ./rules/geometry { Point }
 import ./rules/mending { Mending }
-import ./rules/progress { Progress, SavedBench }
+import ./rules/progress { Progress, SavedBench, SecondTry }
 import ./rules/story
 
 with test_tabs
@@ -175,4 +176,74 @@ test "the message is in view in any window, and covers nothing" {
     others = tab.bounding_boxes(css(".mat, .toolbar, .gauges, .tag, .extras"))
     expect not others.any(other => other.overlaps(frame))
   }
+}
+
+const try_lost =
+  "Your second try couldn't be read. Only the try was lost: your album and this visit are safe."
+
+test "a try that's been edited to list no scraps is lost, and nothing else is" {
+  set_time_limit(120s)
+  tab = open_in_1979()
+  expect is_quiet_after_reload(tab)
+  try_again(tab, 1964)
+  expect is_quiet_after_reload(tab) and tab.is_visible("Back to 1979")
+
+  var saved = saved_game(tab) else panic("the try was saved")
+  if edit saved.second_try is some(second_try) { second_try.bench.loose.clear() }
+  tab.store(:local, "progress", json.encode(saved), is_heard: false)
+  tab.reload()
+  expect message(tab) == try_lost and standing(tab) == as_left_in_1979
+  tab.click("Album")
+  expect text_of(tab, "figcaption") == "1961 · 63 stitches|1964 · 79 stitches|1973 · 81 stitches"
+}
+
+type BadTry = before_the_album | for_the_visit_in_hand | far_beyond | other_scraps | silk | a_word
+
+fn save_with(bad: BadTry) -> Text {
+  work = bench_with(1, [0])
+  with_try = json.encode(trying(1, work))
+  at = with_try.find_bytes(`"second_try"`) else panic("it has a try")
+  (rest, the_try) = (with_try[..at], with_try[at..])
+  match bad {
+    :before_the_album => json.encode(trying(-1, work))
+    :for_the_visit_in_hand => json.encode(trying(3, bench_with(3, [1])))
+    :far_beyond => json.encode(trying(Int.max_value(), work))
+    :other_scraps => json.encode(trying(2, work))
+    :silk => rest + the_try.replace("felt", "silk")
+    :a_word => rest + `"second_try":"soon"}`
+  }
+}
+
+test "whatever is wrong with a saved try, only that is lost, and the next move drops it" {
+  set_time_limit(120s)
+  tab = open_in_1979()
+  tab.store(:local, "progress", save_with(each(BadTry.all)))
+  expect message(tab) == try_lost and standing(tab) == as_left_in_1979
+  tab.reload()
+  expect message(tab) == try_lost and standing(tab) == as_left_in_1979
+  for key in ["n", "u", "ctrl+z"] { tab.press(key) }
+  expect saved_game(tab) == game_in_1979()
+}
+
+test "a try's patch that can't be read comes back loose, and the try goes on" {
+  var saved = trying(1, bench_with(1, [0]))
+  if edit saved.second_try is some(second_try) { second_try.bench.sewn[0].at = Point(70, 212) }
+  tab = open_saved(json.encode(saved))
+  expect message(tab) == patch_lost and text_of(tab, "#thread") == "89 of 89 stitches left"
+}
+
+const no_scraps = SavedBench { sewn: [], loose: [] }
+
+test "a visit in hand that can't be read is reported when a try returns to it" {
+  tab = open_saved(json.encode(Progress { ..trying(1, bench_with(1, [])), bench: no_scraps }))
+  expect message(tab) == ""
+  tab.click("Back to 1979")
+  expect message(tab) == work_lost
+}
+
+test "if both a try and the visit in hand are lost, the message doesn't call either safe" {
+  second_try = SecondTry { visit: 1, bench: no_scraps }
+  tab = open_saved(json.encode(Progress { ..game_in_1979(), bench: no_scraps, second_try }))
+  expect message(tab)
+    == "Your second try was lost, and so was some of this visit's work. Your album is safe."
 }

@@ -55,15 +55,26 @@ pub type Change =
   | give_up_try
   | finish_try(Repair)
 
-// How much of a save couldn't be read: all of it, the visit in hand, or some of that visit's
-// sewing.
-pub type Loss = game | visit | sewing
+// How much of a save couldn't be read: all of it, the visit in hand, some of the sewing that's on
+// the mat, a second try, or both that and some of the visit in hand.
+pub type Loss = game | visit | sewing | second_try | try_and_work
+
+// The rest of a save whose second try can't be decoded.
+data WithoutTry { repairs: List<Repair>, bench: SavedBench? = none }
+WithoutTry is Json
+
+// This stands in for that try. It's for no visit, so it's reported and dropped as any such try is.
+const garbled_try = SecondTry { visit: -1, bench: SavedBench { sewn: [], loose: [] } }
 
 // Every version has saved its album, even when that's empty. So JSON that has none is a damaged
 // save, and mustn't pass for a new game.
 pub fn read(text: Str) -> Progress? {
   has_album = json.parse(text).at("repairs").has_value() catch _ { false }
-  if has_album { json.try_decode<Progress>(text) } else { none }
+  if not has_album { return none }
+  if json.try_decode<Progress>(text) is some(whole) { return whole }
+
+  WithoutTry { repairs, bench } = try json.try_decode<WithoutTry>(text)
+  Progress { repairs, bench, second_try: garbled_try }
 }
 
 // The visit that the saved try is for. It's none unless that's in the album.

@@ -188,6 +188,7 @@ test "an edited save can't put an old patch over his eyes, his nose or a joint, 
 test "nothing that a save can hold makes the rules panic" (saved: Progress) {
   _ = old_patches(saved.repairs, dealt.holes)
   _ = saved.bench?.restored(dealt)
+  _ = saved.after(:finish_try(photo(50, 3)))
 }
 
 test "a photo has the very stitches that were charged for, even where two patches are close" {
