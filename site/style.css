@@ -97,9 +97,11 @@ dl.shortcuts { gap: 0.2rem 1rem; font-size: 0.92rem }
   h1 small { font-size: 0.55em }
 }
 
-/* In a low window the notice takes the title's room, so that it doesn't push the tools out of view. */
+/* In a low window the notice or a second try takes the title's room, and the two together take the
+   tag's, so that they don't push the tools out of view. */
 @media (orientation: landscape) and (max-height: 48rem) {
-  .has-notice > header { position: absolute; clip-path: inset(50%) }
+  :is(.has-notice, .has-try) > header { position: absolute; clip-path: inset(50%) }
+  .has-notice.has-try .tag { display: none }
 }
 
 /* This is for a phone on its side, which needs all of its height for the mat. */

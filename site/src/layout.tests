@@ -1,6 +1,9 @@
 // These measure the page on a phone that's held sideways.
+import json
 import test_tabs { BrowserTab, css, wait }
-import ./playing { drag, is_in_view, open_visit, sew, text_of }
+import ./playing {
+  bench_with, drag, is_in_view, open_saved, open_visit, sew, text_of, try_again, trying,
+}
 import ./rules/bear
 import ./rules/progress { SavedBench }
 import ./rules/story
@@ -83,4 +86,54 @@ test "he keeps his size in other windows" {
     resize(tab, width, height)
     expect bear_height(tab) >= least
   }
+}
+
+// This is asked as the page stands, without scrolling to anything.
+fn shows_all_that_mends_him(tab: BrowserTab, width: Int, height: Int) -> Bool {
+  parts =
+    tab.bounding_boxes(css("#holes, #thread, #to-beat, #thimble-aim, .advice, .tools button, .mat"))
+  parts.size == 15 and parts.all(part => is_in_view(part, width, height))
+}
+
+test "a second try opens with him as large as ever, and all that mends him in view" {
+  set_time_limit(120s)
+  (width, height, least) = each((568, 320, 224.0), (390, 800, 350.0), (1366, 650, 480.0))
+  tab = open_visit(8)
+  resize(tab, width, height)
+  try_again(tab, 2026)
+  expect text_of(tab, "#to-beat") == "Second try at 2026: 114 stitches to beat"
+  expect shows_all_that_mends_him(tab, width, height) and bear_height(tab) >= least
+  expect not tab.overflows_horizontally(css("html"))
+  tab.click("Back to 2027")
+  expect text_of(tab, ".tag h2") == "Visit 9 · 2027"
+}
+
+test "on any phone that's held sideways, a second try fits beside a message and a hint" {
+  set_time_limit(120s)
+  tab = open_visit(8, bench: SavedBench { sewn: [], loose: [] })
+
+  // The page has to be scrolled past the message to reach the album, and mustn't stay there.
+  resize(tab, 568, 320)
+  try_again(tab, 2026)
+  expect shows_all_that_mends_him(tab, 568, 320)
+  tab.click("Hint")
+  for width in [568, 667, 812] {
+    for height in [320, 375] {
+      resize(tab, width, height)
+      expect shows_all_that_mends_him(tab, width, height) and bear_height(tab) >= 0.7 * F64(height)
+      (notice, banner) = (tab.bounding_box(css(".notice")), tab.bounding_box(css(".banner")))
+      expect is_in_view(notice, width, height) and not notice.overlaps(banner)
+    }
+  }
+}
+
+test "on a phone, a try's card has its photo, its counts and its buttons in view" {
+  set_time_limit(120s)
+  (width, height) = each((568, 320), (390, 800))
+  tab = open_saved(json.encode(trying(2, bench_with(2, [0, 1, 2]))))
+  resize(tab, width, height)
+  tab.click("Send him home")
+  wait(1s)
+  parts = tab.bounding_boxes(css("dialog figure, #comparison, #verdict, dialog button"))
+  expect parts.size == 5 and parts.all(part => is_in_view(part, width, height))
 }

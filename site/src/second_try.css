@@ -4,3 +4,8 @@
   background: var(--paper);
   box-shadow: 0 0 0 1px rgb(60 36 12 / 0.22);
 }
+
+@media (orientation: portrait), (max-height: 32rem) {
+  .way-back { min-height: 2.35rem; font-size: 0.94rem }
+  .way-back + :global(.tag) { margin-top: 0.45rem }
+}

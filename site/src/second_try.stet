@@ -29,6 +29,10 @@ pub action start(visit: Size) {
   if await may_give_up() {
     game.start_try(visit)
     commands.close_overlay()
+
+    // A phone on its side has been scrolled away from the counts, to reach the album.
+    await next_draw()
+    Window.scroll("html", 0, 0)
   }
 }
 

@@ -126,6 +126,7 @@
     b { font-size: 1.15rem }
   }
 
+  #to-beat { margin-bottom: 0.15rem; padding-block: 0; line-height: 1.25 }
   .spool { height: 0.9rem; border-inline-width: 0.3rem }
   .aims { justify-content: end; margin: 0; font-size: 0.72rem }
   .extras button { padding-inline: 0.4rem; font-size: 0.85rem }
@@ -135,7 +136,8 @@
   .extras { grid-area: title; justify-self: end }
 }
 
-/* On a phone, the tag gives up its room to the mat once the work has begun. */
+/* On a phone, the tag gives up its room to the mat once the work has begun. A second try has just
+   shown it, beside the photo. */
 @media (max-width: 32rem) {
   .tag.read { display: none }
 }

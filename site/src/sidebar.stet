@@ -7,7 +7,7 @@ import ./sound
 pub view Tag() {
   <section
     class="tag"
-    class.read={game.is_started}
+    class.read={game.is_started or game.is_second_try}
     aria-label="The tag on his paw"
     key={game.visit}
   >
