@@ -13,7 +13,12 @@ import ./sidebar { Extras, Gauges, Tag }
 import ./toolbar { Toolbar }
 
 view Page() {
-  <main class="workshop" class.has-notice={game.loss is not none} class.has-try={game.is_second_try} on.keydown={keys.press(event)}>
+  <main
+    class="workshop"
+    class.has-notice={game.loss is not none}
+    class.has-try={game.is_second_try}
+    on.keydown={keys.press(event)}
+  >
     <header><h1>"Patches " <small>"for an Old Bear"</small></h1></header>
     <div class="letters"><Notice/><WayBack/><Tag/></div>
     <Gauges/>

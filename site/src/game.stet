@@ -21,12 +21,16 @@ pub live repairs = @saved.value.repairs
 // A saved try counts only if it's for a visit in the album, and has that visit's scraps.
 live tried_visit = @saved.value.tried_visit()
 live tried_puzzle = @tried_visit.map(story.puzzle)
+
 pub live is_second_try =
   @tried_puzzle is some(dealt) and @saved.value.second_try?.bench.restored(dealt) is not none
 
 // The visit that's on the mat, which is the one in hand unless there's a second try.
-pub live visit: Size =
-  if @is_second_try and @tried_visit is some(tried) { tried } else { @repairs.size }
+pub live visit: Size = if @is_second_try and @tried_visit is some(tried) {
+  tried
+} else {
+  @repairs.size
+}
 
 pub live photo_to_beat: Repair? = @repairs.get(@visit)
 pub live chapter = story.chapter(@visit)
@@ -158,7 +162,13 @@ fn show(take next: Bench) {
   @adjusted = none
   @bench = next
   work = SavedBench.of(@bench)
-  save(if @is_second_try { :work_on_try(SecondTry { visit: @visit, bench: work }) } else { :work(work) })
+  save(
+    if @is_second_try {
+      :work_on_try(SecondTry { visit: @visit, bench: work })
+    } else {
+      :work(work)
+    }
+  )
 }
 
 // A tab that has fallen behind mustn't save over another's work. Its move is dropped, and it
@@ -176,7 +186,9 @@ fn save(change: Change) -> ignorable Bool {
 // Ends this visit if he's mended, and begins the next. After a second try, that's the one in hand.
 pub fn finish_visit() {
   if not @bench.mending.is_done() { return }
-  if @is_second_try { return end_try(:finish_try(Repair.of(@bench.mending, @puzzle))) }
+  if @is_second_try {
+    return end_try(:finish_try(Repair.of(@bench.mending, @puzzle)))
+  }
 
   save(:finish_visit(Repair.of(@bench.mending, @puzzle)))
   resume()

@@ -24,7 +24,7 @@ pub view Photo(earlier: List<Repair>, repair: Repair, has_thimble: Bool) {
 
   <figure class="photo backdrop-{earlier.size % 4}">
     <canvas
-      key={(@worn, repair)}
+      key={(@worn, copy repair)}
       role="img"
       aria-label="Humphrey in {@year}"
       on.mount={

@@ -181,7 +181,9 @@ pub fn standing(tab: BrowserTab) -> Text { text_of(tab, ".tag h2, #to-beat, #hol
 // How `game_in_1979` stands.
 pub const as_left_in_1979 = "Visit 4 · 1979|4 of 9 holes mended|67 of 106 stitches left"
 
-pub fn saved_game(tab: BrowserTab) -> Progress? { progress.read(try tab.stored(:local, "progress")) }
+pub fn saved_game(tab: BrowserTab) -> Progress? {
+  progress.read(try tab.stored(:local, "progress"))
+}
 
 // Lays a scrap, trims it and sews it on, as its hint shows.
 pub fn sew_as_hinted(tab: BrowserTab, id: Int, visit: Size) {
