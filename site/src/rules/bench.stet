@@ -1,12 +1,16 @@
 // The work in hand: the bear's mending, and the scraps that aren't yet part of it.
 import ./geometry { Point, Segment }
-import ./mending { Mending, Patch }
-import ./scrap { Scrap }
+import ./mending { Mending, Patch, Plan }
+import ./scrap { Cut, Scrap }
 
 // The ways in which a scrap that's dropped may shift to find a fit, with the shortest first.
 const shifts: List<Point> = [3, 6, 10]
   .flat_map(distance => List.filled_by(12, i => Point.polar(distance, 30 * i)))
   .sorted_by(shift => shift.dot(shift))
+
+// What cutting a patch where it's sewn would do. The plan is for stitching round the piece that's
+// kept. Rounding can lengthen an edge, so a very thin cut may save less than nothing.
+pub data Trim { cut: Cut, plan: Plan, stitches_saved: Int }
 
 // The loose scraps are in order from the bottom of the pile to the top.
 pub type Bench {
@@ -99,6 +103,49 @@ pub fn Bench.unpick(edit self, id: Int) {
   }
 
   if @mending.unpick(id) is some(scrap) { @loose.push(scrap) }
+}
+
+// The pieces that the blade would make of a scrap or a patch. A patch is cut as if it were loose,
+// so the holes under it count as open.
+pub fn Bench.cut(self, id: Int, blade: Segment) -> Cut? {
+  whole = try (@patch(id)?.scrap else @scrap(id))
+  pieces = try whole.cut(blade, @mending.without(id).open_holes())
+  if @has_cloth_for(pieces.kept) { pieces } else { none }
+}
+
+pub fn Bench.plan_trim(self, id: Int, blade: Segment) -> Trim? {
+  patch = try @patch(id)
+  cut = try @cut(id, blade)
+  plan = @mending.without(id).plan(cut.kept)
+  Trim { cut, plan, stitches_saved: patch.stitches.size - plan.seam.stitches.size }
+}
+
+// Cuts a patch where it is, and stitches round its new edge. Nothing changes if the blade misses,
+// or if the piece that's kept couldn't be sewn there.
+pub fn Bench.trim(edit self, id: Int, blade: Segment) {
+  spec patches = old @mending.patches
+  claim @is_same_visit(old self) and @loose == old @loose
+  claim match (old self).plan_trim(id, blade) {
+    some(Trim { cut, plan, stitches_saved }) if plan.snag is none => {
+      trimmed = Patch { scrap: cut.kept, outline: plan.outline, stitches: plan.seam.stitches }
+      patches.find_where(patch => patch.scrap.id == id) is some(i)
+        and @mending.patches == without(patches, i) + [trimmed]
+        and @mending.thread_left == old @mending.thread_left + stitches_saved
+    }
+    else => identical(self, old self)
+  }
+
+  // Every other patch is just as it was, stitch for stitch, and no cloth has moved.
+  claim @mending.patches.filter(patch => patch.scrap.id != id)
+    == patches.filter(patch => patch.scrap.id != id)
+  claim every now in @mending.patches {
+    any was in patches { now.scrap.lies_as(was.scrap) }
+  }
+
+  if @patch(id) is none { return }
+  pieces = @cut(id, blade) else return
+  var next = @mending.without(id)
+  if next.sew(pieces.kept) { @mending = next }
 }
 
 // Eases a scrap that almost fits into a place where it does, since a finger isn't as exact as the

@@ -1,4 +1,8 @@
-import ./shapes { box, disc, laid }
+import random
+import ./geometry { Disc }
+import ./progress { SavedBench }
+import ./shapes { box, disc, laid, segment }
+import ./story
 
 // This has six units to spare on each side.
 const square = laid(box(-30, 570, 30, 630))
@@ -45,4 +49,92 @@ test "a near miss settles into place, but a fit or a wide miss stays" {
   expect bench.settled(square.moved_to(Point(9, 600))).at == Point(6, 600)
   expect bench.settled(square.moved_to(Point(5, 600))).at == Point(5, 600)
   expect bench.settled(square.moved_to(Point(17, 600))).at == Point(17, 600)
+}
+
+// This is 440 round, which is 25 stitches. Its holes' rings reach from x = -84 to -36, and from -24
+// to 24.
+const strip = laid(box(-90, 570, 70, 630))
+
+fn sewn_strip(holes: [Disc] = [disc(-60, 600, 10), disc(0, 600, 10)]) -> Bench {
+  var bench = Bench(Mending(holes, 25), [strip, spare])
+  bench.sew(0)
+  expect bench.mending.thread_left == 0
+  bench
+}
+
+fn down_at(x: Int) -> Segment { segment(x, 500, x, 700) }
+
+test "a patch is trimmed where it is, even with an empty spool, and gives back what it saves" {
+  var bench = sewn_strip()
+  expect bench.plan_trim(0, down_at(30))?.stitches_saved == 5
+  bench.trim(0, down_at(30))
+  expect bench.patch(0)?.outline == box(-90, 570, 30, 630) and bench.loose == [spare]
+  expect bench.mending.thread_left == 5 and bench.mending.is_done()
+}
+
+test "the piece of a patch that's over its holes is kept, though it's the smaller" {
+  var bench = sewn_strip(holes: [disc(-60, 600, 10)])
+  bench.trim(0, down_at(-30))
+  expect bench.patch(0)?.outline == box(-90, 570, -30, 630)
+}
+
+test "a cut that clears a hole's ring can leave that hole open" {
+  var bench = sewn_strip()
+  bench.trim(0, down_at(-30))
+  expect bench.mending.open_holes() == [disc(-60, 600, 10)] and bench.mending.thread_left == 7
+}
+
+test "a patch isn't cut through a ring or a hole, or by a miss, and a loose scrap isn't sewn" {
+  var bench = sewn_strip()
+  bench.trim(0, down_at(each(23, 5, 90)))
+  expect bench == sewn_strip()
+
+  bench.unpick(0)
+  loose = copy bench
+  bench.trim(0, down_at(30))
+  expect bench == loose and bench.plan_trim(0, down_at(30)) is none
+}
+
+// The slow way round is the model. In Visit 8, two patches are so close that their stitches give
+// way.
+test "trimming a patch is unpicking, cutting and sewing it, and the kept cloth stays put" (
+  seed: u32,
+) {
+  set_time_limit(120s)
+  dealt = story.puzzle(7)
+  var rng = random.new(seed), bench = Bench(Mending(dealt.holes, dealt.spool), dealt.scraps)
+  for fitting in dealt.answer {
+    bench.lay(fitting.trimmed)
+    bench.sew(fitting.trimmed.id)
+  }
+
+  for _ in 0..6 {
+    (id, facing) = (rng.below(4), rng.below(360))
+    was = copy (bench.patch(id) else panic("it's still sewn on")).outline
+    tip = was.corners().max_by(it => it.dot(Point.polar(1000, facing))) else panic("it has corners")
+    from = tip.minus(Point.polar(rng.between(0, 30), facing))
+    blade = Segment { from, to: from.plus(Point.polar(200, facing + 90)) }
+
+    var slow = copy bench
+    slow.unpick(id)
+    pieces = slow.scrap(id)?.cut(blade, slow.mending.open_holes())
+    if pieces is some(cut) and slow.has_cloth_for(cut.kept) {
+      slow.lay(cut.kept)
+      slow.sew(id)
+    }
+
+    expected = if slow.loose.is_empty() { slow } else { copy bench }
+    bench.trim(id, blade)
+    expect bench == expected
+
+    // The corners that are clear of the blade are the very ones that it had, and no cloth is added.
+    now = (bench.patch(id) else panic("it's still sewn on")).outline
+    is_clear = List.filled_by(now.edges.size, i => blade.side(now.edges[i].from).abs() > 3 * 200)
+    for i, center in now.corners() {
+      expect was.touches(Disc { center, radius: 2 })
+      if is_clear[i] { expect was.corners().has(center) }
+    }
+  }
+
+  expect SavedBench.of(bench).restored(dealt) == bench
 }

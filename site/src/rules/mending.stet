@@ -205,6 +205,13 @@ pub fn Mending.unpick(edit self, id: Int) -> Scrap? {
   patch.scrap
 }
 
+// How things would stand with this patch unpicked.
+pub fn Mending.without(self, id: Int) -> Mending {
+  var rest = copy self
+  _ = rest.unpick(id)
+  rest
+}
+
 // How things look while the needle still has the last `pending` stitches to make.
 pub fn Mending.needlework(self, pending: Size = 0) -> Needlework {
   spec sewn = @patches.flat_map(patch => patch.stitches)

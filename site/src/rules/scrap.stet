@@ -60,9 +60,19 @@ pub fn Scrap.is_cut_from(self, original: Scrap) -> Bool {
     })))
 }
 
+// It's the same cloth, and each point of its shape is where the other's shape has that point.
+pub spec fn Scrap.lies_as(self, other: Scrap) -> Bool {
+  @id == other.id
+    and @fabric == other.fabric
+    and @degrees == other.degrees
+    and @origin() == other.origin()
+}
+
 // Cuts right across the scrap, along the blade's line. The piece that's over more holes is kept, or
 // else the larger one. It's none if the blade misses, or would leave only a crumb.
 pub fn Scrap.cut(self, blade: Segment, holes: [Disc]) -> Cut? {
+  claim if result is some(pieces) { pieces.kept.lies_as(self) }
+
   right = try @piece_right_of(blade)
   left = try @piece_right_of(blade.reversed())
   (kept, offcut) = if right.worth(holes) >= left.worth(holes) {
