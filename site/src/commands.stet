@@ -29,9 +29,11 @@ pub fn close_overlay() { @overlay = :nothing }
 
 pub fn is_available(command: Command) -> Bool {
   match command {
-    :fetch_or_return | :nudge(_) | :turn(_) => hand.held is not none
+    :fetch_or_return => hand.held is not none
+    :nudge(_) => hand.held is not none or scissors.is_out
+    :turn(_) => hand.held is not none or scissors.blade is not none
     :trim => scissors.can_trim
-    :cut => scissors.cut is not none
+    :cut => scissors.offcut is not none
     :sew => hand.plan is some(plan) and plan.snag is none and scissors.cut is none
     :unpick => game.chosen_patch is not none
     :undo => game.can_undo

@@ -3,7 +3,7 @@ import storage
 import extra/undo { History }
 import ./rules/bear
 import ./rules/bench { Bench }
-import ./rules/geometry { Point }
+import ./rules/geometry { Point, Segment }
 import ./rules/mending { Mending, Patch }
 import ./rules/progress { Change, Loss, Progress, Repair, SavedBench, SecondTry }
 import ./rules/scrap { Scrap }
@@ -124,6 +124,11 @@ pub fn sew() {
   step(it => it.sew(id))
   @pending_stitches = (@bench.patch(id) else return).stitches.size - 1
   @chosen = none
+}
+
+pub fn trim(blade: Segment) {
+  id = @chosen else return
+  step(it => it.trim(id, blade))
 }
 
 pub fn unpick() {

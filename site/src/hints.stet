@@ -14,9 +14,12 @@ fn most_useful() -> Fitting? {
     else answer.first()
 }
 
-// Each patch's hint has to be asked for, so that one doesn't give away the next.
+live sewn_ids = game.bench.mending.patches.map(patch => patch.scrap.id).sorted()
+
+// Each patch's hint has to be asked for, so that one doesn't give away the next. Trimming a patch
+// leaves it, for the next cut.
 task rub_out {
-  restart on game.bench.mending
+  restart on game.visit, @sewn_ids
 
   @is_on = false
 }

@@ -3,7 +3,7 @@ import json
 import test_tabs { BoundingBox, BrowserTab, TestColor, css, open_blank_tab, open_tab, wait }
 import ./layout { Layout }
 import ./rules/bench { Bench }
-import ./rules/geometry { Point }
+import ./rules/geometry { Point, Segment }
 import ./rules/mending { Mending }
 import ./rules/polygon { Polygon }
 import ./rules/progress { Progress, Repair, SavedBench, SecondTry }
@@ -58,6 +58,28 @@ pub fn game_in_1979() -> Progress {
 }
 
 pub fn open_in_1979() -> BrowserTab { open_saved(json.encode(game_in_1979())) }
+
+// Visit 2 with its navy corduroy sewn where the hint shows, but untrimmed.
+pub fn start_of_1964() -> Bench { bench_with(1, [0], untrimmed: 0) }
+
+// These take its 36 stitches down to 33, 30 and 29.
+pub const navy_cuts: List<Segment> = [
+  Segment { from: Point(147, 624), to: Point(79, 812) },
+  Segment { from: Point(-11, 575), to: Point(-140, 422) },
+  Segment { from: Point(141, 590), to: Point(270, 743) },
+]
+
+pub fn choose_patch(tab: BrowserTab, id: Int, visit: Size) {
+  click_at(tab, story.puzzle(visit).answer[id].trimmed.outline().center())
+}
+
+pub fn open_with_navy_chosen() -> BrowserTab {
+  tab = open_visit(1, bench: SavedBench.of(start_of_1964()))
+  choose_patch(tab, 0, 1)
+  tab
+}
+
+pub fn has_scissors(tab: BrowserTab) -> Bool { tab.attribute("Trim", "aria-pressed") == "true" }
 
 pub fn pixel_of(tab: BrowserTab, point: Point) -> (F64, F64) {
   pixel_in(tab.bounding_box(css("#work")), point)

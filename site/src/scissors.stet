@@ -1,5 +1,7 @@
-// Trimming. While the scissors are out, a drag draws a line, and the scrap is cut along it.
+// Trimming. While the scissors are out, a drag draws a line, and the chosen scrap or patch is cut
+// along it.
 import ./game
+import ./rules/bench { Trim }
 import ./rules/geometry { Point, Segment }
 import ./rules/scrap { Cut, Scrap }
 import ./sound
@@ -17,15 +19,29 @@ pub var is_out = false
 pub var blade: Segment? = none
 pub var falling: Falling? = none
 
-pub live can_trim = game.chosen_scrap is some(scrap) and scrap.at is not none
+// The middle of the chosen scrap or patch, if that's on the bear.
+live center: Point? = game.chosen_patch?.scrap.at else game.chosen_scrap?.at
+pub live can_trim = @center is not none
 
-// What cutting along the blade would do.
+// What cutting along the blade would do to a loose scrap, and to a patch.
 pub live cut: Cut? = cut_along(@blade)
+pub live trim: Trim? = trim_along(@blade)
+
+// The piece that would fall away. It's none if there's no cut that can be made.
+pub live offcut: Scrap? = if @trim is some(trim) and trim.plan.snag is none {
+  trim.cut.offcut
+} else {
+  @cut?.offcut
+}
 
 fn cut_along(line: Segment?) -> Cut? {
   if (try line).length() < shortest_blade { return none }
-  pieces = try (try game.chosen_scrap).cut(try line, game.bench.mending.open_holes())
-  if game.bench.has_cloth_for(pieces.kept) { pieces } else { none }
+  game.bench.cut(try game.chosen_scrap?.id, try line)
+}
+
+fn trim_along(line: Segment?) -> Trim? {
+  if (try line).length() < shortest_blade { return none }
+  game.bench.plan_trim(try game.chosen, try line)
 }
 
 task put_away_when_idle {
@@ -51,8 +67,8 @@ pub fn draw_to(point: Point) {
 
 // Moves the line without a pointer. It starts out level, through the middle of the scrap.
 pub fn aim(offset: Point = Point(0, 0), degrees: Int = 0) {
-  center = game.chosen_scrap?.at else return
-  middle = bear.within_frame((@blade?.middle() else center).plus(offset))
+  start = @blade?.middle() else @center else return
+  middle = bear.within_frame(start.plus(offset))
   half =
     Point.polar(aimed_blade / 2, degrees + (@blade.map(it => it.from.degrees_to(it.to)) else 0))
   @blade = Segment { from: middle.minus(half), to: middle.plus(half) }
@@ -65,10 +81,10 @@ pub fn close() {
   line = @blade else return
   if line.length() < shortest_blade { return put_away() }
 
-  if @cut is some(cut) {
-    game.lay(cut.kept)
+  if @offcut is some(offcut) {
+    if @cut is some(cut) { game.lay(cut.kept) } else { game.trim(line) }
     sound.snip()
-    let_fall(cut.offcut)
+    let_fall(offcut)
   }
 
   lift()

@@ -1,7 +1,7 @@
 import test_tabs { BrowserTab, css, wait }
 import ./playing {
-  click_at, color_at, drag, home, is_green, lay_scrap, open_game, pixel_of, sew, start_drag,
-  text_of,
+  click_at, color_at, drag, has_scissors, home, is_green, lay_scrap, open_game, pixel_of, sew,
+  start_drag, text_of,
 }
 
 with test_tabs
@@ -15,8 +15,6 @@ fn ready_to_cut() -> BrowserTab {
   tab.click("Trim")
   tab
 }
-
-fn has_scissors(tab: BrowserTab) -> Bool { tab.attribute("Trim", "aria-pressed") == "true" }
 
 test "a line across the scrap cuts a piece off, and Undo brings it back" {
   tab = ready_to_cut()
