@@ -1,5 +1,6 @@
 // The sentence under the mat, which says how things stand and what to try.
-import ./rules/mending { Mending, Plan, Snag }
+import ./rules/bench { Trim }
+import ./rules/mending { Mending, Patch, Plan, Snag }
 
 pub type Tone = plain | good | bad
 pub data Advice { text: Text, tone: Tone = :plain }
@@ -9,12 +10,37 @@ pub fn on_plan(plan: Plan, work: Mending) -> Advice {
     some(:no_holes) => Advice { text: explain(:no_holes) }
     some(snag) => Advice { text: explain(snag), tone: :bad }
     none => {
-      holes = work.holes.count(hole => mending.mends(plan.outline, hole)).with_noun("hole", "holes")
+      holes = work.holes_under(plan.outline).size.with_noun("hole", "holes")
       Advice {
         text: "It fits! This mends {holes} with {plan.seam.stitches.size} stitches.",
         tone: :good,
       }
     }
+  }
+}
+
+pub fn on_patch(patch: Patch, has_scissors: Bool) -> Advice {
+  (fabric, count) = (patch.scrap.fabric.label, patch.stitches.size)
+  Advice {
+    text: if has_scissors {
+      "The {fabric} has {count} stitches. Cut outside its rings to save some."
+    } else {
+      "Trim the {fabric}, or unpick it to get back its {count} stitches."
+    },
+  }
+}
+
+pub fn on_trim(trim: Trim, patch: Patch, work: Mending) -> Advice {
+  if trim.plan.snag is some(snag) { return Advice { text: explain_cut(snag), tone: :bad } }
+
+  saved = trim.stitches_saved
+  stitches = if saved == 0 { "no stitches" } else { saved.abs().with_noun("stitch", "stitches") }
+  price = if saved < 0 { "This cut costs {stitches}" } else { "This cut saves {stitches}" }
+  opened = work.holes_under(patch.outline).size - work.holes_under(trim.plan.outline).size
+  if opened > 0 {
+    Advice { text: "{price}, but uncovers {opened.with_noun("hole", "holes")}.", tone: :bad }
+  } else {
+    Advice { text: "{price}.", tone: if saved > 0 { :good } else { :plain } }
   }
 }
 
@@ -44,5 +70,16 @@ fn explain(snag: Snag) -> Text {
     :crowded | :over(:thread) => "That's too near another new patch. Leave room for the stitches."
     :no_holes => "Slide it over some holes, and drag a white knob to turn it."
     :short_of_thread(count) => "You're {count.with_noun("stitch", "stitches")} short of thread. Trim this, or unpick a patch."
+  }
+}
+
+// A patch can't be moved, so all that can change is the line.
+fn explain_cut(snag: Snag) -> Text {
+  match snag {
+    :thin_margin | :no_holes | :over(:hole) =>
+      "That cut is too near a hole. Keep it clear of the rings."
+    :over(:sharp_point) => "That would leave a point too sharp to sew round. Try another line."
+    :short_of_thread(_) => "There isn't the thread to sew round that. Try another line."
+    :crowded | :over(_) => "There'd be no room to stitch the new edge. Try another line."
   }
 }

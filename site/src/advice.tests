@@ -1,4 +1,6 @@
-import ./rules/shapes { box, disc, laid, outline_of }
+import ./rules/bench { Bench }
+import ./rules/geometry { Segment }
+import ./rules/shapes { box, disc, laid, outline_of, segment }
 
 const square = laid(box(-30, 570, 30, 630))
 
@@ -23,3 +25,34 @@ test "a point that's too sharp to sew round is refused until it's trimmed off" {
 }
 
 expect on_progress(two_holes(9), 0).text.starts_with("You're out of scraps.")
+
+// The patch is 520 round, which is 29 stitches. Its holes' rings end at y = 624 and 724.
+fn with_patch() -> Bench {
+  var bench = Bench(two_holes(29), [laid(box(-30, 570, 30, 770))])
+  bench.sew(0)
+  bench
+}
+
+fn on_cut(blade: Segment) -> Advice {
+  bench = with_patch()
+  trim = bench.plan_trim(0, blade) else panic("the blade missed")
+  on_trim(trim, bench.mending.patches[0], bench.mending)
+}
+
+fn across(y: Int) -> Segment { segment(-100, y, 100, y) }
+
+test "a patch's cut is priced, with a warning if it would uncover a hole or can't be made" {
+  expect on_cut(across(730)) == Advice { text: "This cut saves 4 stitches.", tone: :good }
+  expect on_cut(across(767)) == Advice { text: "This cut saves no stitches." }
+  expect on_cut(across(650))
+    == Advice { text: "This cut saves 9 stitches, but uncovers 1 hole.", tone: :bad }
+  expect on_cut(across(each(720, 705)))
+    == Advice { text: "That cut is too near a hole. Keep it clear of the rings.", tone: :bad }
+}
+
+test "a cut that rounding makes dearer isn't called a saving" {
+  bench = with_patch()
+  trim = bench.plan_trim(0, across(767)) else panic("the blade missed")
+  dearer = Trim { ..trim, stitches_saved: -1 }
+  expect on_trim(dearer, bench.mending.patches[0], bench.mending).text == "This cut costs 1 stitch."
+}

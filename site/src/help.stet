@@ -29,7 +29,7 @@ pub view Help(on.close) {
         </li>
         <li>
           <b>"Sew it on. "</b>
-          "If the thread runs short, choose a patch and unpick it to get all of its thread back."
+          "If the thread runs short, choose a patch and trim it where it is, or unpick it to get all of its thread back."
         </li>
       </ol>
       <div>

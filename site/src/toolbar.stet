@@ -14,8 +14,9 @@ fn current_advice() -> Advice {
   } else if hand.held is some(scrap) {
     Advice { text: "Now lay the {scrap.fabric.label} on him." }
   } else if game.chosen_patch is some(patch) {
-    Advice {
-      text: "Unpick the {patch.scrap.fabric.label} to get back its {patch.stitches.size} stitches.",
+    match scissors.trim {
+      some(trim) => advice.on_trim(trim, patch, work)
+      none => advice.on_patch(patch, scissors.is_out)
     }
   } else if game.is_sewing {
     Advice { text: "In and out, all the way round…" }

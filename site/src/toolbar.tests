@@ -50,7 +50,7 @@ test "unpicking gives back all of the thread, even while the needle is still goi
   tab.click("Sew it on")
   wait(each(200ms, 3s))
   click_at(tab, felt.center())
-  expect text_of(tab, ".advice") == "Unpick the green felt to get back its 33 stitches."
+  expect text_of(tab, ".advice") == "Trim the green felt, or unpick it to get back its 33 stitches."
   tab.click("Unpick")
   expect text_of(tab, "#thread") == "73 of 73 stitches left"
   expect text_of(tab, "#holes") == "0 of 5 holes mended"

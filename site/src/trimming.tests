@@ -27,9 +27,14 @@ test "each cut gives back thread at once, is saved, and is one step that Undo ta
   set_time_limit(120s)
   tab = open_with_navy_chosen()
   for label in ["Hint", "Trim"] { tab.click(label) }
-  for i, (stitches, left) in [(33, 56), (30, 59), (29, 60)] {
+  expect text_of(tab, ".advice")
+    == "The navy corduroy has 36 stitches. Cut outside its rings to save some."
+  for i, (saving, stitches, left) in [
+    ("3 stitches", 33, 56), ("3 stitches", 30, 59), ("1 stitch", 29, 60),
+  ] {
     before = counts(tab)
     start_drag(tab, navy_cuts[i].from, navy_cuts[i].to)
+    expect text_of(tab, ".advice") == "This cut saves {saving}."
     expect counts(tab) == before and tab.is_disabled("Sew it on")
     tab.pointer_up()
     expect counts(tab) == "3 of 7 holes mended|{left} of 89 stitches left"
@@ -119,7 +124,9 @@ test "a miss, a cut through a hole and Escape all change nothing, and a faded pa
   tab.click("Trim")
   drag(tab, Point(-150, 200), Point(150, 200))
   hole = start_of_1964().mending.holes[0].center
-  drag(tab, hole, hole.plus(Point(100, 0)))
+  start_drag(tab, hole, hole.plus(Point(100, 0)))
+  expect text_of(tab, ".advice") == "That cut is too near a hole. Keep it clear of the rings."
+  tab.pointer_up()
   expect has_scissors(tab)
   start_drag(tab, navy_cuts[0].from, navy_cuts[0].to)
   tab.press("escape")
@@ -179,4 +186,10 @@ test "a second try that only ties is trimmed into a better photo" {
   tab.click("Return to 1979")
   expect standing(tab) == as_left_in_1979 and saved_game(tab)?.bench == game_in_1979().bench
   expect saved_game(tab)?.repairs.map(it => it.thread_used) == [63, 72, 81]
+}
+
+test "How to play says that a patch can be trimmed" {
+  tab = open_game()
+  tab.click("How to play")
+  expect tab.has_text(css(".steps"), "choose a patch and trim it where it is")
 }

@@ -118,6 +118,11 @@ pub fn Mending.open_holes(self) -> List<Disc> {
   @holes.filter(hole => not @is_mended(hole))
 }
 
+// The holes that a patch with this outline mends.
+pub fn Mending.holes_under(self, outline: Polygon) -> List<Disc> {
+  @holes.filter(hole => mends(outline, hole))
+}
+
 pub fn Mending.mended_count(self) -> Int {
   claim result == @holes.count(hole => @has_patch_for(hole))
 
