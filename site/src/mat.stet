@@ -19,13 +19,13 @@ live picture = Scene {
   layout: @layout,
   bench: game.bench,
   held: hand.held,
-  plan: hand.plan,
+  plan: hand.plan else scissors.trim?.plan,
   chosen_patch: game.chosen_patch,
   stitches: game.needlework.stitches,
   is_sewing: game.is_sewing,
   is_trimming: scissors.is_out,
   blade: scissors.blade,
-  offcut: scissors.cut?.offcut,
+  cut: scissors.cut else scissors.trim?.cut,
   falling: scissors.falling,
   hint: hints.shown,
 }

@@ -1,7 +1,9 @@
 // These read the holes' rings back from the canvas's pixels.
 import json
 import test_tabs { BoundingBox, BrowserTab, TestColor, css, wait }
-import ./playing { is_green, open_saved, open_visit, pixel_in, repairs_before }
+import ./playing {
+  is_green, open_saved, open_visit, open_with_navy_chosen, pixel_in, repairs_before, start_drag,
+}
 import ./rules/bench { Bench }
 import ./rules/geometry { Disc, Point }
 import ./rules/mending { Mending }
@@ -122,4 +124,29 @@ test "a ring's line is 1.5 pixels wide or more, and on the true margin, in any w
     // Only a red ring is dashed. The others are unbroken, as no row of stitches is.
     expect sound >= if ink == :red { 4 } else { 12 }
   }
+}
+
+// How many of twelve spots round each hole's ring are in this ink.
+fn inked(tab: BrowserTab, holes: [Disc], ink: Ink) -> List<Int> {
+  frame = tab.bounding_box(css("#work"))
+  holes.map(hole => spots_round(frame, hole, 12).count(spot => ink.matches(spot.color(tab, 0.0))))
+}
+
+test "a patch's rings show just while the scissors are out, and turn red under a bad cut" {
+  set_time_limit(120s)
+  tab = open_with_navy_chosen()
+  tab.resize(1280, 800, pixel_ratio: 3.0)
+  wait(100ms)
+  holes = story.puzzle(1).answer[0].holes
+  expect inked(tab, holes, :green) == [0, 0, 0]
+  tab.click("Trim")
+  expect inked(tab, holes, :green) == [12, 12, 12]
+
+  middle = holes[1].center
+  start_drag(tab, middle, middle.plus(Point(40, -100)))
+
+  // The first ring is on the piece that's kept, and crosses the red one at one spot.
+  expect inked(tab, holes, :red)[1] >= 4 and inked(tab, holes, :green) == [11, 1, 0]
+  tab.press("escape")
+  expect inked(tab, holes, :green) == [0, 0, 0] and inked(tab, holes, :red) == [0, 0, 0]
 }

@@ -3,8 +3,9 @@ import json
 import test_tabs { BrowserTab, TestColor, css, wait }
 import ./layout { Layout }
 import ./playing {
-  bench_with, count_crossings, drag, game_in_1979, lay_scrap, mend_everything, open_game,
-  open_in_1979, open_saved, open_visit, repairs_before, sew, text_of, try_again, trying,
+  bench_with, count_crossings, drag, game_in_1979, lay_scrap, mend_everything, navy_cuts, open_game,
+  open_in_1979, open_saved, open_visit, open_with_navy_chosen, repairs_before, sew, start_drag,
+  start_of_1964, text_of, try_again, trying,
 }
 import ./rules/geometry { Disc, Point }
 import ./rules/mending { Mending, Patch }
@@ -79,6 +80,32 @@ test "old patches have faded stitches, and the bright ones on him are just those
   bright = layers.sum(it => it.count_bright(tab, navy))
   expect navy.scrap.fabric == :navy_corduroy and bright > 0
   expect text_of(tab, "#thread") == "{89 - bright} of 89 stitches left"
+}
+
+test "a trimmed patch shows the stitches that are charged for, over a hint, and after Undo" {
+  set_time_limit(120s)
+  tab = open_with_navy_chosen()
+  tab.resize(1300, 800, pixel_ratio: 3.0)
+  for label in ["Hint", "Trim"] { tab.click(label) }
+  var bench = start_of_1964()
+  whole = copy bench.mending.patches[0]
+  bench.trim(0, navy_cuts[0])
+  (trimmed, work) = (bench.mending.patches[0], layer(tab, "#work"))
+
+  start_drag(tab, navy_cuts[0].from, navy_cuts[0].to)
+  expect work.color(tab, on_the_navy).a == 255 and 0 < work.color(tab, on_its_offcut).a < 128
+  tab.pointer_up()
+  wait(1s)
+  expect work.count_bright(tab, trimmed) == 33
+  expect work.color(tab, on_the_navy).a == 255 and work.color(tab, on_its_offcut).a == 0
+
+  // The hint's chalk still shows where the next cut goes.
+  chalk = work.color(tab, navy_cuts[1].from)
+  expect chalk.b > 240 and chalk.g > 200 and chalk.r < 200
+
+  tab.click("Undo")
+  expect work.count_bright(tab, whole) == 36
+  expect whole.stitches.all(stitch => is_bright(work.color(tab, stitch.middle())))
 }
 
 // A photo is a square of 1060 units.

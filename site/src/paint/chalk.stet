@@ -16,19 +16,19 @@ const backing = "rgb(30 16 8 / 0.55)"
 // A ring's line is never thinner than this many CSS pixels, however small he is.
 const thinnest_ring = 2.0
 
-// Rings each hole with its sewing margin, colored by whether the scrap covers all of that. A line
-// has a rim of the opposite shade, so that it shows on any cloth.
-pub fn draw_margins(pen: Pen, holes: [Disc], plan: Plan?) {
+// Rings each hole with its sewing margin, colored by whether the cloth in hand covers all of that.
+// A line has a rim of the opposite shade, so that it shows on any cloth.
+pub fn draw_margins(pen: Pen, holes: [Disc], in_hand: Polygon?) {
   width = max(3.5, thinnest_ring * paths.pixel(pen))
 
   // Rings cross, so the rims go first, where none can break another's line.
   for hole in holes {
     paths.trace_disc(pen, hole.widened(mending.margin))
-    paths.stroke(pen, cover_of(hole, plan).rim, 1.75 * width)
+    paths.stroke(pen, cover_of(hole, in_hand).rim, 1.75 * width)
   }
 
   for hole in holes {
-    cover = cover_of(hole, plan)
+    cover = cover_of(hole, in_hand)
     paths.trace_disc(pen, hole.widened(mending.margin))
     dashes: List<F64> = if cover == :part { [2.0 * width, 2.0 * width] } else { [] }
     paths.stroke(pen, cover.line, width, dashes: dashes)
@@ -41,8 +41,8 @@ table Cover | line: Str | rim: Str {
   whole     | good      | "#1e1008"
 }
 
-fn cover_of(hole: Disc, plan: Plan?) -> Cover {
-  outline = plan?.outline else return :bare
+fn cover_of(hole: Disc, in_hand: Polygon?) -> Cover {
+  outline = in_hand else return :bare
   if mending.mends(outline, hole) { :whole } else if outline.touches(hole) { :part } else { :bare }
 }
 

@@ -6,7 +6,7 @@ import ../layout { Layout }
 import ../rules/bench { Bench }
 import ../rules/geometry { Disc, Segment }
 import ../rules/mending { Patch, Plan }
-import ../rules/scrap { Scrap }
+import ../rules/scrap { Cut, Scrap }
 import ../rules/wear { Fitting }
 import ../scissors { Falling }
 import ./chalk
@@ -26,7 +26,7 @@ pub data Scene {
   is_sewing: Bool,
   is_trimming: Bool,
   blade: Segment?,
-  offcut: Scrap?,
+  cut: Cut?,
   falling: Falling?,
   hint: Fitting?,
 }
@@ -79,9 +79,19 @@ pub fn Scene.draw(self, pen: Pen) {
   @draw_marks(pen)
 }
 
+// A patch that's under the blade shows the piece that would be kept. Its stitches stay as they are
+// until the cut is made, since they're still charged for.
+fn Scene.as_shown(self, patch: Patch) -> Patch {
+  if @cut is some(cut) and cut.kept.id == patch.scrap.id {
+    Patch { ..patch, scrap: cut.kept, outline: cut.kept.outline() }
+  } else {
+    patch
+  }
+}
+
 fn Scene.draw_patches(self, pen: Pen) {
-  if @chosen_patch is some(patch) { chalk.draw_halo(pen, patch.outline) }
-  draw_sewn(pen, @bench.mending.patches, @stitches)
+  if @chosen_patch is some(patch) { chalk.draw_halo(pen, @as_shown(patch).outline) }
+  draw_sewn(pen, @bench.mending.patches.map(patch => @as_shown(patch)), @stitches)
   if @is_sewing and @stitches.last() is some(latest) { cloth.draw_needle(pen, latest) }
 }
 
@@ -91,7 +101,7 @@ fn Scene.draw_loose(self, pen: Pen, scrap: Scrap) {
 }
 
 fn Scene.draw_offcuts(self, pen: Pen) {
-  if @offcut is some(offcut) { cloth.draw(pen, offcut, opacity: 0.28) }
+  if @cut is some(cut) { cloth.draw(pen, cut.offcut, opacity: 0.28) }
   if @falling is some(falling) {
     pen.save()
     pen.translate(0, 160.0 * falling.progress * falling.progress)
@@ -114,9 +124,14 @@ fn Scene.draw_on_table(self, pen: Pen, scrap: Scrap) {
 
 // On a small mat a ring is wide enough to hide a stitch, so those that are near one go on top.
 fn Scene.draw_rings(self, pen: Pen) {
-  open_holes = @bench.mending.open_holes()
-  chalk.draw_margins(pen, open_holes, @plan)
-  nearby = open_holes.map(hole => hole.widened(2 * mending.margin))
+  var ringed = @bench.mending.open_holes(), in_hand = copy @plan?.outline
+  if @is_trimming and @chosen_patch is some(patch) {
+    ringed.extend(@bench.mending.holes_under(patch.outline))
+    in_hand = @as_shown(patch).outline
+  }
+
+  chalk.draw_margins(pen, ringed, in_hand)
+  nearby = ringed.map(hole => hole.widened(2 * mending.margin))
   cloth.draw_stitches(pen, @stitches.filter(stitch => nearby.any(disc => stitch.touches(disc))))
 }
 
@@ -127,6 +142,13 @@ fn Scene.draw_marks(self, pen: Pen) {
   }
 
   if @plan is some(plan) { chalk.draw_plan(pen, plan) }
+
+  // The hint and the plan both run along the edge of a patch that's being trimmed, and would hide
+  // its stitches.
+  if @is_trimming and @chosen_patch is some(patch) {
+    cloth.draw_stitches(pen, @stitches.filter(stitch => patch.stitches.has(stitch)))
+  }
+
   if @blade is some(blade) { chalk.draw_blade(pen, blade) }
   if not @is_trimming and @held is some(held) and Dial.around(held) is some(dial) {
     chalk.draw_dial(pen, dial)
