@@ -90,9 +90,10 @@ test "he keeps his size in other windows" {
 
 // This is asked as the page stands, without scrolling to anything.
 fn shows_all_that_mends_him(tab: BrowserTab, width: Int, height: Int) -> Bool {
-  parts =
-    tab.bounding_boxes(css("#holes, #thread, #to-beat, #thimble-aim, .advice, .tools button, .mat"))
-  parts.size == 15 and parts.all(part => is_in_view(part, width, height))
+  parts = tab.bounding_boxes(
+    css("#holes, #thread, #to-beat, #to-leave, #thimble-aim, .advice, .tools button, .mat")
+  )
+  parts.size == 16 and parts.all(part => is_in_view(part, width, height))
 }
 
 test "a second try opens with him as large as ever, and all that mends him in view" {
@@ -102,6 +103,7 @@ test "a second try opens with him as large as ever, and all that mends him in vi
   resize(tab, width, height)
   try_again(tab, 2026)
   expect text_of(tab, "#to-beat") == "Second try at 2026: 114 stitches to beat"
+  expect text_of(tab, "#to-leave") == "Leave 14."
   expect shows_all_that_mends_him(tab, width, height) and bear_height(tab) >= least
   expect not tab.overflows_horizontally(css("html"))
   tab.click("Back to 2027")

@@ -43,7 +43,7 @@
   b { font-size: 1.7rem; line-height: 1; font-variant-numeric: lining-nums tabular-nums }
 }
 
-#to-beat {
+.gauges .target {
   grid-column: 1 / -1;
   margin: 0;
   padding: 0.15rem 0.3rem;
@@ -51,6 +51,13 @@
   text-align: center;
   color: #fff;
   background: #2d3a63;
+}
+
+#to-leave { white-space: nowrap }
+
+/* In a low window, a second line would push the tools out of view. */
+@media (max-height: 48rem) {
+  .target { font-size: 0.88rem }
 }
 
 .pips {
@@ -126,7 +133,7 @@
     b { font-size: 1.15rem }
   }
 
-  #to-beat { margin-bottom: 0.15rem; padding-block: 0; line-height: 1.25 }
+  .gauges .target { margin-bottom: 0.15rem; padding-block: 0; line-height: 1.25 }
   .spool { height: 0.9rem; border-inline-width: 0.3rem }
   .aims { justify-content: end; margin: 0; font-size: 0.72rem }
   .extras button { padding-inline: 0.4rem; font-size: 0.85rem }

@@ -23,7 +23,12 @@ pub view Gauges() {
 
   <section class="gauges" aria-label="Progress">
     if game.photo_to_beat is some(photo) {
-      <p id="to-beat">"Second try at {game.chapter.year}: {photo.thread_used} stitches to beat"</p>
+      <p class="target">
+        <span id="to-beat">"Second try at {game.chapter.year}: {photo.thread_used} stitches to beat"</span>
+        if photo.thread_to_leave(@work.spool) is some(least) {
+          ". " <span id="to-leave">"Leave {least}."</span>
+        }
+      </p>
     }
     <div>
       <p id="holes"><b>"{@work.mended_count()}"</b> " of {@work.holes.size} holes mended"</p>

@@ -168,6 +168,7 @@ test "a second try that only ties is trimmed into a better photo" {
   set_time_limit(120s)
   tab = open_in_1979()
   try_again(tab, 1964)
+  expect text_of(tab, ".target") == "Second try at 1964: 79 stitches to beat. Leave 11."
   lay_scrap(tab, 0, visit: 1)
   sew(tab)
   for id in [1, 2] { sew_as_hinted(tab, id, 1) }

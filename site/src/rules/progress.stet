@@ -141,6 +141,18 @@ pub fn Repair.beats(self, photo: Repair) -> Bool {
   @thread_used < photo.thread_used and @hearts >= photo.hearts
 }
 
+// The least thread that a try has to leave on the spool, to take fewer stitches than this photo. An
+// edited save can have a photo that any try beats, or that none does.
+pub fn Repair.thread_to_leave(self, spool: Size) -> Int? {
+  claim every left in 0..=spool {
+    (spool - left < @thread_used) == (result is some(least) and left >= least)
+  }
+
+  claim if result is some(least) { 0 <= least <= spool }
+
+  if @thread_used <= 0 { none } else { max(spool - @thread_used + 1, 0) }
+}
+
 pub fn hearts_for(thread_used: Int, dealt: Puzzle) -> Hearts {
   if thread_used <= dealt.par {
     3

@@ -222,6 +222,12 @@ test "a try replaces its photo only with fewer stitches, and never at the cost o
   expect before.after(:finish_try(tried)) == Progress { repairs, bench: before.bench }
 }
 
+test "a try has to leave one stitch more than its photo did, whatever an edited save says" {
+  expect photo(79, 2).thread_to_leave(89) == 11 and photo(89, 1).thread_to_leave(89) == 1
+  expect photo(each(90, Int.max_value()), 1).thread_to_leave(89) == 0
+  expect photo(each(0, Int.min_value()), 3).thread_to_leave(89) is none
+}
+
 test "a try that isn't for a visit in the album replaces nothing" {
   before = trying(each(-1, 1, Int.max_value()), [photo(99, 1)])
   expect before.tried_visit() is none
