@@ -6,7 +6,7 @@ import ./game
 import ./help { Help }
 import ./homecoming { Homecoming }
 import ./keys
-import ./mat { Mat }
+import ./mat { Banner, Mat }
 import ./notice { Notice }
 import ./second_try { WayBack }
 import ./sidebar { Extras, Gauges, Tag }
@@ -20,7 +20,12 @@ view Page() {
     on.keydown={keys.press(event)}
   >
     <header><h1>"Patches " <small>"for an Old Bear"</small></h1></header>
-    <div class="letters"><Notice/><WayBack/><Tag/></div>
+    <div class="letters">
+      <Notice/>
+      if mat.is_banner_beside { <Banner/> }
+      <WayBack/>
+      <Tag/>
+    </div>
     <Gauges/>
     <div class="stage"><Mat/></div>
     <Toolbar/>

@@ -125,6 +125,7 @@ test "on any phone that's held sideways, a second try fits beside a message and 
       expect shows_all_that_mends_him(tab, width, height) and bear_height(tab) >= 0.7 * F64(height)
       (notice, banner) = (tab.bounding_box(css(".notice")), tab.bounding_box(css(".banner")))
       expect is_in_view(notice, width, height) and not notice.overlaps(banner)
+      expect is_in_view(banner, width, height)
     }
   }
 }
@@ -138,4 +139,21 @@ test "on a phone, a try's card has its photo, its counts and its buttons in view
   wait(1s)
   parts = tab.bounding_boxes(css("dialog figure, #comparison, #verdict, dialog button"))
   expect parts.size == 5 and parts.all(part => is_in_view(part, width, height))
+}
+
+test "on a phone, a hint's caption and the scissors' are in view, and cover no other words" {
+  set_time_limit(180s)
+  tab = open_visit(8)
+  if each(true, false) { try_again(tab, 2026) }
+  for keys in [["h", "n", "p"], ["t"]] {
+    for key in keys { tab.press(key) }
+    for (width, height) in [
+      (390, 800), (320, 560), (568, 320), (667, 375), (800, 430), (844, 390),
+    ] {
+      resize(tab, width, height)
+      banner = tab.bounding_box(css(".banner"))
+      words = tab.bounding_boxes(css(".gauges p, .aims, .advice, .tag, main button"))
+      expect is_in_view(banner, width, height) and not words.any(it => it.overlaps(banner))
+    }
+  }
 }

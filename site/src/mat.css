@@ -27,7 +27,7 @@ canvas {
 #work:active { cursor: grabbing }
 #work.trimming { cursor: crosshair }
 
-.banner {
+.mat .banner {
   position: absolute;
   top: 0;
   left: 50%;
@@ -41,28 +41,31 @@ canvas {
   pointer-events: none;
 }
 
+/* Beside the mat it's below the tools, and has a line of its own so that it covers no words. */
+:global(.letters) > .banner {
+  margin: 0 0 0.3rem;
+  padding: 0.15rem 0.3rem;
+  border-radius: 1rem;
+  font-size: 0.82rem;
+  line-height: 1.2;
+  text-align: center;
+  color: #fff;
+  background: #2f5553;
+}
+
 @media (orientation: portrait) {
   .mat { --shape: var(--tall) }
+
+  /* It reaches up no further than the gap under the counts. */
+  .mat .banner { translate: -50% -0.3rem; padding-block: 0.1rem; line-height: 1.2 }
 }
 
 @media (orientation: landscape) and (max-height: 32rem) {
-  .banner { font-size: min(0.92rem, 3.7cqw); line-height: 1.2 }
+  .mat .banner { font-size: min(0.92rem, 3.7cqw); line-height: 1.2 }
 
   /* A phone on its side has the tall mat wherever that makes him larger. */
   @container (aspect-ratio < 1380 / 1180) {
     .mat { --shape: var(--tall) }
-
-    /* On a mat this narrow it would hide his head, so it goes below the tools. */
-    .banner {
-      inset: auto calc(50% + 50cqw + 0.5rem) calc(50% - 50cqh - 0.5rem) auto;
-      translate: none;
-      width: var(--side);
-      font-size: 0.82rem;
-      text-align: center;
-      white-space: normal;
-      color: #fff;
-      background: #2f5553;
-    }
   }
 }
 

@@ -10,10 +10,14 @@ import ./rules/geometry { Point }
 import ./scissors
 
 var mat_size = (0, 0)
+var is_landscape = false
 var pixel_ratio = window.device_pixel_ratio
 
 // mat.css chooses the mat's shape.
 live layout = if @mat_size.0 < @mat_size.1 { Layout.tall } else { Layout.wide }
+
+// A phone on its side can have a mat so narrow that the banner would hide his head.
+pub live is_banner_beside = @layout == :tall and @is_landscape
 
 live picture = Scene {
   layout: @layout,
@@ -61,7 +65,10 @@ fn pen_for(canvas: HTMLCanvasElement?) -> Pen? {
 }
 
 fn measure(mat: HTMLElement) {
-  ResizeObserver(_ => @mat_size = (mat.client_width, mat.client_height)).observe(mat)
+  ResizeObserver(_ => {
+    @mat_size = (mat.client_width, mat.client_height)
+    @is_landscape = Window.matches_media("(orientation: landscape)")
+  }).observe(mat)
 }
 
 fn point_of(event: PointerEvent) -> Point {
@@ -92,10 +99,14 @@ pub view Mat() {
       on.pointercancel={hand.cancel(event.id)}
       on.wheel={turn_by_wheel(event)}
     ></canvas>
-    if scissors.is_out {
-      <p class="banner">"Drag a line to cut. Tap the mat when you're done."</p>
-    } else if hints.shown is some(hint) {
-      <p class="banner">{hints.caption(hint)}</p>
-    }
+    if not @is_banner_beside { <Banner/> }
   </div>
+}
+
+pub view Banner() {
+  if scissors.is_out {
+    <p class="banner">"Drag a line to cut. Tap the mat when you're done."</p>
+  } else if hints.shown is some(hint) {
+    <p class="banner">{hints.caption(hint)}</p>
+  }
 }

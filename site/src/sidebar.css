@@ -49,6 +49,7 @@
   padding: 0.15rem 0.3rem;
   border-radius: 0.3rem;
   text-align: center;
+  text-wrap: wrap;
   color: #fff;
   background: #2d3a63;
 }
