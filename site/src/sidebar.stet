@@ -24,7 +24,9 @@ pub view Gauges() {
   <section class="gauges" aria-label="Progress">
     if game.photo_to_beat is some(photo) {
       <p class="target">
-        <span id="to-beat">"Second try at {game.chapter.year}: {photo.thread_used} stitches to beat"</span>
+        <span id="to-beat">
+          "Second try at {game.chapter.year}: {photo.thread_used} stitches to beat"
+        </span>
         if photo.thread_to_leave(@work.spool) is some(least) {
           ". " <span id="to-leave">"Leave {least}."</span>
         }

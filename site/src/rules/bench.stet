@@ -108,12 +108,27 @@ pub fn Bench.unpick(edit self, id: Int) {
 // The pieces that the blade would make of a scrap or a patch. A patch is cut as if it were loose,
 // so the holes under it count as open.
 pub fn Bench.cut(self, id: Int, blade: Segment) -> Cut? {
+  claim if result is some(pieces) {
+    pieces.kept.id == id
+      and comes_from(pieces.kept, @dealt)
+      and if @patch(id) is some(patch) { pieces.kept.lies_as(patch.scrap) }
+  }
+
   whole = try (@patch(id)?.scrap else @scrap(id))
   pieces = try whole.cut(blade, @mending.without(id).open_holes())
   if @has_cloth_for(pieces.kept) { pieces } else { none }
 }
 
 pub fn Bench.plan_trim(self, id: Int, blade: Segment) -> Trim? {
+  claim if result is some(trim) {
+    @patch(id) is some(patch)
+      and @cut(id, blade) == trim.cut
+      and trim.plan == @mending.without(id).plan(trim.cut.kept)
+      and trim.stitches_saved == patch.stitches.size - trim.plan.seam.stitches.size
+  } else {
+    @patch(id) is none or @cut(id, blade) is none
+  }
+
   patch = try @patch(id)
   cut = try @cut(id, blade)
   plan = @mending.without(id).plan(cut.kept)
@@ -123,29 +138,45 @@ pub fn Bench.plan_trim(self, id: Int, blade: Segment) -> Trim? {
 // Cuts a patch where it is, and stitches round its new edge. Nothing changes if the blade misses,
 // or if the piece that's kept couldn't be sewn there.
 pub fn Bench.trim(edit self, id: Int, blade: Segment) {
-  spec patches = old @mending.patches
   claim @is_same_visit(old self) and @loose == old @loose
   claim match (old self).plan_trim(id, blade) {
     some(Trim { cut, plan, stitches_saved }) if plan.snag is none => {
       trimmed = Patch { scrap: cut.kept, outline: plan.outline, stitches: plan.seam.stitches }
-      patches.find_where(patch => patch.scrap.id == id) is some(i)
-        and @mending.patches == without(patches, i) + [trimmed]
+      @mending.patches == (old @mending).without(id).patches + [trimmed]
         and @mending.thread_left == old @mending.thread_left + stitches_saved
     }
     else => identical(self, old self)
   }
 
-  // Every other patch is just as it was, stitch for stitch, and no cloth has moved.
-  claim @mending.patches.filter(patch => patch.scrap.id != id)
-    == patches.filter(patch => patch.scrap.id != id)
-  claim every now in @mending.patches {
-    any was in patches { now.scrap.lies_as(was.scrap) }
+  // Every other patch is just as it was, stitch for stitch.
+  claim @mending.others_than(id) == (old @mending).others_than(id)
+
+  // The patch stays sewn on, and its cloth lies just where it did.
+  claim if (old self).patch(id) is some(was) {
+    any now in @mending.patches { now.scrap.lies_as(was.scrap) }
   }
 
-  if @patch(id) is none { return }
-  pieces = @cut(id, blade) else return
+  planned = @plan_trim(id, blade) else return
   var next = @mending.without(id)
-  if next.sew(pieces.kept) { @mending = next }
+  prove next.thread_left - planned.plan.seam.stitches.size
+    == @mending.thread_left + planned.stitches_saved
+  spec rest = next
+  if not next.sew(planned.cut.kept) { return }
+
+  prove next.thread_left == rest.thread_left - planned.plan.seam.stitches.size
+  prove next.patches[next.patches.size - 1].scrap == planned.cut.kept
+  prove planned.cut.kept.id == id
+  prove every other: Int {
+    rest.patches.count(patch => patch.scrap.id == other) + (if other == id { 1 } else { 0 })
+      == @mending.patches.count(patch => patch.scrap.id == other)
+  }
+
+  prove every other: Int {
+    next.patches.count(patch => patch.scrap.id == other)
+      == @mending.patches.count(patch => patch.scrap.id == other)
+  }
+
+  @mending = next
 }
 
 // Eases a scrap that almost fits into a place where it does, since a finger isn't as exact as the

@@ -210,8 +210,21 @@ pub fn Mending.unpick(edit self, id: Int) -> Scrap? {
   patch.scrap
 }
 
+pub spec fn Mending.others_than(self, id: Int) -> [Patch] {
+  @patches.filter(patch => patch.scrap.id != id)
+}
+
 // How things would stand with this patch unpicked.
 pub fn Mending.without(self, id: Int) -> Mending {
+  claim result.holes == @holes and result.spool == @spool
+  claim match @patches.find_where(patch => patch.scrap.id == id) {
+    some(i) => result.patches == @patches[..i] + @patches[i + 1..]
+      and result.thread_left == @thread_left + @patches[i].stitches.size
+    none => result == self
+  }
+
+  claim result.others_than(id) == @others_than(id)
+
   var rest = copy self
   _ = rest.unpick(id)
   rest
