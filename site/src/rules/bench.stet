@@ -165,6 +165,8 @@ pub fn Bench.trim(edit self, id: Int, blade: Segment) {
 
   prove next.thread_left == rest.thread_left - planned.plan.seam.stitches.size
   prove next.patches[next.patches.size - 1].scrap == planned.cut.kept
+
+  // The patch that came off has the id of the one that went on, so no scrap is lost or doubled.
   prove planned.cut.kept.id == id
   prove every other: Int {
     rest.patches.count(patch => patch.scrap.id == other) + (if other == id { 1 } else { 0 })
