@@ -58,3 +58,60 @@ Points are in the bear's units. Each bug was seen on the page, in Chromium.
   the hint's caption covers no words on 16 phones, with and without a try and a message.
 - Emptying the album from another tab. An album that was left open at its second page then shows no photo until
   "Earlier" is pressed, which loses nothing.
+
+## 2027-01-08, at 707951c
+
+This looked where the review above didn't: presses that are repeated, the focus, a slow device, and old saves. Each
+bug was seen on the built page, in Chromium. The code hasn't changed since that review, so its three bugs stand.
+
+### Bugs, worst first
+
+1. **On a slow phone, a double tap on "Return to 1979" wipes the visit in hand.**
+   - Input: a touch screen of 390 by 800, at 3 pixels to the CSS pixel. In Visit 4, sew the first hint's patch, which
+     leaves 67 of 106. Try 1961 again, mend it and send him home. With the CPU slowed four times, tap twice at
+     (65, 710), which is on "Return to 1979", 150 ms apart.
+   - Right answer: 4 of 9 holes mended, and 67 left. README.md says "However a try ends, every other visit's own work
+     is as it was left, including the visit in hand."
+   - What it did: the second tap pressed "Start this visit over", which is under the card's button. Visit 4 came back
+     with 0 of 9 mended and 106 left, and was saved so, with no message. Undo is offered, but not after a reload. At
+     (107, 710), the middle of the button, the second tap pressed Undo, which took the patch off.
+   - It happened in each run where the page took over half a second to handle the second tap, and in none where it
+     was quicker. At 3 pixels that needed no slowing, on a machine with no GPU. It hasn't been tried on a real phone.
+
+2. **Pressing the Undo button three times from the keyboard ends the visit.**
+   - Input: in Visit 1, sew both scraps where the hints show, and unpick the gingham. Tab to Undo, and press Enter
+     three times. Space does the same, and so does any pace from 150 to 600 ms.
+   - Right answer: three steps are undone, and it's still 1961. The player never left the Undo button.
+   - What it did: the first press put the patch back, and the focus jumped to "Send him home". The second opened the
+     card, and the third pressed "3 years later…". It's now Visit 2, the album has a photo of 63 stitches, and Undo
+     is disabled. The only way back to 1961 is a second try, from nothing.
+
+3. **The bear vanishes when the browser resets its graphics, and playing on doesn't bring him back.**
+   - Input: open Visit 2 with an accelerated canvas, and end the GPU process, by DevTools' `Browser.crashGpuProcess`.
+     That stands in for a driver's reset. The browser restores both canvases, and sends them `contextrestored`.
+   - Right answer: the mat is painted again as it was.
+   - What it did: the mat was empty. The next move brought back the scraps, the rings and his mouth, but no bear, holes
+     or old patches, even after a patch was sewn. Resizing the window brought him back, and no work was lost.
+
+4. **A photo from the first version's save can show fewer stitches than its caption.** This is minor and rare.
+   - Input: a save made by the rules at 58e9f63, which didn't save stitches. In Visit 1, the felt is at (-78, 495)
+     with `degrees` 350, and the gingham is at (0, 712) with 359, both untrimmed. Open it now, and open the album.
+   - Right answer: 63 bright stitches. README.md says that those in a photo "are just those that were charged for".
+   - What it did: it drew 62 over "1961 · 63 stitches", with no message. That was so for 2 of 200 such photos.
+
+### For the owner to decide
+
+- **Should the tools be in view in a low laptop window?** Above 512 high the phone's layout ends, and the other needs
+  about 620. At 1280 by 560, every tool is below the window's foot. Rolling the wheel to reach "Sew it on", with the
+  pointer still on the mat, doesn't scroll. It turns the scrap, and three notches took Visit 1's felt out of its fit.
+  README.md promises nothing for such a window.
+
+### Tried, and found sound
+
+- On the page: storage that's blocked, and storage that's full and then has room again, with a second tab open. Going
+  Back to a tab after another had finished the visit. Caps Lock. An album of 99 photos, where a key takes 33 ms.
+- 1,350 random steps with two fingers, keys and turning the phone. The stitches drawn always matched the spool, and a
+  reload kept the counts. In 15 windows, "Empty the album" is never under the button that asks for it.
+- By the rules alone: each of the first 300 visits has all its holes, and any two of its hints' patches can be sewn in
+  either order. About 10,000 patches, laid and cut at random in sixteen visits, each came back from a save as it was
+  and had all its stitches in its photo. None joined two parts of him, though an edge can overhang him by 11 units.
