@@ -25,6 +25,9 @@ pub type Overlay = homecoming | album | help | nothing
 
 pub var overlay = Overlay.nothing
 
+// Whether the latest command was Undo or Redo.
+pub var is_retracing = false
+
 pub fn close_overlay() { @overlay = :nothing }
 
 pub fn is_available(command: Command) -> Bool {
@@ -49,6 +52,7 @@ pub fn run(command: Command) {
   if command is not :turn(_) and command != :let_go { hand.put_down() }
   if not is_available(command) { return }
 
+  @is_retracing = command is :undo | :redo
   match command {
     :choose_next => game.choose_next()
     :fetch_or_return => game.fetch_or_return()

@@ -1,4 +1,5 @@
 // The advice and the tools that are under the mat.
+import browser
 import icons { Icon }
 import ./advice { Advice }
 import ./commands { Command }
@@ -53,15 +54,24 @@ pub view Toolbar() {
         <Tool command={:hint} aria-pressed={hints.is_on}><Icon name={icons.lightbulb}/>"Hint"</Tool>
         <Tool command={:unpick}><Icon name={icons.unlink}/>"Unpick"</Tool>
         if commands.is_available(:open(:homecoming)) {
-          <Tool command={:open(:homecoming)} class="main primary" autofocus>
-            <Icon name={icons.house_heart}/>"Send him home"
-          </Tool>
+          <SendHome/>
         } else {
           <Tool command={:sew} class="main primary"><Icon name={icons.spool}/>"Sew it on"</Tool>
         }
       </div>
     </div>
   </div>
+}
+
+// This takes the focus as it appears, but not from Undo or Redo, whose next press it would get. One
+// that has just taken its last step is disabled, and may have lost the focus already.
+view SendHome() {
+  var takes_focus = not commands.is_retracing
+    and document.query_selector(`[aria-label="Undo"]:focus, [aria-label="Redo"]:focus`) is none
+
+  <Tool command={:open(:homecoming)} class="main primary" autofocus={@takes_focus}>
+    <Icon name={icons.house_heart}/>"Send him home"
+  </Tool>
 }
 
 view IconTool(command: Command, label: Str, children: view()) {
