@@ -19,6 +19,7 @@ import time
 SAVE = (pathlib.Path(__file__).parent / "saves/mended_try_at_1961.json").read_text()
 AS_LEFT = "Visit 4 · 1979|4 of 9 holes mended|67 of 106 stitches left"
 STARTED_OVER = "Visit 4 · 1979|0 of 9 holes mended|106 of 106 stitches left"
+STALL = "for (const end = performance.now() + 1200; performance.now() < end;);"
 
 
 class Site(http.server.SimpleHTTPRequestHandler):
@@ -101,11 +102,6 @@ class Phone:
                 self.send("Input.dispatchTouchEvent", type=kind, touchPoints=points, timestamp=at)
         self.settle()
 
-    def stall_next_click(self, milliseconds):
-        self.run(f"""addEventListener('click', () => {{
-            for (const end = performance.now() + {milliseconds}; performance.now() < end;);
-        }}, {{ capture: true, once: true }})""")
-
     def expect(self, wanted, case):
         found = self.run("""[...document.querySelectorAll('.tag h2, #holes, #thread, dialog[open] h2')]
             .map(it => it.textContent).join('|')""")
@@ -131,9 +127,15 @@ def check(phone):
     for across, apart in (0.2, 0.15), (0.5, 0.15), (0.2, 0.8):
         open_card(phone)
         point = phone.point_of("Return to 1979", across)
-        phone.stall_next_click(1200)
+        phone.run(f"addEventListener('click', () => {{ {STALL} }}, {{ capture: true, once: true }})")
         phone.tap(point, times=2, apart=apart)
         phone.expect(AS_LEFT, f"{apart} s apart, {across} of the way across")
+
+    open_card(phone)
+    point = phone.point_of("Return to 1979", 0.2)
+    phone.send("Runtime.evaluate", expression=STALL)
+    phone.tap(point, times=2)
+    phone.expect(AS_LEFT, "busy since before the first tap")
 
     phone.tap(phone.point_of("Start this visit over"))
     phone.expect(STARTED_OVER, "a fresh tap")

@@ -2,6 +2,7 @@ import widgets/dialog
 import widgets/tooltips
 import ./album { Album }
 import ./commands
+import ./double_tap
 import ./game
 import ./help { Help }
 import ./homecoming { Homecoming }
@@ -17,6 +18,7 @@ view Page() {
     class="workshop"
     class.has-notice={game.loss is not none}
     class.has-try={game.is_second_try}
+    on.mount={double_tap.listen()}
     on.keydown={keys.press(event)}
   >
     <header><h1>"Patches " <small>"for an Old Bear"</small></h1></header>

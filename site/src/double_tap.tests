@@ -1,7 +1,10 @@
 // Two quick presses, of which the page gets to the end of the second only after a whole second.
 import json
-import test_tabs { BrowserTab, css, open_blank_tab, wait }
-import ./playing { bench_with, game_in_1979, open_in_1979, repairs_before, text_of, trying }
+import test_tabs { BrowserTab, css, open_blank_tab, role, wait }
+import ./layout { Layout }
+import ./playing {
+  bench_with, game_in_1979, open_in_1979, point_at, repairs_before, text_of, trying,
+}
 import ./rules/progress { Progress, SavedBench }
 
 with test_tabs
@@ -21,7 +24,16 @@ fn open_phone(save: Save, browser: Str, steps: [Text]) -> BrowserTab {
   tab
 }
 
-// All that shows and is saved, after this many presses near the left end of the last step's button.
+// All that shows and is saved, but for the tip of a tool that has come to be under the pointer.
+fn state_of(tab: BrowserTab) -> (Text, Text?) {
+  tips = tab.texts(role(:tooltip))
+  (
+    tab.screen().lines().filter(line => not tips.has(line)).join("\n"),
+    tab.stored(:local, "progress"),
+  )
+}
+
+// This is after so many presses near the left end of the last step's button.
 fn outcome(save: Save, steps: [Text], presses: Int) -> (Text, Text?) {
   tab = open_phone(save, "pressed {presses}", steps[..steps.size - 1])
   tab.point_at(steps[steps.size - 1], 20.0, 20.0)
@@ -33,15 +45,16 @@ fn outcome(save: Save, steps: [Text], presses: Int) -> (Text, Text?) {
   }
 
   wait(2s)
-  found = (tab.screen(), tab.stored(:local, "progress"))
+  found = state_of(tab)
   tab.close()
   found
 }
 
-type Save = mended | mended_try | long_album
+type Save = begun | mended | mended_try | long_album
 
 fn progress_of(save: Save) -> Progress {
   match save {
+    :begun => Progress { bench: SavedBench.of(bench_with(0, [0])) }
     :mended => Progress { ..game_in_1979(), bench: SavedBench.of(bench_with(3, [0, 1, 2])) }
     :mended_try => trying(0, bench_with(0, [0, 1]))
     :long_album => Progress { repairs: List.filled(17, repairs_before(1)[0]) }
@@ -77,12 +90,17 @@ test "two quick presses on any button of a card or a dialog do just what one doe
   expect outcome(save, steps, 2) == outcome(save, steps, 1)
 }
 
-test "two quick presses outside a card only close it" {
+test "two quick presses outside a card only close it, and press no tool or scrap behind" {
   set_time_limit(120s)
-  tab = open_phone(:mended, "tab", [])
-  before = (tab.screen(), tab.stored(:local, "progress"))
-  tab.point_at("Start this visit over", 20.0, 20.0)
-  tab.press_in("How to play", "enter")
+  tab = open_phone(:begun, "tab", [])
+  before = state_of(tab)
+  if each(true, false) {
+    tab.hover("Start this visit over")
+  } else {
+    point_at(tab, Layout.tall.home(1).center)
+  }
+
+  tab.press_in("Album", "enter")
   wait(1s)
   for pause in [0s, 1s] {
     tab.pointer_down()
@@ -90,7 +108,7 @@ test "two quick presses outside a card only close it" {
     tab.pointer_up()
   }
 
-  expect (tab.screen(), tab.stored(:local, "progress")) == before
+  expect state_of(tab) == before
 }
 
 test "quick presses on one tool all count" {
