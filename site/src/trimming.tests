@@ -2,12 +2,13 @@
 import json
 import test_tabs { BrowserTab, css, wait }
 import ./playing {
-  as_left_in_1979, bench_with, choose_patch, click_at, drag, game_in_1979, has_scissors, lay_scrap,
-  mend_everything, navy_cuts, open_game, open_in_1979, open_visit, open_with_navy_chosen, pixel_of,
-  repairs_before, saved_game, sew, sew_as_hinted, standing, start_drag, start_of_1964, text_of,
-  try_again,
+  as_left_in_1979, bench_with, choose_patch, click_at, color_at, drag, is_green, game_in_1979,
+  has_scissors, lay_scrap, mend_everything, navy_cuts, open_game, open_in_1979, open_visit,
+  open_with_navy_chosen, pixel_of, repairs_before, saved_game, sew, sew_as_hinted, standing,
+  start_drag, start_of_1964, text_of, try_again,
 }
 import ./rules/geometry { Point }
+import ./rules/story
 import ./rules/progress { Progress, SavedBench, SavedScrap }
 
 with test_tabs
@@ -193,4 +194,42 @@ test "How to play says that a patch can be trimmed" {
   tab = open_game()
   tab.click("How to play")
   expect tab.has_text(css(".steps"), "choose a patch and trim it where it is")
+}
+
+fn are_both_rings_green(tab: BrowserTab) -> Bool {
+  story.puzzle(0).answer[1].holes.all(hole => {
+    is_green(color_at(tab, hole.center.plus(Point(0, -(hole.radius + 14)))))
+  })
+}
+
+test "a cut that's far from the rings uncovers neither, though one is only just covered" {
+  set_time_limit(120s)
+  tab = open_game()
+  lay_scrap(tab, 1)
+  drag(tab, Point(1, 711), Point(-7, 717))
+  tab.click("Trim")
+  start_drag(tab, Point(95, 810), Point(-25, 810))
+  expect text_of(tab, ".advice") == "It fits! This mends 2 holes with 28 stitches."
+  tab.press("escape")
+  tab.pointer_up()
+  sew(tab)
+  expect saved_patch(tab, 1).at == Point(-7, 714)
+  expect counts(tab) == "2 of 5 holes mended|43 of 73 stitches left"
+
+  choose_patch(tab, 1, 0)
+  tab.click("Trim")
+  for (y, stitches, left) in [(810, 28, 45), (785, 26, 47), (780, 26, 47)] {
+    start_drag(tab, Point(95, y), Point(-25, y))
+    expect text_of(tab, ".advice") == "This cut saves {30 - stitches} stitches."
+    expect are_both_rings_green(tab)
+    tab.pointer_up()
+    expect counts(tab) == "2 of 5 holes mended|{left} of 73 stitches left"
+    expect saved_patch(tab, 1).stitches.size == stitches
+    tab.click("Undo")
+  }
+
+  start_drag(tab, Point(95, 760), Point(-25, 760))
+  expect text_of(tab, ".advice") == "That cut is too near a hole. Keep it clear of the rings."
+  tab.pointer_up()
+  expect counts(tab) == "2 of 5 holes mended|43 of 73 stitches left"
 }
