@@ -1,5 +1,5 @@
 // The work in hand: the bear's mending, and the scraps that aren't yet part of it.
-import ./geometry { Point, Segment }
+import ./geometry { Disc, Point, Segment }
 import ./mending { Mending, Patch, Plan }
 import ./scrap { Cut, Scrap }
 
@@ -7,6 +7,9 @@ import ./scrap { Cut, Scrap }
 const shifts: List<Point> = [3, 6, 10]
   .flat_map(distance => List.filled_by(12, i => Point.polar(distance, 30 * i)))
   .sorted_by(shift => shift.dot(shift))
+
+// A cut that passes this far from a ring is never too near it.
+const leeway = 3
 
 // What cutting a patch where it's sewn would do. The plan is for stitching round the piece that's
 // kept. Rounding can lengthen an edge, so a very thin cut may save less than nothing.
@@ -105,6 +108,13 @@ pub fn Bench.unpick(edit self, id: Int) {
   if @mending.unpick(id) is some(scrap) { @loose.push(scrap) }
 }
 
+// Whether the hole's ring is on the blade's right, with the leeway to spare.
+fn clears(blade: Segment, hole: Disc) -> Bool {
+  blade.has_on_right(hole.widened(mending.margin + leeway))
+}
+
+fn Bench.cloth(self, id: Int) -> Scrap? { @patch(id)?.scrap else @scrap(id) }
+
 // The pieces that the blade would make of a scrap or a patch. A patch is cut as if it were loose,
 // so the holes under it count as open.
 pub fn Bench.cut(self, id: Int, blade: Segment) -> Cut? {
@@ -114,7 +124,18 @@ pub fn Bench.cut(self, id: Int, blade: Segment) -> Cut? {
       and if @patch(id) is some(patch) { pieces.kept.lies_as(patch.scrap) }
   }
 
-  whole = try (@patch(id)?.scrap else @scrap(id))
+  // A ring that's covered stays covered, if the blade clears it on the side that's kept.
+  claim if result is some(pieces) {
+    (pieces.blade == blade or pieces.blade == blade.reversed())
+      and @cloth(id) is some(whole)
+      and every hole in @mending.holes {
+        if mending.mends(whole.outline(), hole) and clears(pieces.blade, hole) {
+          mending.mends(pieces.kept.outline(), hole)
+        }
+      }
+  }
+
+  whole = try @cloth(id)
   pieces = try whole.cut(blade, @mending.without(id).open_holes())
   if @has_cloth_for(pieces.kept) { pieces } else { none }
 }

@@ -1,7 +1,7 @@
-import random
-import ./geometry { Disc }
+import random { Rng }
+import ./polygon { Polygon }
 import ./progress { SavedBench }
-import ./shapes { box, disc, laid, segment }
+import ./shapes { box, disc, distance_to_point, laid, segment }
 import ./story
 
 // This has six units to spare on each side.
@@ -137,4 +137,58 @@ test "trimming a patch is unpicking, cutting and sewing it, and the kept cloth s
   }
 
   expect SavedBench.of(bench).restored(dealt) == bench
+}
+
+// A line that takes up to 30 units off some side of the outline, which is on its right.
+fn snip(outline: Polygon, edit rng: Rng) -> Segment {
+  facing = rng.below(360)
+  tip = outline.corners().max_by(it => it.dot(Point.polar(1000, facing)))
+    else panic("it has corners")
+  from = tip.minus(Point.polar(rng.between(0, 30), facing))
+  Segment {
+    from: from.minus(Point.polar(300, facing + 90)),
+    to: from.plus(Point.polar(300, facing + 90)),
+  }
+}
+
+fn is_3_units_clear(blade: Segment, hole: Disc) -> Bool {
+  blade.side(hole.center) > 0 and distance_to_point(blade, hole.center) >= F64(hole.radius + 14 + 3)
+}
+
+// A hole that has gone out from the middle for as long as its ring stayed covered.
+fn only_just_covered(outline: Polygon, heading: Int) -> Disc {
+  holes = List.filled_by(300, i => Disc {
+    center: outline.center().plus(Point.polar(i, heading)),
+    radius: 12,
+  })
+
+  holes.last_where(hole => mending.mends(outline, hole)) else panic("the middle is covered")
+}
+
+test "any run of cuts that clear the rings is made, and leaves covered those that only just were" (
+  seed: u32,
+) {
+  var rng = random.new(seed)
+  corners = List.filled_by(6, i => Point.polar(rng.between(90, 160), 60 * i + rng.below(40)))
+  whole = laid(Polygon.around(corners) else panic("it isn't flat"))
+    .moved_to(Point(0, 600))
+    .turned(rng.below(360))
+  holes = List.filled_by(3, _ => only_just_covered(whole.outline(), rng.below(360)))
+  var bench = Bench(Mending(holes, 99), [whole])
+  for _ in 0..60 {
+    was = copy bench.loose[0]
+    blade = snip(was.outline(), edit rng)
+    if not holes.all(hole => is_3_units_clear(blade, hole)) or was.cut(blade, holes) is none {
+      continue
+    }
+
+    kept = (bench.cut(0, blade) else panic("the cut wasn't made")).kept
+    expect holes.all(hole => mending.mends(kept.outline(), hole))
+    for center in kept.outline().corners() {
+      expect was.outline().touches(Disc { center, radius: 2 })
+      expect blade.side(center) > 0 or distance_to_point(blade, center) < 2.5
+    }
+
+    bench.lay(kept)
+  }
 }

@@ -31,7 +31,8 @@ pub data Scrap {
   degrees: Int = 0,
 }
 
-pub data Cut { kept: Scrap, offcut: Scrap }
+// The blade runs so that the piece that's kept is on its right.
+pub data Cut { kept: Scrap, offcut: Scrap, blade: Segment }
 
 pub fn Scrap.moved_to(self, at: Point?) -> Scrap { Scrap { ..self, at } }
 
@@ -72,17 +73,17 @@ pub spec fn Scrap.lies_as(self, other: Scrap) -> Bool {
 // else the larger one. It's none if the blade misses, or would leave only a crumb.
 pub fn Scrap.cut(self, blade: Segment, holes: [Disc]) -> Cut? {
   claim if result is some(pieces) { pieces.kept.lies_as(self) }
+  claim if result is some(pieces) { pieces.blade == blade or pieces.blade == blade.reversed() }
 
   right = try @piece_right_of(blade)
   left = try @piece_right_of(blade.reversed())
-  (kept, offcut) = if right.worth(holes) >= left.worth(holes) {
-    (right, left)
+  pieces = if right.worth(holes) >= left.worth(holes) {
+    Cut { kept: right, offcut: left, blade }
   } else {
-    (left, right)
+    Cut { kept: left, offcut: right, blade: blade.reversed() }
   }
 
-  if kept.shape.area() < least_area { return none }
-  Cut { kept, offcut }
+  if pieces.kept.shape.area() < least_area { none } else { pieces }
 }
 
 fn Scrap.piece_right_of(self, blade: Segment) -> Scrap? {
