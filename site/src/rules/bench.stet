@@ -1,6 +1,7 @@
 // The work in hand: the bear's mending, and the scraps that aren't yet part of it.
 import ./geometry { Disc, Point, Segment }
 import ./mending { Mending, Patch, Plan }
+import ./polygon
 import ./scrap { Cut, Scrap }
 
 // The ways in which a scrap that's dropped may shift to find a fit, with the shortest first.
@@ -113,10 +114,20 @@ fn clears(blade: Segment, hole: Disc) -> Bool {
   blade.has_on_right(hole.widened(mending.margin + leeway))
 }
 
+fn Bench.keeps_rings(self, whole: Scrap, pieces: Cut) -> Bool {
+  (was, now) = (whole.outline(), pieces.kept.outline())
+  @mending.holes.all(hole => {
+    mending.mends(now, hole) or not (mending.mends(was, hole) and clears(pieces.blade, hole))
+  })
+}
+
 fn Bench.cloth(self, id: Int) -> Scrap? { @patch(id)?.scrap else @scrap(id) }
 
 // The pieces that the blade would make of a scrap or a patch. A patch is cut as if it were loose,
 // so the holes under it count as open.
+//
+// Rounding a new corner tilts the whole of the old edge that leads to it, which can uncover a ring
+// at the far end. So this takes the nearest rounding that doesn't.
 pub fn Bench.cut(self, id: Int, blade: Segment) -> Cut? {
   claim if result is some(pieces) {
     pieces.kept.id == id
@@ -136,8 +147,13 @@ pub fn Bench.cut(self, id: Int, blade: Segment) -> Cut? {
   }
 
   whole = try @cloth(id)
-  pieces = try whole.cut(blade, @mending.without(id).open_holes())
-  if @has_cloth_for(pieces.kept) { pieces } else { none }
+  nearest = try whole.cut(blade, @mending.without(id).open_holes())
+  for rounding in polygon.roundings() {
+    pieces = whole.recut(nearest, rounding) else continue
+    if @has_cloth_for(pieces.kept) and @keeps_rings(whole, pieces) { return pieces }
+  }
+
+  none
 }
 
 pub fn Bench.plan_trim(self, id: Int, blade: Segment) -> Trim? {

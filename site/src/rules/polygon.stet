@@ -131,13 +131,28 @@ pub fn Polygon.is_near(self, other: Polygon, gap: Int) -> Bool {
     or @edges.any(edge => other.touches(Disc { center: edge.from, radius: gap }))
 }
 
+// How far a cut's two new corners are put from the grid's nearest points. They're where the outline
+// leaves the piece, and where it comes back.
+pub data Rounding { leaving: Point = Point(0, 0), returning: Point = Point(0, 0) }
+
+// Each way to move those corners by up to 2 units, with the smallest first.
+pub fn roundings() -> List<Rounding> {
+  nudges = List.filled_by(25, i => Point(i % 5 - 2, i / 5 - 2))
+  nudges
+    .flat_map(leaving => nudges.map(returning => Rounding { leaving, returning }))
+    .sorted_by(it => it.leaving.dot(it.leaving) + it.returning.dot(it.returning))
+}
+
 // The part that's on the right of the blade's line, or none if there's nothing there.
-pub fn Polygon.right_of(self, blade: Segment) -> Polygon? {
+pub fn Polygon.right_of(self, blade: Segment, rounding: Rounding = Rounding {}) -> Polygon? {
   var kept = List<Point>()
   for edge in @edges {
     (start, end) = (blade.side(edge.from), blade.side(edge.to))
     if start >= 0 { kept.push(edge.from) }
-    if (start < 0) != (end < 0) { kept.push(edge.point_at(F64(start) / F64(start - end))) }
+    if (start < 0) != (end < 0) {
+      nearest = edge.point_at(F64(start) / F64(start - end))
+      kept.push(nearest.plus(if end < 0 { rounding.leaving } else { rounding.returning }))
+    }
   }
 
   Polygon.around(kept)

@@ -1,13 +1,16 @@
 // A scrap of fabric, which can be moved, turned and trimmed.
 import json { Json }
 import ./geometry { Disc, Point, Segment }
-import ./polygon { Polygon }
+import ./polygon { Polygon, Rounding }
 
 // Anything smaller would be too fiddly to pick up.
 const least_area = 1500
 
 // A cut rounds its new corners to the grid, which can leave them just outside the old edge.
 const most_rounding = 2
+
+// They're also this near the line that was drawn.
+const most_stray = 2.5
 
 pub table Fabric | label: Str {
   red_gingham    | "red gingham"
@@ -86,13 +89,31 @@ pub fn Scrap.cut(self, blade: Segment, holes: [Disc]) -> Cut? {
   if pieces.kept.shape.area() < least_area { none } else { pieces }
 }
 
-fn Scrap.piece_right_of(self, blade: Segment) -> Scrap? {
+// The same cut, with the kept piece's new corners rounded another way. It's none if that takes one
+// too far from the old edge or from the blade.
+pub fn Scrap.recut(self, pieces: Cut, rounding: Rounding) -> Cut? {
+  claim if result is some(other) { other.kept.lies_as(self) and other.blade == pieces.blade }
+
+  kept = try @piece_right_of(pieces.blade, rounding: rounding)
+  was = @outline()
+  known = was.corners() + pieces.kept.outline().corners()
+  is_close = kept.outline()
+    .corners()
+    .all(
+      center => known.has(center)
+        or (was.touches(Disc { center, radius: most_rounding })
+          and F64(pieces.blade.side(center).abs()) < most_stray * pieces.blade.length())
+    )
+  if is_close { Cut { ..pieces, kept } } else { none }
+}
+
+fn Scrap.piece_right_of(self, blade: Segment, rounding: Rounding = Rounding {}) -> Scrap? {
   if @at is none or blade.from == blade.to { return none }
 
   origin = @origin()
   from = blade.from.minus(origin).turned(-@degrees)
   to = from.plus(long_stride(blade).turned(-@degrees))
-  shape = try @shape.right_of(Segment { from, to })
+  shape = try @shape.right_of(Segment { from, to }, rounding: rounding)
   if shape.is_sliver() { return none }
   Scrap { ..self, shape, at: origin.plus(shape.center().turned(@degrees)) }
 }
