@@ -8,6 +8,7 @@ import ./playing {
   start_drag, start_of_1964, text_of, try_again,
 }
 import ./rules/geometry { Point }
+import ./rules/scrap { Fabric }
 import ./rules/story
 import ./rules/progress { Progress, SavedBench, SavedScrap }
 
@@ -232,4 +233,63 @@ test "a cut that's far from the rings uncovers neither, though one is only just 
   expect text_of(tab, ".advice") == "That cut is too near a hole. Keep it clear of the rings."
   tab.pointer_up()
   expect counts(tab) == "2 of 5 holes mended|43 of 73 stitches left"
+}
+
+test "a cut isn't stopped by an edge that's already sewn, and the piece can be sewn on again" {
+  set_time_limit(120s)
+  tab = open_game()
+  lay_scrap(tab, 1)
+  sew(tab)
+  choose_patch(tab, 1, 0)
+  tab.click("Trim")
+  start_drag(tab, Point(-32, 632), Point(59, 591))
+  expect text_of(tab, ".advice") == "This cut saves 1 stitch."
+  tab.pointer_up()
+  trimmed = saved_patch(tab, 1)
+  expect trimmed.stitches.size == 29
+
+  tab.reload()
+  wait(100ms)
+  expect counts(tab) == "2 of 5 holes mended|44 of 73 stitches left"
+    and tab.count(css(".notice")) == 0
+  for key in ["n", "p", "ctrl+z"] { tab.press(key) }
+  expect saved_patch(tab, 1) == trimmed
+
+  choose_patch(tab, 1, 0)
+  tab.click("Unpick")
+  expect text_of(tab, ".advice") == "It fits! This mends 2 holes with 29 stitches."
+  sew(tab)
+  expect saved_patch(tab, 1) == trimmed
+}
+
+test "the untrimmed felts of Visits 6 and 20 lose their tips" {
+  set_time_limit(120s)
+  (visit, fabric, from, to, before, after) = each(
+    (
+      5,
+      Fabric.rose_felt,
+      Point(-46, 662),
+      Point(-9, 569),
+      "3 of 11 holes mended|75",
+      "3 of 11 holes mended|76",
+    ),
+    (
+      19,
+      Fabric.green_felt,
+      Point(-38, 600),
+      Point(30, 412),
+      "3 of 10 holes mended|79",
+      "3 of 10 holes mended|82",
+    ),
+  )
+  id = story.puzzle(visit).scraps.find_where(it => it.fabric == fabric)
+    else panic("it wasn't dealt")
+  tab = open_visit(visit)
+  lay_scrap(tab, id, visit: visit)
+  sew(tab)
+  expect counts(tab).starts_with("{before} of")
+  choose_patch(tab, id, visit)
+  tab.click("Trim")
+  drag(tab, from, to)
+  expect counts(tab).starts_with("{after} of")
 }
