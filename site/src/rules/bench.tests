@@ -3,6 +3,7 @@ import ./polygon { Polygon }
 import ./progress { SavedBench }
 import ./shapes { box, disc, distance_to_point, laid, segment }
 import ./story
+import ./wear { Puzzle }
 
 // This has six units to spare on each side.
 const square = laid(box(-30, 570, 30, 630))
@@ -191,4 +192,50 @@ test "any run of cuts that clear the rings is made, and leaves covered those tha
 
     bench.lay(kept)
   }
+}
+
+// The scraps are dropped near the hints, so that many settle where their stitches only just fit.
+fn sewn_roughly(dealt: Puzzle, edit rng: Rng) -> Bench {
+  var bench = Bench(Mending(dealt.holes, dealt.spool), dealt.scraps)
+  for fitting in dealt.answer {
+    scrap =
+      (if rng.chance(0.7) { fitting.rough } else { fitting.trimmed }).turned(rng.between(-8, 8))
+    bench.lay(
+      bench.settled(scrap.moved_to(scrap.at?.plus(Point.polar(rng.below(13), rng.below(360)))))
+    )
+    bench.sew(scrap.id)
+  }
+
+  bench
+}
+
+test "every snip that clears a patch's rings is made, is saved, and can be unpicked and sewn again" {
+  set_time_limit(120s)
+  visit = each(0..20)
+  dealt = story.puzzle(visit)
+  var rng = random.new(visit), made = 0
+  for _ in 0..12 {
+    var bench = sewn_roughly(dealt, edit rng)
+    for _ in 0..20 {
+      id = rng.below(dealt.scraps.size)
+      was = copy (bench.patch(id) else continue)
+      (blade, holes) = (snip(was.outline, edit rng), bench.mending.holes_under(was.outline))
+      if not holes.all(hole => is_3_units_clear(blade, hole))
+          or was.scrap.cut(blade, holes) is none {
+        continue
+      }
+
+      bench.trim(id, blade)
+      now = copy (bench.patch(id) else panic("it's still sewn on"))
+      expect now.scrap != was.scrap and bench.mending.holes_under(now.outline) == holes
+      expect F64(now.stitches.size) == (now.outline.perimeter() / 18.0).ceil()
+      expect SavedBench.of(bench).restored(dealt) == bench
+      bench.unpick(id)
+      bench.sew(id)
+      expect bench.patch(id) == now
+      made += 1
+    }
+  }
+
+  expect made >= 15
 }
