@@ -23,7 +23,7 @@ pub live plan: Plan? = plan_for(@held)
 
 fn plan_for(held: Scrap?) -> Plan? {
   scrap = try held
-  if scrap.at is none { none } else { game.bench.mending.plan(scrap) }
+  if scrap.at is none { none } else { game.bench.plan(scrap) }
 }
 
 pub fn press(pointer: Int, point: Point, layout: Layout) {

@@ -78,12 +78,20 @@ pub fn Bench.lay(edit self, scrap: Scrap) {
   @loose.push(scrap)
 }
 
+// A cut moves every mark round a scrap's edge, and can put one where there's no room for a stitch.
+// So the marks of one that's been cut may shift.
+pub fn Bench.plan(self, scrap: Scrap, saved: [Segment] = []) -> Plan {
+  @mending.plan(scrap, saved: saved, may_shift: @is_cut(scrap))
+}
+
+fn Bench.is_cut(self, scrap: Scrap) -> Bool { not @dealt.any(it => it.shape == scrap.shape) }
+
 pub fn Bench.sew(edit self, id: Int, saved: [Segment] = []) {
   claim @is_same_visit(old self)
   claim match (old @loose).find_where(scrap => scrap.id == id and scrap.at is not none) {
     some(i) => {
       scrap = (old @loose)[i]
-      plan = (old @mending).plan(scrap, saved: saved)
+      plan = (old self).plan(scrap, saved: saved)
       patch = Patch { scrap, outline: plan.outline, stitches: plan.seam.stitches }
       if plan.snag is none {
         @mending.patches == old @mending.patches + [patch] and @loose == without(old @loose, i)
@@ -95,7 +103,8 @@ pub fn Bench.sew(edit self, id: Int, saved: [Segment] = []) {
   }
 
   index = @loose.find_where(scrap => scrap.id == id and scrap.at is not none) else return
-  if @mending.sew(@loose[index], saved: saved) { _ = @loose.remove(index) }
+  may_shift = @is_cut(@loose[index])
+  if @mending.sew(@loose[index], saved: saved, may_shift: may_shift) { _ = @loose.remove(index) }
 }
 
 pub fn Bench.unpick(edit self, id: Int) {
@@ -160,7 +169,7 @@ pub fn Bench.plan_trim(self, id: Int, blade: Segment) -> Trim? {
   claim if result is some(trim) {
     @patch(id) is some(patch)
       and @cut(id, blade) == trim.cut
-      and trim.plan == @mending.without(id).plan(trim.cut.kept)
+      and trim.plan == @mending.without(id).plan(trim.cut.kept, may_shift: true)
       and trim.stitches_saved == patch.stitches.size - trim.plan.seam.stitches.size
   } else {
     @patch(id) is none or @cut(id, blade) is none
@@ -168,7 +177,7 @@ pub fn Bench.plan_trim(self, id: Int, blade: Segment) -> Trim? {
 
   patch = try @patch(id)
   cut = try @cut(id, blade)
-  plan = @mending.without(id).plan(cut.kept)
+  plan = @mending.without(id).plan(cut.kept, may_shift: true)
   Trim { cut, plan, stitches_saved: patch.stitches.size - plan.seam.stitches.size }
 }
 
@@ -198,7 +207,7 @@ pub fn Bench.trim(edit self, id: Int, blade: Segment) {
   prove next.thread_left - planned.plan.seam.stitches.size
     == @mending.thread_left + planned.stitches_saved
   spec rest = next
-  if not next.sew(planned.cut.kept) { return }
+  if not next.sew(planned.cut.kept, may_shift: true) { return }
 
   prove next.thread_left == rest.thread_left - planned.plan.seam.stitches.size
   prove next.patches[next.patches.size - 1].scrap == planned.cut.kept
@@ -219,12 +228,12 @@ pub fn Bench.trim(edit self, id: Int, blade: Segment) {
 }
 
 // Eases a scrap that almost fits into a place where it does, since a finger isn't as exact as the
-// rules are. Any other scrap stays where it is.
+// rules are. Any other scrap stays where it is. There are too many places to shift the marks in
+// each.
 pub fn Bench.settled(self, scrap: Scrap) -> Scrap {
   at = scrap.at else return scrap
-  if @fits(scrap) { return scrap }
+  if @plan(scrap).snag is none { return scrap }
 
-  shifts.map(shift => scrap.moved_to(at.plus(shift))).first_where(it => @fits(it)) else scrap
+  nearby = shifts.map(shift => scrap.moved_to(at.plus(shift)))
+  nearby.first_where(it => @mending.plan(it).snag is none) else scrap
 }
-
-fn Bench.fits(self, scrap: Scrap) -> Bool { @mending.plan(scrap).snag is none }

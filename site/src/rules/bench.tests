@@ -214,7 +214,7 @@ test "every snip that clears a patch's rings is made, is saved, and can be unpic
   visit = each(0..20)
   dealt = story.puzzle(visit)
   var rng = random.new(visit), made = 0
-  for _ in 0..12 {
+  while made < 50 {
     var bench = sewn_roughly(dealt, edit rng)
     for _ in 0..20 {
       id = rng.below(dealt.scraps.size)
@@ -236,6 +236,4 @@ test "every snip that clears a patch's rings is made, is saved, and can be unpic
       made += 1
     }
   }
-
-  expect made >= 15
 }

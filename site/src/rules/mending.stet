@@ -141,17 +141,33 @@ pub fn Mending.is_done(self) -> Bool {
   @holes.all(hole => @is_mended(hole))
 }
 
-// `saved` are the stitches that a save has for the scrap.
-pub fn Mending.plan(self, scrap: Scrap, saved: [Segment] = []) -> Plan {
+// `saved` are the stitches that a save has for the scrap. Shifting the marks is slow, so it isn't
+// tried where no seam would help.
+pub fn Mending.plan(self, scrap: Scrap, saved: [Segment] = [], may_shift: Bool = false) -> Plan {
   claim result.outline == scrap.outline()
-  claim result.seam == seam.route(result.outline, @holes, others: @stitches(), saved: saved)
+  claim result.seam == seam.route(
+    result.outline,
+    @holes,
+    others: @stitches(),
+    saved: saved,
+    may_shift: may_shift and @has_room_for(result.outline),
+  )
   claim every patch in @patches { seam.are_apart(result.seam.stitches, patch.stitches) }
   claim (result.snag is none) == @allows(result.outline, result.seam)
 
   outline = scrap.outline()
-  routed = seam.route(outline, @holes, others: @stitches(), saved: saved)
+  routed = seam.route(
+    outline,
+    @holes,
+    others: @stitches(),
+    saved: saved,
+    may_shift: may_shift and @has_room_for(outline),
+  )
   Plan { outline, seam: routed, snag: @snag(outline, routed) }
 }
+
+// Whether a patch with this outline needs nothing but its stitches.
+fn Mending.has_room_for(self, outline: Polygon) -> Bool { @snag(outline, Seam {}) is none }
 
 // A scrap is refused for nothing but these.
 spec fn Mending.allows(self, outline: Polygon, routed: Seam) -> Bool {
@@ -176,8 +192,13 @@ fn Mending.snag(self, outline: Polygon, routed: Seam) -> Snag? {
 }
 
 // Returns false, and changes nothing, if there's a snag.
-pub fn Mending.sew(edit self, scrap: Scrap, saved: [Segment] = []) -> Bool {
-  spec planned = (old self).plan(scrap, saved: saved)
+pub fn Mending.sew(
+  edit self,
+  scrap: Scrap,
+  saved: [Segment] = [],
+  may_shift: Bool = false,
+) -> Bool {
+  spec planned = (old self).plan(scrap, saved: saved, may_shift: may_shift)
   claim result == (planned.snag is none)
   claim @holes == old @holes and @spool == old @spool
   claim if result {
@@ -187,7 +208,7 @@ pub fn Mending.sew(edit self, scrap: Scrap, saved: [Segment] = []) -> Bool {
     identical(self, old self)
   }
 
-  plan = @plan(scrap, saved: saved)
+  plan = @plan(scrap, saved: saved, may_shift: may_shift)
   if plan.snag is not none { return false }
 
   @patches.push(Patch { scrap, outline: plan.outline, stitches: plan.seam.stitches })

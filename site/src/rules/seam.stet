@@ -19,7 +19,11 @@ const joint_clearance = (thread_width + bear.joint_width).ceil_div(2)
 const pitch = 18.0
 
 // How far along the edge a stitch may slide to miss something, in order of preference.
-const slides = [0.0, 3.0, -3.0, 6.0, -6.0]
+const coarse_slides: List<Int> = [0, 3, -3, 6, -6]
+const fine_slides: List<Int> = [0, 1, -1, 2, -2, 3, -3, 4, -4, 5, -5, 6, -6]
+
+// The first mark is fewer than this many units past the first corner.
+const starts = 18
 
 // These limit a stitch once it has slid and been rounded to the grid. A span is from the middle of
 // one stitch to the middle of the next.
@@ -50,7 +54,9 @@ pub spec fn are_safe(stitches: [Segment], holes: [Disc]) -> Bool {
 // A whole seam has a stitch across the edge at each of its marks, and no two of them touch.
 pub spec fn goes_round(stitches: [Segment], outline: Polygon) -> Bool {
   stitches.size == stitches_needed(outline)
-    and follows_edge(stitches, outline, marks_round(outline))
+    and (any start in 0..starts {
+      follows_edge(stitches, outline, marks_round(outline, start: start))
+    })
     and are_neighbors(stitches[stitches.size - 1], stitches[0])
 }
 
@@ -122,22 +128,26 @@ pub fn stitches_needed(outline: Polygon) -> Int {
 }
 
 // The marks are evenly spaced round the edge, and there's one for each stitch.
-fn marks_round(outline: Polygon) -> List<Place> {
+fn marks_round(outline: Polygon, start: Int = 0) -> List<Place> {
   claim result.size == stitches_needed(outline)
 
   count = stitches_needed(outline)
   spacing = outline.perimeter() / F64(count)
-  List.filled_by(count, i => place_at(outline, spacing * F64(i)))
+  List.filled_by(count, i => place_at(outline, F64(start) + spacing * F64(i)))
 }
 
 // `others` are the stitches of the patches that have already been sewn. `saved` are those that this
 // patch had before, which are kept if they break no rule. They may have given way to a neighbor
 // that has since been unpicked, so routing them afresh could give other stitches, or a gap.
+//
+// The marks begin at the first corner. If that leaves a gap and they `may_shift`, they're moved
+// round until there's none, or else as few as there can be.
 pub fn route(
   outline: Polygon,
   holes: [Disc],
   others: [Segment] = [],
   saved: [Segment] = [],
+  may_shift: Bool = false,
 ) -> Seam {
   claim are_safe(result.stitches, holes) and are_apart(result.stitches, others)
   claim result.stitches.size + result.gaps.size == stitches_needed(outline)
@@ -146,14 +156,46 @@ pub fn route(
 
   if can_keep(saved, outline, holes, others) { return Seam { stitches: saved } }
 
-  marks = marks_round(outline)
+  var best = stitch_round(outline, holes, others, 0, coarse_slides)
+  if best.gaps.is_empty() or not may_shift or is_blocked(outline, holes) { return best }
+
+  for start in 0..starts {
+    shifted = stitch_round(outline, holes, others, start, fine_slides)
+    if shifted.gaps.is_empty() { return shifted }
+    if shifted.gaps.size < best.gaps.size { best = shifted }
+  }
+
+  best
+}
+
+// Whether a whole span of the edge has no sound cloth, so that no shift of the marks could help.
+fn is_blocked(outline: Polygon, holes: [Disc]) -> Bool {
+  span = List.filled_by(widest_span + 1, i => F64(i - widest_span / 2))
+  marks_round(outline).any(mark => span.all(slide => {
+    hazard_under(place_at(outline, mark.distance + slide).stitch(), holes) is not none
+  }))
+}
+
+fn stitch_round(
+  outline: Polygon,
+  holes: [Disc],
+  others: [Segment],
+  start: Int,
+  slides: [Int],
+) -> Seam {
+  require 0 <= start < starts
+  claim are_safe(result.stitches, holes) and are_apart(result.stitches, others)
+  claim result.stitches.size + result.gaps.size == stitches_needed(outline)
+  claim if result.gaps.is_empty() { goes_round(result.stitches, outline) }
+
+  marks = marks_round(outline, start: start)
   stubs = marks.map(place => place.stitch(inner: shallow))
   var seam = Seam {}
   for i, place in marks {
     invariant seam.stitches.size + seam.gaps.size == i and are_safe(seam.stitches, holes)
     invariant if seam.gaps.is_empty() { follows_edge(seam.stitches, outline, marks) }
 
-    match seam.next_stitch(outline, holes, others, place, stubs[i + 1..]) {
+    match seam.next_stitch(outline, holes, others, place, slides, stubs[i + 1..]) {
       some(stitch) => seam.stitches.push(stitch)
       none => seam.gaps.push(gap_at(place, holes, others))
     }
@@ -167,7 +209,22 @@ fn can_keep(stitches: [Segment], outline: Polygon, holes: [Disc], others: [Segme
 
   if stitches.size != stitches_needed(outline) { return false }
 
-  marks = marks_round(outline)
+  for start in 0..starts {
+    if keeps_to_marks(stitches, outline, marks_round(outline, start: start)) {
+      return are_neighbors(stitches[stitches.size - 1], stitches[0])
+        and stitches.all(
+          it => hazard_to_thread(it, holes) is none and is_apart_from_all(it, others)
+        )
+    }
+  }
+
+  false
+}
+
+fn keeps_to_marks(stitches: [Segment], outline: Polygon, marks: [Place]) -> Bool {
+  require stitches.size == marks.size
+  claim result == follows_edge(stitches, outline, marks)
+
   for i, stitch in stitches {
     if not straddles(stitch, outline, marks[i].at)
         or (i > 0 and not are_neighbors(stitches[i - 1], stitch))
@@ -176,8 +233,7 @@ fn can_keep(stitches: [Segment], outline: Polygon, holes: [Disc], others: [Segme
     }
   }
 
-  are_neighbors(stitches[stitches.size - 1], stitches[0])
-    and stitches.all(it => hazard_to_thread(it, holes) is none and is_apart_from_all(it, others))
+  true
 }
 
 // `stubs` are shallow stitches at the marks that are still to come. Near a corner, this stitch
@@ -188,6 +244,7 @@ fn Seam.next_stitch(
   holes: [Disc],
   others: [Segment],
   wanted: Place,
+  slides: [Int],
   stubs: [Segment],
 ) -> Segment? {
   claim if result is some(stitch) {
@@ -200,7 +257,7 @@ fn Seam.next_stitch(
   deepest =
     reaches.first_where(inner => is_apart_from_all(wanted.stitch(inner: inner), stubs)) else shallow
   for slide in slides {
-    place = if slide == 0.0 { wanted } else { place_at(outline, wanted.distance + slide) }
+    place = if slide == 0 { wanted } else { place_at(outline, wanted.distance + F64(slide)) }
 
     // The cloth has to be sound for a stitch's full reach, even if the stitch is then made shorter.
     if hazard_under(place.stitch(), holes) is not none { continue }
