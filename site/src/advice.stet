@@ -31,7 +31,9 @@ pub fn on_patch(patch: Patch, has_scissors: Bool) -> Advice {
 }
 
 pub fn on_trim(trim: Trim, patch: Patch, work: Mending) -> Advice {
-  if trim.plan.snag is some(snag) { return Advice { text: explain_cut(snag), tone: :bad } }
+  if trim.plan.snag is some(snag) {
+    return Advice { text: explain_cut(snag, trim.is_too_near_hole), tone: :bad }
+  }
 
   saved = trim.stitches_saved
   stitches = if saved == 0 { "no stitches" } else { saved.abs().with_noun("stitch", "stitches") }
@@ -74,12 +76,11 @@ fn explain(snag: Snag) -> Text {
 }
 
 // A patch can't be moved, so all that can change is the line.
-fn explain_cut(snag: Snag) -> Text {
+fn explain_cut(snag: Snag, is_too_near_hole: Bool) -> Text {
   match snag {
-    :thin_margin | :no_holes | :over(:hole) =>
-      "That cut is too near a hole. Keep it clear of the rings."
     :over(:sharp_point) => "That would leave a point too sharp to sew round. Try another line."
     :short_of_thread(_) => "There isn't the thread to sew round that. Try another line."
-    :crowded | :over(_) => "There'd be no room to stitch the new edge. Try another line."
+    _ if is_too_near_hole => "That cut is too near a hole. Keep it clear of the rings."
+    else => "There'd be no room to stitch all round that piece. Try another line."
   }
 }

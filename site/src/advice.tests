@@ -1,6 +1,8 @@
 import ./rules/bench { Bench }
-import ./rules/geometry { Segment }
+import ./rules/geometry { Point, Segment }
+import ./rules/scrap { Scrap }
 import ./rules/shapes { box, disc, laid, outline_of, segment }
+import ./rules/story
 
 const square = laid(box(-30, 570, 30, 630))
 
@@ -55,4 +57,33 @@ test "a cut that rounding makes dearer isn't called a saving" {
   trim = bench.plan_trim(0, across(767)) else panic("the blade missed")
   dearer = Trim { ..trim, stitches_saved: -1 }
   expect on_trim(dearer, bench.mending.patches[0], bench.mending).text == "This cut costs 1 stitch."
+}
+
+// One of a visit's scraps, sewn on whole and then cut.
+fn on_cutting(visit: Size, id: Int, at: Point, degrees: Int, blade: Segment) -> Text {
+  dealt = story.puzzle(visit)
+  var bench = Bench(Mending(dealt.holes, dealt.spool), dealt.scraps)
+  bench.lay(Scrap { ..dealt.scraps[id], at, degrees })
+  bench.sew(id)
+  trim = bench.plan_trim(id, blade) else panic("the blade missed")
+  on_trim(trim, bench.mending.patches[0], bench.mending).text
+}
+
+test "a cut is rounded another way if the nearest would leave an old edge no room" {
+  expect on_cutting(0, 0, Point(-94, 485), 11, segment(-176, 518, -138, 322))
+    == "This cut saves no stitches."
+}
+
+test "a rare cut that can't be sewn round isn't blamed on the new edge, or on a hole that it clears" {
+  no_room = "There'd be no room to stitch all round that piece. Try another line."
+  expect on_cutting(15, 3, Point(-82, 137), 355, segment(-26, 74, 174, 64)) == no_room
+
+  bench = with_patch()
+  clear = bench.plan_trim(0, across(727)) else panic("the blade missed")
+  refused = Trim {
+    ..clear,
+    plan: Plan { ..clear.plan, snag: each(Snag.over(:hole), Snag.thin_margin) },
+  }
+
+  expect on_trim(refused, bench.mending.patches[0], bench.mending).text == no_room
 }

@@ -12,9 +12,12 @@ const shifts: List<Point> = [3, 6, 10]
 // A cut that passes this far from a ring is never too near it.
 const leeway = 3
 
+// How many roundings of a cut are tried for one that can be sewn. Each may take a whole search.
+const most_tries = 8
+
 // What cutting a patch where it's sewn would do. The plan is for stitching round the piece that's
 // kept. Rounding can lengthen an edge, so a very thin cut may save less than nothing.
-pub data Trim { cut: Cut, plan: Plan, stitches_saved: Int }
+pub data Trim { cut: Cut, plan: Plan, stitches_saved: Int, is_too_near_hole: Bool }
 
 // The loose scraps are in order from the bottom of the pile to the top.
 pub type Bench {
@@ -130,13 +133,28 @@ fn Bench.keeps_rings(self, whole: Scrap, pieces: Cut) -> Bool {
   })
 }
 
+// Whether the cut uncovers a ring that it doesn't take clean off.
+fn Bench.spoils_ring(self, whole: Scrap, pieces: Cut) -> Bool {
+  (was, now) = (whole.outline(), pieces.kept.outline())
+  @mending.holes.any(hole => {
+    mending.mends(was, hole)
+      and not mending.mends(now, hole)
+      and not clears(pieces.blade.reversed(), hole)
+  })
+}
+
+fn Bench.fits(self, scrap: Scrap) -> Bool {
+  @patch(scrap.id) is not none or @plan(scrap).snag is none
+}
+
 fn Bench.cloth(self, id: Int) -> Scrap? { @patch(id)?.scrap else @scrap(id) }
 
 // The pieces that the blade would make of a scrap or a patch. A patch is cut as if it were loose,
 // so the holes under it count as open.
 //
 // Rounding a new corner tilts the whole of the old edge that leads to it, which can uncover a ring
-// at the far end. So this takes the nearest rounding that doesn't.
+// at the far end, or take up the room for its stitches. So this takes the nearest rounding that
+// does neither, or else the nearest that spares the rings.
 pub fn Bench.cut(self, id: Int, blade: Segment) -> Cut? {
   claim if result is some(pieces) {
     pieces.kept.id == id
@@ -156,13 +174,32 @@ pub fn Bench.cut(self, id: Int, blade: Segment) -> Cut? {
   }
 
   whole = try @cloth(id)
-  nearest = try whole.cut(blade, @mending.without(id).open_holes())
+  rest = @mending.without(id)
+  nearest = try whole.cut(blade, rest.open_holes())
+  var first: Cut? = none, tries = 0
   for rounding in polygon.roundings() {
+    invariant if first is some(it) {
+      it.kept.lies_as(whole)
+        and it.blade == nearest.blade
+        and @has_cloth_for(it.kept)
+        and @keeps_rings(whole, it)
+    }
+
     pieces = whole.recut(nearest, rounding) else continue
-    if @has_cloth_for(pieces.kept) and @keeps_rings(whole, pieces) { return pieces }
+    if not (@has_cloth_for(pieces.kept) and @keeps_rings(whole, pieces)) { continue }
+    if rest.plan(pieces.kept, may_shift: true).snag is none { return pieces }
+
+    if first is none {
+      // Rounding isn't to blame if the blade is in a ring, or the scrap didn't fit to begin with.
+      if @spoils_ring(whole, pieces) or not @fits(whole) { return pieces }
+      first = pieces
+    }
+
+    tries += 1
+    if tries == most_tries { break }
   }
 
-  none
+  first
 }
 
 pub fn Bench.plan_trim(self, id: Int, blade: Segment) -> Trim? {
@@ -175,10 +212,22 @@ pub fn Bench.plan_trim(self, id: Int, blade: Segment) -> Trim? {
     @patch(id) is none or @cut(id, blade) is none
   }
 
+  // A cut that's clear of every ring, on one side or the other, is never too near a hole.
+  claim if result is some(trim) and trim.is_too_near_hole {
+    any hole in @mending.holes {
+      not clears(blade, hole) and not clears(blade.reversed(), hole)
+    }
+  }
+
   patch = try @patch(id)
   cut = try @cut(id, blade)
   plan = @mending.without(id).plan(cut.kept, may_shift: true)
-  Trim { cut, plan, stitches_saved: patch.stitches.size - plan.seam.stitches.size }
+  Trim {
+    cut,
+    plan,
+    stitches_saved: patch.stitches.size - plan.seam.stitches.size,
+    is_too_near_hole: @spoils_ring(patch.scrap, cut),
+  }
 }
 
 // Cuts a patch where it is, and stitches round its new edge. Nothing changes if the blade misses,
@@ -186,7 +235,7 @@ pub fn Bench.plan_trim(self, id: Int, blade: Segment) -> Trim? {
 pub fn Bench.trim(edit self, id: Int, blade: Segment) {
   claim @is_same_visit(old self) and @loose == old @loose
   claim match (old self).plan_trim(id, blade) {
-    some(Trim { cut, plan, stitches_saved }) if plan.snag is none => {
+    some(Trim { cut, plan, stitches_saved, .. }) if plan.snag is none => {
       trimmed = Patch { scrap: cut.kept, outline: plan.outline, stitches: plan.seam.stitches }
       @mending.patches == (old @mending).without(id).patches + [trimmed]
         and @mending.thread_left == old @mending.thread_left + stitches_saved
@@ -232,7 +281,7 @@ pub fn Bench.trim(edit self, id: Int, blade: Segment) {
 // each.
 pub fn Bench.settled(self, scrap: Scrap) -> Scrap {
   at = scrap.at else return scrap
-  if @plan(scrap).snag is none { return scrap }
+  if @fits(scrap) { return scrap }
 
   nearby = shifts.map(shift => scrap.moved_to(at.plus(shift)))
   nearby.first_where(it => @mending.plan(it).snag is none) else scrap
