@@ -1,8 +1,9 @@
-// These measure the page on a phone that's held sideways.
+// These measure the page on a phone, and in a laptop's low window.
 import json
 import test_tabs { BrowserTab, css, wait }
 import ./playing {
-  bench_with, drag, is_in_view, open_saved, open_visit, sew, text_of, try_again, trying,
+  bench_with, drag, is_in_view, lay_scrap, open_game, open_saved, open_visit, sew, text_of,
+  try_again, trying,
 }
 import ./rules/bear
 import ./rules/progress { SavedBench }
@@ -156,4 +157,31 @@ test "on a phone, a hint's caption and the scissors' are in view, and cover no o
       expect is_in_view(banner, width, height) and not words.any(it => it.overlaps(banner))
     }
   }
+}
+
+// A second try has two more counts than the visit in hand.
+fn shows_mat_and_tools(tab: BrowserTab, width: Int, height: Int) -> Bool {
+  parts =
+    tab.bounding_boxes(css("#holes, #thread, #to-beat, #to-leave, .advice, .tools button, .mat"))
+  parts.size == 13 + 2 * tab.count(css(".way-back"))
+    and parts.all(part => is_in_view(part, width, height))
+}
+
+test "in a laptop's low window the mat and the tools stay in view, and the wheel turns a scrap" {
+  set_time_limit(120s)
+  (width, height) = each((1280, 560), (1366, 600), (1024, 513))
+  tab = open_game()
+  resize(tab, width, height)
+  expect shows_mat_and_tools(tab, width, height)
+  frame = tab.bounding_box(css(".mat"))
+  lay_scrap(tab, 0)
+  for key in ["h", "t", "t"] {
+    expect shows_mat_and_tools(tab, width, height) and tab.bounding_box(css(".mat")) == frame
+    tab.press(key)
+    expect is_in_view(tab.bounding_box(css(".banner")), width, height)
+  }
+
+  expect tab.is_enabled("Sew it on")
+  for _ in 0..4 { tab.scroll_by(css("#work"), 0.0, 100.0) }
+  expect tab.is_disabled("Sew it on") and tab.bounding_box(css(".mat")) == frame
 }
