@@ -185,3 +185,25 @@ test "in a laptop's low window the mat and the tools stay in view, and the wheel
   for _ in 0..4 { tab.scroll_by(css("#work"), 0.0, 100.0) }
   expect tab.is_disabled("Sew it on") and tab.bounding_box(css(".mat")) == frame
 }
+
+test "any sideways window from 1024 by 513 up shows all that mends him, whatever is beside the mat" {
+  set_time_limit(180s)
+  (is_try, has_message) = (each(false, true), each(false, true))
+
+  // 2026 has the longest tag.
+  damaged = if has_message { some(SavedBench { sewn: [], loose: [] }) } else { none }
+  tab = open_visit(if is_try { 8 } else { 7 }, bench: damaged)
+  if is_try { try_again(tab, 2026) }
+
+  // A layout is tightest just past a size where the style sheets change it.
+  for width in [1024, 1121, 1920] {
+    for height in [513, 560, 609, 650, 689, 730, 769, 865] {
+      resize(tab, width, height)
+      expect shows_mat_and_tools(tab, width, height)
+      beside = tab.bounding_boxes(css(".notice, .way-back, .tag blockquote, .gauges, .extras"))
+      for i, part in beside {
+        expect is_in_view(part, width, height) and not beside[..i].any(it => it.overlaps(part))
+      }
+    }
+  }
+}
