@@ -104,6 +104,24 @@ dl.shortcuts { gap: 0.2rem 1rem; font-size: 0.92rem }
   .has-notice.has-try .tag { display: none }
 }
 
+@media (orientation: landscape) and (min-width: 64rem) and (max-height: 54rem) {
+  .has-notice.has-try > header { position: absolute; clip-path: inset(50%) }
+}
+
+/* A laptop's low window is never scrolled, since the wheel turns a scrap. If a large font leaves the
+   letters too little room, they scroll by themselves. */
+@media (orientation: landscape) and (min-width: 64rem) and (32rem < height <= 43rem) {
+  .workshop {
+    grid-template-rows: auto minmax(0, auto) 1fr auto;
+    row-gap: 0.45rem;
+    min-height: 0;
+    padding-block: 1rem 0.6rem;
+  }
+
+  .letters { overflow-y: auto; margin: -0.2rem; padding: 0.2rem }
+  h1 { font-size: 2.2rem }
+}
+
 /* This is for a phone on its side, which needs all of its height for the mat. */
 @media (orientation: landscape) and (max-height: 32rem) {
   .workshop {

@@ -188,12 +188,19 @@ test "in a laptop's low window the mat and the tools stay in view, and the wheel
 
 test "any sideways window from 1024 by 513 up shows all that mends him, whatever is beside the mat" {
   set_time_limit(180s)
-  (is_try, has_message) = (each(false, true), each(false, true))
 
-  // 2026 has the longest tag.
-  damaged = if has_message { some(SavedBench { sewn: [], loose: [] }) } else { none }
-  tab = open_visit(if is_try { 8 } else { 7 }, bench: damaged)
-  if is_try { try_again(tab, 2026) }
+  // 2026 has the longest tag, and a lost game the longest message.
+  damaged = SavedBench { sewn: [], loose: [] }
+  situation = each(0..5)
+  tab = match situation {
+    0 => open_visit(7)
+    1 => open_visit(7, bench: damaged)
+    2 => open_saved("not a save")
+    3 => open_visit(8)
+    else => open_visit(8, bench: damaged)
+  }
+
+  if situation >= 3 { try_again(tab, 2026) }
 
   // A layout is tightest just past a size where the style sheets change it.
   for width in [1024, 1121, 1920] {

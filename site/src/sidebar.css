@@ -111,7 +111,7 @@
 .extras { grid-area: extras; display: flex; align-items: end; gap: 0.1rem }
 .extras button { min-height: 2.6rem; font-size: 1rem }
 
-@media (orientation: portrait), (max-height: 32rem) {
+@media (orientation: portrait), (max-height: 32rem), (min-width: 64rem) and (max-height: 43rem) {
   .tag {
     margin: 0;
     padding: 0.4rem 0.7rem;
@@ -123,7 +123,9 @@
     blockquote { margin: 0.15rem 0 0; font-size: 0.9rem; line-height: 1.2 }
     .writer { position: absolute; top: 0.25rem; right: 0.7rem; font-size: 0.8rem }
   }
+}
 
+@media (orientation: portrait), (max-height: 32rem) {
   .gauges {
     grid-template-columns: 1fr 1.25fr;
     gap: 0 0.7rem;
@@ -140,6 +142,14 @@
   .extras button { padding-inline: 0.4rem; font-size: 0.85rem }
 }
 
+/* This is for a laptop's low window. */
+@media (min-width: 64rem) and (32rem < height <= 43rem) {
+  .tag { box-shadow: 0 1px 2px rgb(60 36 12 / 0.3) }
+  .gauges { gap: 0.5rem; padding-top: 0.2rem }
+  .spool { height: 1.4rem }
+  .aims { margin-top: -0.2rem }
+}
+
 @media (orientation: portrait) {
   .extras { grid-area: title; justify-self: end }
 }
@@ -150,7 +160,7 @@
   .tag.read { display: none }
 }
 
-@media (prefers-reduced-motion: no-preference) and (min-width: 62rem) {
+@media (prefers-reduced-motion: no-preference) and (min-width: 62rem) and (height > 43rem) {
   .tag { animation: swing 1.4s ease-out }
 }
 

@@ -22,7 +22,7 @@ button[aria-pressed="true"] { color: #fff; background: #2f5553 }
 .main { width: 11rem }
 
 /* The advice keeps room for two lines, so that the mat doesn't change size under a drag. */
-@media (max-width: 62rem), (max-height: 32rem) {
+@media (max-width: 62rem), (max-height: 32rem), (orientation: landscape) and (64rem <= width <= 70rem) {
   .toolbar { gap: 0.3rem; align-content: start }
   .advice { height: 2.5em; font-size: 0.98rem }
   .tools { column-gap: 0.6rem }
