@@ -123,6 +123,8 @@ pub fn Bench.unpick(edit self, id: Int) {
 
 // Whether the hole's ring is on the blade's right, with the leeway to spare.
 fn clears(blade: Segment, hole: Disc) -> Bool {
+  claim result == blade.has_on_right(Disc { ..hole, radius: hole.radius + 14 + 3 })
+
   blade.has_on_right(hole.widened(mending.margin + leeway))
 }
 
