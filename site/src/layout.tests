@@ -214,3 +214,22 @@ test "any sideways window from 1024 by 513 up shows all that mends him, whatever
     }
   }
 }
+
+test "a laptop's window has the larger title and the hanging tag from 689 pixels high" {
+  tab = open_game()
+  tab.set_reduced_motion(true)
+  var titles = List<F64>()
+  for (height, mat, is_hanging) in [(688, (803.0, 582.0), false), (689, (783.0, 567.0), true)] {
+    resize(tab, 1280, height)
+    frame = tab.bounding_box(css(".mat"))
+    expect (frame.width.round(), frame.height.round()) == mat
+    titles.push(tab.bounding_box(css("h1")).height)
+
+    // A tilted tag reaches past its column, and the eyelet is above its heading.
+    (tag, heading) = (tab.bounding_box(css(".tag")), tab.bounding_box(css(".tag h2")))
+    expect (tag.width > tab.bounding_box(css(".gauges")).width + 1.0) == is_hanging
+    expect (heading.y - tag.y > 30.0) == is_hanging
+  }
+
+  expect titles[0] < titles[1]
+}

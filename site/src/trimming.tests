@@ -293,3 +293,58 @@ test "the untrimmed felts of Visits 6 and 20 lose their tips" {
   drag(tab, from, to)
   expect counts(tab).starts_with("{after} of")
 }
+
+// A new game, with the gingham sewn where its hint shows and the scissors out for it.
+fn ready_to_cut_gingham() -> BrowserTab {
+  tab = open_game()
+  lay_scrap(tab, 1)
+  sew(tab)
+  expect counts(tab) == "2 of 5 holes mended|43 of 73 stitches left"
+  choose_patch(tab, 1, 0)
+  tab.click("Trim")
+  tab
+}
+
+test "a cut between a patch's rings uncovers a hole, and can leave no scrap to mend it" {
+  set_time_limit(120s)
+  tab = ready_to_cut_gingham()
+  start_drag(tab, Point(-100, 700), Point(100, 700))
+  expect text_of(tab, ".advice") == "This cut saves 9 stitches, but uncovers 1 hole."
+  tab.pointer_up()
+  expect counts(tab) == "1 of 5 holes mended|52 of 73 stitches left"
+  stitches = saved_patch(tab, 1).stitches
+  expect stitches.size == 21 and stitches.all(ends => ends[1] >= 700)
+
+  tab.click("Trim")
+  lay_scrap(tab, 0)
+  sew(tab)
+  expect counts(tab) == "4 of 5 holes mended|19 of 73 stitches left"
+  expect text_of(tab, ".advice")
+    == "You're out of scraps. Choose a patch and unpick it, to cover more."
+  expect not tab.is_visible("Send him home")
+}
+
+test "a patch is cut through the ring of a hole that comes clean off, but not of one that's kept" {
+  set_time_limit(120s)
+  tab = ready_to_cut_gingham()
+  start_drag(tab, Point(-100, 686), Point(100, 686))
+  expect text_of(tab, ".advice") == "This cut saves 7 stitches, but uncovers 1 hole."
+  tab.pointer_up()
+  expect counts(tab) == "1 of 5 holes mended|50 of 73 stitches left"
+
+  tab.click("Undo")
+  start_drag(tab, Point(-100, 708), Point(100, 708))
+  expect text_of(tab, ".advice") == "That cut is too near a hole. Keep it clear of the rings."
+  tab.pointer_up()
+  expect counts(tab) == "2 of 5 holes mended|43 of 73 stitches left"
+}
+
+test "a very short drag is a tap, and a slightly longer one cuts right across the patch" {
+  set_time_limit(120s)
+  tab = ready_to_cut_gingham()
+  drag(tab, Point(-5, 790), Point(10, 790))
+  expect text_of(tab, "#thread") == "43 of 73 stitches left" and not has_scissors(tab)
+  tab.click("Trim")
+  drag(tab, Point(-5, 790), Point(20, 790))
+  expect text_of(tab, "#thread") == "46 of 73 stitches left" and has_scissors(tab)
+}

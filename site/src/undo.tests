@@ -99,3 +99,21 @@ test "sewing the last patch gives the focus to Send him home, unless it's on Und
   wait(2s)
   expect tab.is_focused(if is_on_undo { undo } else { "Send him home" })
 }
+
+test "Undo by its key leaves Send him home without the focus, which it takes after a reload" {
+  set_time_limit(120s)
+  tab = open_game()
+  mend_everything(tab)
+  choose_patch(tab, 1, 0)
+  tab.click("Unpick")
+  press_and_pause(tab, "ctrl+z")
+  expect standing(tab) == mended and not tab.is_focused("Send him home")
+  press_and_pause(tab, "enter")
+  expect is_still_here(tab)
+
+  tab.reload()
+  wait(100ms)
+  expect tab.is_focused("Send him home")
+  press_and_pause(tab, "enter")
+  expect tab.is_visible("Keep working")
+}
