@@ -81,13 +81,26 @@ pub fn Bench.lay(edit self, scrap: Scrap) {
   @loose.push(scrap)
 }
 
-// A cut moves every mark round a scrap's edge, and can put one where there's no room for a stitch.
-// So the marks of one that's been cut may shift.
+// What sewing a loose scrap would do.
 pub fn Bench.plan(self, scrap: Scrap, saved: [Segment] = []) -> Plan {
-  @mending.plan(scrap, saved: saved, may_shift: @is_cut(scrap))
+  @plan_on(@mending, scrap, saved: saved)
 }
 
-fn Bench.is_cut(self, scrap: Scrap) -> Bool { not @dealt.any(it => it.shape == scrap.shape) }
+// This is the one rule for when a seam may shift: just when the player has cut its scrap. A cut
+// moves every mark round the edge, and can put one where there's no room for a stitch.
+//
+// What doesn't come through here never shifts. That's dealing a visit, since each has to come out
+// as it always has, looking for a place to settle, and routing an old patch whose stitches are
+// lost.
+fn Bench.plan_on(self, work: Mending, scrap: Scrap, saved: [Segment] = []) -> Plan {
+  claim work.is_plan_for(scrap, result)
+
+  if @dealt.any(original => original.shape == scrap.shape) {
+    work.plan(scrap, saved: saved)
+  } else {
+    work.plan_with_shift(scrap, saved: saved)
+  }
+}
 
 pub fn Bench.sew(edit self, id: Int, saved: [Segment] = []) {
   claim @is_same_visit(old self)
@@ -106,8 +119,8 @@ pub fn Bench.sew(edit self, id: Int, saved: [Segment] = []) {
   }
 
   index = @loose.find_where(scrap => scrap.id == id and scrap.at is not none) else return
-  may_shift = @is_cut(@loose[index])
-  if @mending.sew(@loose[index], saved: saved, may_shift: may_shift) { _ = @loose.remove(index) }
+  planned = @plan(@loose[index], saved: saved)
+  if @mending.sew_to_plan(@loose[index], planned) { _ = @loose.remove(index) }
 }
 
 pub fn Bench.unpick(edit self, id: Int) {
@@ -189,7 +202,7 @@ pub fn Bench.cut(self, id: Int, blade: Segment) -> Cut? {
 
     pieces = whole.recut(nearest, rounding) else continue
     if not (@has_cloth_for(pieces.kept) and @keeps_rings(whole, pieces)) { continue }
-    if rest.plan(pieces.kept, may_shift: true).snag is none { return pieces }
+    if @plan_on(rest, pieces.kept).snag is none { return pieces }
 
     if first is none {
       // Rounding isn't to blame if the blade is in a ring, or the scrap didn't fit to begin with.
@@ -208,7 +221,7 @@ pub fn Bench.plan_trim(self, id: Int, blade: Segment) -> Trim? {
   claim if result is some(trim) {
     @patch(id) is some(patch)
       and @cut(id, blade) == trim.cut
-      and trim.plan == @mending.without(id).plan(trim.cut.kept, may_shift: true)
+      and trim.plan == @plan_on(@mending.without(id), trim.cut.kept)
       and trim.stitches_saved == patch.stitches.size - trim.plan.seam.stitches.size
   } else {
     @patch(id) is none or @cut(id, blade) is none
@@ -223,7 +236,7 @@ pub fn Bench.plan_trim(self, id: Int, blade: Segment) -> Trim? {
 
   patch = try @patch(id)
   cut = try @cut(id, blade)
-  plan = @mending.without(id).plan(cut.kept, may_shift: true)
+  plan = @plan_on(@mending.without(id), cut.kept)
   Trim {
     cut,
     plan,
@@ -258,7 +271,7 @@ pub fn Bench.trim(edit self, id: Int, blade: Segment) {
   prove next.thread_left - planned.plan.seam.stitches.size
     == @mending.thread_left + planned.stitches_saved
   spec rest = next
-  if not next.sew(planned.cut.kept, may_shift: true) { return }
+  if not next.sew_to_plan(planned.cut.kept, planned.plan) { return }
 
   prove next.thread_left == rest.thread_left - planned.plan.seam.stitches.size
   prove next.patches[next.patches.size - 1].scrap == planned.cut.kept

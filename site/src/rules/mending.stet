@@ -141,33 +141,46 @@ pub fn Mending.is_done(self) -> Bool {
   @holes.all(hole => @is_mended(hole))
 }
 
-// `saved` are the stitches that a save has for the scrap. Shifting the marks is slow, so it isn't
-// tried where no seam would help.
-pub fn Mending.plan(self, scrap: Scrap, saved: [Segment] = [], may_shift: Bool = false) -> Plan {
-  claim result.outline == scrap.outline()
-  claim result.seam == seam.route(
-    result.outline,
-    @holes,
-    others: @stitches(),
-    saved: saved,
-    may_shift: may_shift and @has_room_for(result.outline),
-  )
-  claim every patch in @patches { seam.are_apart(result.seam.stitches, patch.stitches) }
-  claim (result.snag is none) == @allows(result.outline, result.seam)
+// `saved` are the stitches that a save has for the scrap.
+pub fn Mending.plan(self, scrap: Scrap, saved: [Segment] = []) -> Plan {
+  claim @is_plan_for(scrap, result)
+  claim result.seam == seam.route(result.outline, @holes, others: @stitches(), saved: saved)
 
   outline = scrap.outline()
-  routed = seam.route(
-    outline,
-    @holes,
-    others: @stitches(),
-    saved: saved,
-    may_shift: may_shift and @has_room_for(outline),
-  )
+  routed = seam.route(outline, @holes, others: @stitches(), saved: saved)
   Plan { outline, seam: routed, snag: @snag(outline, routed) }
 }
 
-// Whether a patch with this outline needs nothing but its stitches.
-fn Mending.has_room_for(self, outline: Polygon) -> Bool { @snag(outline, Seam {}) is none }
+// Plans as `plan` does, and then shifts a seam that has a gap. `Bench.plan_on` decides which scraps
+// get this.
+pub fn Mending.plan_with_shift(self, scrap: Scrap, saved: [Segment] = []) -> Plan {
+  spec unshifted = @plan(scrap, saved: saved)
+  claim @is_plan_for(scrap, result)
+  claim if @lacks_only_stitches(unshifted) {
+    result.seam == seam.shift(unshifted.seam, unshifted.outline, @holes, @stitches())
+  } else {
+    result == unshifted
+  }
+
+  plan = @plan(scrap, saved: saved)
+  if not @lacks_only_stitches(plan) { return plan }
+
+  shifted = seam.shift(plan.seam, plan.outline, @holes, @stitches())
+  Plan { outline: plan.outline, seam: shifted, snag: @snag(plan.outline, shifted) }
+}
+
+// Shifting is slow, so it isn't tried where no seam would help.
+fn Mending.lacks_only_stitches(self, plan: Plan) -> Bool {
+  not plan.seam.gaps.is_empty() and @snag(plan.outline, Seam {}) is none
+}
+
+// The plan has the scrap's outline and a seam round it, and a snag just if the rules refuse those.
+pub spec fn Mending.is_plan_for(self, scrap: Scrap, plan: Plan) -> Bool {
+  plan.outline == scrap.outline()
+    and seam.is_routed(plan.seam, plan.outline, @holes, @stitches())
+    and (every patch in @patches { seam.are_apart(plan.seam.stitches, patch.stitches) })
+    and (plan.snag is none) == @allows(plan.outline, plan.seam)
+}
 
 // A scrap is refused for nothing but these.
 spec fn Mending.allows(self, outline: Polygon, routed: Seam) -> Bool {
@@ -192,23 +205,19 @@ fn Mending.snag(self, outline: Polygon, routed: Seam) -> Snag? {
 }
 
 // Returns false, and changes nothing, if there's a snag.
-pub fn Mending.sew(
-  edit self,
-  scrap: Scrap,
-  saved: [Segment] = [],
-  may_shift: Bool = false,
-) -> Bool {
-  spec planned = (old self).plan(scrap, saved: saved, may_shift: may_shift)
-  claim result == (planned.snag is none)
+pub fn Mending.sew(edit self, scrap: Scrap) -> Bool { @sew_to_plan(scrap, @plan(scrap)) }
+
+pub fn Mending.sew_to_plan(edit self, scrap: Scrap, plan: Plan) -> Bool {
+  proved require @is_plan_for(scrap, plan)
+  claim result == (plan.snag is none)
   claim @holes == old @holes and @spool == old @spool
   claim if result {
     @patches
-      == old @patches + [Patch { scrap, outline: planned.outline, stitches: planned.seam.stitches }]
+      == old @patches + [Patch { scrap, outline: plan.outline, stitches: plan.seam.stitches }]
   } else {
     identical(self, old self)
   }
 
-  plan = @plan(scrap, saved: saved, may_shift: may_shift)
   if plan.snag is not none { return false }
 
   @patches.push(Patch { scrap, outline: plan.outline, stitches: plan.seam.stitches })

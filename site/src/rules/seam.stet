@@ -80,6 +80,14 @@ spec fn is_sound(stitches: [Segment], outline: Polygon, holes: [Disc], others: [
   goes_round(stitches, outline) and are_safe(stitches, holes) and are_apart(stitches, others)
 }
 
+// Each mark has a safe stitch or a gap, and a seam that has no gap is whole.
+pub spec fn is_routed(routed: Seam, outline: Polygon, holes: [Disc], others: [Segment]) -> Bool {
+  are_safe(routed.stitches, holes)
+    and are_apart(routed.stitches, others)
+    and routed.stitches.size + routed.gaps.size == stitches_needed(outline)
+    and if routed.gaps.is_empty() { goes_round(routed.stitches, outline) }
+}
+
 // It's a short stitch near the mark, with one end on the patch and the other beyond it.
 fn straddles(stitch: Segment, outline: Polygon, near: Point) -> Bool {
   outline.contains(stitch.from)
@@ -140,25 +148,29 @@ fn marks_round(outline: Polygon, start: Int = 0) -> List<Place> {
 // patch had before, which are kept if they break no rule. They may have given way to a neighbor
 // that has since been unpicked, so routing them afresh could give other stitches, or a gap.
 //
-// The marks begin at the first corner. If that leaves a gap and they `may_shift`, they're moved
-// round until there's none, or else as few as there can be.
+// The marks begin at the first corner.
 pub fn route(
   outline: Polygon,
   holes: [Disc],
   others: [Segment] = [],
   saved: [Segment] = [],
-  may_shift: Bool = false,
 ) -> Seam {
-  claim are_safe(result.stitches, holes) and are_apart(result.stitches, others)
-  claim result.stitches.size + result.gaps.size == stitches_needed(outline)
-  claim if result.gaps.is_empty() { goes_round(result.stitches, outline) }
+  claim is_routed(result, outline, holes, others)
   claim if is_sound(saved, outline, holes, others) { result == Seam { stitches: saved } }
 
   if can_keep(saved, outline, holes, others) { return Seam { stitches: saved } }
 
-  var best = stitch_round(outline, holes, others, 0, coarse_slides)
-  if best.gaps.is_empty() or not may_shift or is_blocked(outline, holes) { return best }
+  stitch_round(outline, holes, others, 0, coarse_slides)
+}
 
+// Moves a seam's marks round the edge until there's no gap, or else as few as there can be.
+pub fn shift(routed: Seam, outline: Polygon, holes: [Disc], others: [Segment]) -> Seam {
+  proved require is_routed(routed, outline, holes, others)
+  claim is_routed(result, outline, holes, others)
+
+  if is_blocked(outline, holes) { return routed }
+
+  var best = copy routed
   for start in 0..starts {
     shifted = stitch_round(outline, holes, others, start, fine_slides)
     if shifted.gaps.is_empty() { return shifted }
@@ -184,9 +196,7 @@ fn stitch_round(
   slides: [Int],
 ) -> Seam {
   require 0 <= start < starts
-  claim are_safe(result.stitches, holes) and are_apart(result.stitches, others)
-  claim result.stitches.size + result.gaps.size == stitches_needed(outline)
-  claim if result.gaps.is_empty() { goes_round(result.stitches, outline) }
+  claim is_routed(result, outline, holes, others)
 
   marks = marks_round(outline, start: start)
   stubs = marks.map(place => place.stitch(inner: shallow))
