@@ -1,7 +1,7 @@
 // The work in hand: the bear's mending, and the scraps that aren't yet part of it.
 import ./geometry { Disc, Point, Segment }
 import ./mending { Mending, Patch, Plan }
-import ./polygon
+import ./polygon { Rounding }
 import ./scrap { Cut, Scrap }
 
 // The ways in which a scrap that's dropped may shift to find a fit, with the shortest first.
@@ -136,30 +136,51 @@ pub fn Bench.unpick(edit self, id: Int) {
 
 // Whether the hole's ring is on the blade's right, with the leeway to spare.
 fn clears(blade: Segment, hole: Disc) -> Bool {
+  // These are README.md's margin and leeway. The claims about cuts rest on this function, and would
+  // go on holding for any numbers if it took them from the code.
   claim result == blade.has_on_right(Disc { ..hole, radius: hole.radius + 14 + 3 })
 
   blade.has_on_right(hole.widened(mending.margin + leeway))
 }
 
-fn Bench.keeps_rings(self, whole: Scrap, pieces: Cut) -> Bool {
+// The holes whose rings the whole scrap covers, and the piece that's kept doesn't.
+fn Bench.uncovered(self, whole: Scrap, pieces: Cut) -> List<Disc> {
   (was, now) = (whole.outline(), pieces.kept.outline())
-  @mending.holes.all(hole => {
-    mending.mends(now, hole) or not (mending.mends(was, hole) and clears(pieces.blade, hole))
+  @mending.holes.filter(hole => mending.mends(was, hole) and not mending.mends(now, hole))
+}
+
+// Whether the cut uncovers a ring that the blade passes through or close by.
+fn Bench.is_too_near_hole(self, whole: Scrap, pieces: Cut) -> Bool {
+  @uncovered(whole, pieces).any(hole => {
+    not clears(pieces.blade, hole) and not clears(pieces.blade.reversed(), hole)
   })
 }
 
-// Whether the cut uncovers a ring that it doesn't take clean off.
-fn Bench.spoils_ring(self, whole: Scrap, pieces: Cut) -> Bool {
-  (was, now) = (whole.outline(), pieces.kept.outline())
-  @mending.holes.any(hole => {
-    mending.mends(was, hole)
-      and not mending.mends(now, hole)
-      and not clears(pieces.blade.reversed(), hole)
-  })
+// A rounding is no use if it adds cloth, or uncovers a ring that's clear of the blade on the side
+// that's kept.
+fn Bench.is_usable(self, whole: Scrap, pieces: Cut) -> Bool {
+  @has_cloth_for(pieces.kept)
+    and not @uncovered(whole, pieces).any(hole => clears(pieces.blade, hole))
 }
 
-fn Bench.fits(self, scrap: Scrap) -> Bool {
-  @patch(scrap.id) is not none or @plan(scrap).snag is none
+// Takes roundings off the end of `untried` until one is usable.
+fn Bench.next_rounding(self, whole: Scrap, cut: Cut, edit untried: List<Rounding>) -> Cut? {
+  claim if result is some(pieces) {
+    pieces.kept.lies_as(whole) and pieces.blade == cut.blade and @is_usable(whole, pieces)
+  }
+
+  while untried.pop() is some(rounding) {
+    if whole.recut(cut, rounding) is some(pieces) and @is_usable(whole, pieces) { return pieces }
+  }
+
+  none
+}
+
+// A piece's snag isn't the rounding's fault if the blade is too near a hole, or if it's from a
+// loose scrap that didn't fit to begin with.
+fn Bench.could_round_better(self, whole: Scrap, pieces: Cut) -> Bool {
+  not @is_too_near_hole(whole, pieces)
+    and (@patch(whole.id) is not none or @plan(whole).snag is none)
 }
 
 fn Bench.cloth(self, id: Int) -> Scrap? { @patch(id)?.scrap else @scrap(id) }
@@ -190,31 +211,17 @@ pub fn Bench.cut(self, id: Int, blade: Segment) -> Cut? {
 
   whole = try @cloth(id)
   rest = @mending.without(id)
-  nearest = try whole.cut(blade, rest.open_holes())
-  var first: Cut? = none, tries = 0
-  for rounding in polygon.roundings() {
-    invariant if first is some(it) {
-      it.kept.lies_as(whole)
-        and it.blade == nearest.blade
-        and @has_cloth_for(it.kept)
-        and @keeps_rings(whole, it)
+  cut = try whole.cut(blade, rest.open_holes())
+  var untried = polygon.roundings().reversed()
+  nearest = try @next_rounding(whole, cut, edit untried)
+  if @plan_on(rest, nearest.kept).snag is not none and @could_round_better(whole, nearest) {
+    for _ in 1..most_tries {
+      other = @next_rounding(whole, cut, edit untried) else break
+      if @plan_on(rest, other.kept).snag is none { return other }
     }
-
-    pieces = whole.recut(nearest, rounding) else continue
-    if not (@has_cloth_for(pieces.kept) and @keeps_rings(whole, pieces)) { continue }
-    if @plan_on(rest, pieces.kept).snag is none { return pieces }
-
-    if first is none {
-      // Rounding isn't to blame if the blade is in a ring, or the scrap didn't fit to begin with.
-      if @spoils_ring(whole, pieces) or not @fits(whole) { return pieces }
-      first = pieces
-    }
-
-    tries += 1
-    if tries == most_tries { break }
   }
 
-  first
+  nearest
 }
 
 pub fn Bench.plan_trim(self, id: Int, blade: Segment) -> Trim? {
@@ -241,7 +248,7 @@ pub fn Bench.plan_trim(self, id: Int, blade: Segment) -> Trim? {
     cut,
     plan,
     stitches_saved: patch.stitches.size - plan.seam.stitches.size,
-    is_too_near_hole: @spoils_ring(patch.scrap, cut),
+    is_too_near_hole: @is_too_near_hole(patch.scrap, cut),
   }
 }
 
@@ -296,7 +303,7 @@ pub fn Bench.trim(edit self, id: Int, blade: Segment) {
 // each.
 pub fn Bench.settled(self, scrap: Scrap) -> Scrap {
   at = scrap.at else return scrap
-  if @fits(scrap) { return scrap }
+  if @plan(scrap).snag is none { return scrap }
 
   nearby = shifts.map(shift => scrap.moved_to(at.plus(shift)))
   nearby.first_where(it => @mending.plan(it).snag is none) else scrap
