@@ -1,5 +1,5 @@
 // The sentence under the mat, which says how things stand and what to try.
-import ./rules/bench { Trim }
+import ./rules/bench { CutPreview }
 import ./rules/mending { Mending, Patch, Plan, Snag }
 
 pub type Tone = plain | good | bad
@@ -30,15 +30,15 @@ pub fn on_patch(patch: Patch, has_scissors: Bool) -> Advice {
   }
 }
 
-pub fn on_trim(trim: Trim, patch: Patch, work: Mending) -> Advice {
-  if trim.plan.snag is some(snag) {
-    return Advice { text: explain_cut(snag, trim.is_too_near_hole), tone: :bad }
+pub fn on_cut(preview: CutPreview, work: Mending) -> Advice {
+  change = preview.on_patch else return on_plan(preview.plan, work)
+  if preview.plan.snag is some(snag) {
+    return Advice { text: explain_cut(snag, preview.is_too_near_hole), tone: :bad }
   }
 
-  saved = trim.stitches_saved
+  (saved, opened) = (change.stitches_saved, change.holes_uncovered)
   stitches = if saved == 0 { "no stitches" } else { saved.abs().with_noun("stitch", "stitches") }
   price = if saved < 0 { "This cut costs {stitches}" } else { "This cut saves {stitches}" }
-  opened = work.holes_under(patch.outline).size - work.holes_under(trim.plan.outline).size
   if opened > 0 {
     Advice { text: "{price}, but uncovers {opened.with_noun("hole", "holes")}.", tone: :bad }
   } else {

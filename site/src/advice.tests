@@ -1,4 +1,4 @@
-import ./rules/bench { Bench }
+import ./rules/bench { Bench, PatchCut }
 import ./rules/geometry { Point, Segment }
 import ./rules/scrap { Scrap }
 import ./rules/shapes { box, disc, laid, outline_of, segment }
@@ -35,28 +35,25 @@ fn with_patch() -> Bench {
   bench
 }
 
-fn on_cut(blade: Segment) -> Advice {
-  bench = with_patch()
-  trim = bench.plan_trim(0, blade) else panic("the blade missed")
-  on_trim(trim, bench.mending.patches[0], bench.mending)
+fn preview_across(y: Int) -> CutPreview {
+  with_patch().preview_cut(0, segment(-100, y, 100, y)) else panic("the blade missed")
 }
 
-fn across(y: Int) -> Segment { segment(-100, y, 100, y) }
+fn on_cut_across(y: Int) -> Advice { on_cut(preview_across(y), with_patch().mending) }
 
 test "a patch's cut is priced, with a warning if it would uncover a hole or can't be made" {
-  expect on_cut(across(730)) == Advice { text: "This cut saves 4 stitches.", tone: :good }
-  expect on_cut(across(767)) == Advice { text: "This cut saves no stitches." }
-  expect on_cut(across(650))
+  expect on_cut_across(730) == Advice { text: "This cut saves 4 stitches.", tone: :good }
+  expect on_cut_across(767) == Advice { text: "This cut saves no stitches." }
+  expect on_cut_across(650)
     == Advice { text: "This cut saves 9 stitches, but uncovers 1 hole.", tone: :bad }
-  expect on_cut(across(each(720, 705)))
+  expect on_cut_across(each(720, 705))
     == Advice { text: "That cut is too near a hole. Keep it clear of the rings.", tone: :bad }
 }
 
 test "a cut that rounding makes dearer isn't called a saving" {
-  bench = with_patch()
-  trim = bench.plan_trim(0, across(767)) else panic("the blade missed")
-  dearer = Trim { ..trim, stitches_saved: -1 }
-  expect on_trim(dearer, bench.mending.patches[0], bench.mending).text == "This cut costs 1 stitch."
+  on_patch = PatchCut { stitches_saved: -1, holes_uncovered: 0 }
+  dearer = CutPreview { ..preview_across(767), on_patch }
+  expect on_cut(dearer, with_patch().mending).text == "This cut costs 1 stitch."
 }
 
 // One of a visit's scraps, sewn on whole and then cut.
@@ -65,8 +62,8 @@ fn on_cutting(visit: Size, id: Int, at: Point, degrees: Int, blade: Segment) -> 
   var bench = Bench(Mending(dealt.holes, dealt.spool), dealt.scraps)
   bench.lay(Scrap { ..dealt.scraps[id], at, degrees })
   bench.sew(id)
-  trim = bench.plan_trim(id, blade) else panic("the blade missed")
-  on_trim(trim, bench.mending.patches[0], bench.mending).text
+  preview = bench.preview_cut(id, blade) else panic("the blade missed")
+  on_cut(preview, bench.mending).text
 }
 
 test "a cut is rounded another way if the nearest would leave an old edge no room" {
@@ -78,12 +75,11 @@ test "a rare cut that can't be sewn round isn't blamed on the new edge, or on a 
   no_room = "There'd be no room to stitch all round that piece. Try another line."
   expect on_cutting(15, 3, Point(-82, 137), 355, segment(-26, 74, 174, 64)) == no_room
 
-  bench = with_patch()
-  clear = bench.plan_trim(0, across(727)) else panic("the blade missed")
-  refused = Trim {
+  clear = preview_across(727)
+  refused = CutPreview {
     ..clear,
     plan: Plan { ..clear.plan, snag: each(Snag.over(:hole), Snag.thin_margin) },
   }
 
-  expect on_trim(refused, bench.mending.patches[0], bench.mending).text == no_room
+  expect on_cut(refused, with_patch().mending).text == no_room
 }

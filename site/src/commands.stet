@@ -36,8 +36,8 @@ pub fn is_available(command: Command) -> Bool {
     :nudge(_) => hand.held is not none or scissors.is_out
     :turn(_) => hand.held is not none or scissors.blade is not none
     :trim => scissors.can_trim
-    :cut => scissors.offcut is not none
-    :sew => hand.plan is some(plan) and plan.snag is none and scissors.cut is none
+    :cut => scissors.can_cut
+    :sew => hand.plan is some(plan) and plan.snag is none and scissors.preview is none
     :unpick => game.chosen_patch is not none
     :undo => game.can_undo
     :redo => game.can_redo

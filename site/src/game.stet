@@ -2,7 +2,7 @@
 import storage
 import extra/undo { History }
 import ./rules/bear
-import ./rules/bench { Bench }
+import ./rules/bench { Bench, CutPreview }
 import ./rules/geometry { Point, Segment }
 import ./rules/mending { Mending, Patch }
 import ./rules/progress { Change, Loss, Progress, Repair, SavedBench, SecondTry }
@@ -126,9 +126,10 @@ pub fn sew() {
   @chosen = none
 }
 
-pub fn trim(blade: Segment) {
-  id = @chosen else return
-  step(it => it.trim(id, blade))
+// Makes the cut that was previewed along this blade.
+pub fn cut(preview: CutPreview, blade: Segment) {
+  kept = preview.pieces.kept
+  if preview.on_patch is none { lay(kept) } else { step(it => it.cut_patch(kept.id, blade)) }
 }
 
 pub fn unpick() {

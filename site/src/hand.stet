@@ -17,9 +17,12 @@ data Gesture { grip: Grip, scrap: Scrap }
 var active_pointer: Int? = none
 var gesture: Gesture? = none
 
-// The chosen scrap as it would be if the pointer lifted now, and what sewing it there would do.
-pub live held: Scrap? = @gesture?.scrap else scissors.cut?.kept else game.chosen_scrap
-pub live plan: Plan? = plan_for(@held)
+// The chosen scrap as it would be if the pointer lifted now. A patch is never held.
+pub live held: Scrap? =
+  @gesture?.scrap else game.chosen_scrap.map(scrap => scissors.preview?.pieces.kept else scrap)
+
+// What sewing would do, for the piece that a cut would keep or else for the scrap that's held.
+pub live plan: Plan? = scissors.preview?.plan else plan_for(@held)
 
 fn plan_for(held: Scrap?) -> Plan? {
   scrap = try held

@@ -23,13 +23,13 @@ live picture = Scene {
   layout: @layout,
   bench: game.bench,
   held: hand.held,
-  plan: hand.plan else scissors.trim?.plan,
+  plan: hand.plan,
   chosen_patch: game.chosen_patch,
   stitches: game.needlework.stitches,
   is_sewing: game.is_sewing,
   is_trimming: scissors.is_out,
   blade: scissors.blade,
-  cut: scissors.cut else scissors.trim?.cut,
+  cut: scissors.preview?.pieces,
   falling: scissors.falling,
   hint: hints.shown,
 }
@@ -77,7 +77,7 @@ fn point_of(event: PointerEvent) -> Point {
 
 // The wheel is left to scroll the page, unless there's a scrap on the bear to turn.
 fn turn_by_wheel(event: PointerEvent) {
-  if hand.plan is none or event.ctrl { return }
+  if hand.held?.at is none or event.ctrl { return }
 
   event.prevent_default()
   degrees = (event.dy.abs() / 20.0).ceil().copysign(event.dy)

@@ -1,11 +1,11 @@
 // Trimming. While the scissors are out, a drag draws a line, and the chosen scrap or patch is cut
 // along it.
 import ./game
-import ./rules/bench { Trim }
-import ./rules/geometry { Point, Segment }
-import ./rules/scrap { Cut, Scrap }
-import ./sound
 import ./rules/bear
+import ./rules/bench { CutPreview }
+import ./rules/geometry { Point, Segment }
+import ./rules/scrap { Scrap }
+import ./sound
 
 // A shorter line is taken to be a click.
 const shortest_blade = 20.0
@@ -23,25 +23,13 @@ pub var falling: Falling? = none
 live center: Point? = game.chosen_patch?.scrap.at else game.chosen_scrap?.at
 pub live can_trim = @center is not none
 
-// What cutting along the blade would do to a loose scrap, and to a patch.
-pub live cut: Cut? = cut_along(@blade)
-pub live trim: Trim? = trim_along(@blade)
+// What cutting along the blade would do to it.
+pub live preview: CutPreview? = preview_along(@blade)
+pub live can_cut = @preview is some(preview) and preview.is_allowed()
 
-// The piece that would fall away. It's none if there's no cut that can be made.
-pub live offcut: Scrap? = if @trim is some(trim) and trim.plan.snag is none {
-  trim.cut.offcut
-} else {
-  @cut?.offcut
-}
-
-fn cut_along(line: Segment?) -> Cut? {
+fn preview_along(line: Segment?) -> CutPreview? {
   if (try line).length() < shortest_blade { return none }
-  game.bench.cut(try game.chosen_scrap?.id, try line)
-}
-
-fn trim_along(line: Segment?) -> Trim? {
-  if (try line).length() < shortest_blade { return none }
-  game.bench.plan_trim(try game.chosen, try line)
+  game.bench.preview_cut(try game.chosen, try line)
 }
 
 task put_away_when_idle {
@@ -81,10 +69,10 @@ pub fn close() {
   line = @blade else return
   if line.length() < shortest_blade { return put_away() }
 
-  if @offcut is some(offcut) {
-    if @cut is some(cut) { game.lay(cut.kept) } else { game.trim(line) }
+  if @preview is some(preview) and preview.is_allowed() {
+    game.cut(preview, line)
     sound.snip()
-    let_fall(offcut)
+    let_fall(preview.pieces.offcut)
   }
 
   lift()

@@ -89,7 +89,7 @@ test "a trimmed patch shows the stitches that are charged for, over a hint, and 
   for label in ["Hint", "Trim"] { tab.click(label) }
   var bench = start_of_1964()
   whole = copy bench.mending.patches[0]
-  bench.trim(0, navy_cuts[0])
+  bench.cut_patch(0, navy_cuts[0])
   (trimmed, work) = (bench.mending.patches[0], layer(tab, "#work"))
 
   start_drag(tab, navy_cuts[0].from, navy_cuts[0].to)

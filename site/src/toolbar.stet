@@ -10,15 +10,14 @@ import ./scissors
 
 fn current_advice() -> Advice {
   work = game.bench.mending
-  if hand.plan is some(plan) {
+  if scissors.preview is some(preview) {
+    advice.on_cut(preview, work)
+  } else if hand.plan is some(plan) {
     advice.on_plan(plan, work)
   } else if hand.held is some(scrap) {
     Advice { text: "Now lay the {scrap.fabric.label} on him." }
   } else if game.chosen_patch is some(patch) {
-    match scissors.trim {
-      some(trim) => advice.on_trim(trim, patch, work)
-      none => advice.on_patch(patch, scissors.is_out)
-    }
+    advice.on_patch(patch, scissors.is_out)
   } else if game.is_sewing {
     Advice { text: "In and out, all the way round…" }
   } else {

@@ -15,9 +15,14 @@ const leeway = 3
 // How many roundings of a cut are tried for one that can be sewn. Each may take a whole search.
 const most_tries = 8
 
-// What cutting a patch where it's sewn would do. The plan is for stitching round the piece that's
-// kept. Rounding can lengthen an edge, so a very thin cut may save less than nothing.
-pub data Trim { cut: Cut, plan: Plan, stitches_saved: Int, is_too_near_hole: Bool }
+// What cutting a loose scrap or a patch would do. The plan is for sewing the piece that's kept.
+pub data CutPreview { pieces: Cut, plan: Plan, is_too_near_hole: Bool, on_patch: PatchCut? }
+
+// Rounding can lengthen an edge, so a very thin cut may save less than nothing.
+pub data PatchCut { stitches_saved: Int, holes_uncovered: Int }
+
+// A loose scrap can be cut anywhere, but what's left of a patch has to be sewn on at once.
+pub fn CutPreview.is_allowed(self) -> Bool { @on_patch is none or @plan.snag is none }
 
 // The loose scraps are in order from the bottom of the pile to the top.
 pub type Bench {
@@ -149,13 +154,6 @@ fn Bench.uncovered(self, whole: Scrap, pieces: Cut) -> List<Disc> {
   @mending.holes.filter(hole => mending.mends(was, hole) and not mending.mends(now, hole))
 }
 
-// Whether the cut uncovers a ring that the blade passes through or close by.
-fn Bench.is_too_near_hole(self, whole: Scrap, pieces: Cut) -> Bool {
-  @uncovered(whole, pieces).any(hole => {
-    not clears(pieces.blade, hole) and not clears(pieces.blade.reversed(), hole)
-  })
-}
-
 // A rounding is no use if it adds cloth, or uncovers a ring that's clear of the blade on the side
 // that's kept.
 fn Bench.is_usable(self, whole: Scrap, pieces: Cut) -> Bool {
@@ -176,30 +174,46 @@ fn Bench.next_rounding(self, whole: Scrap, cut: Cut, edit untried: List<Rounding
   none
 }
 
-// A piece's snag isn't the rounding's fault if the blade is too near a hole, or if it's from a
-// loose scrap that didn't fit to begin with.
-fn Bench.could_round_better(self, whole: Scrap, pieces: Cut) -> Bool {
-  not @is_too_near_hole(whole, pieces)
-    and (@patch(whole.id) is not none or @plan(whole).snag is none)
+// `rest` is the mending without the scrap that's being cut.
+fn Bench.judge(self, whole: Scrap, take pieces: Cut, rest: Mending) -> CutPreview {
+  plan = @plan_on(rest, pieces.kept)
+  uncovered = @uncovered(whole, pieces)
+  is_too_near_hole = uncovered.any(
+    hole => not clears(pieces.blade, hole) and not clears(pieces.blade.reversed(), hole)
+  )
+  on_patch = @patch(whole.id).map(patch => PatchCut {
+    stitches_saved: patch.stitches.size - plan.seam.stitches.size,
+    holes_uncovered: uncovered.size,
+  })
+
+  CutPreview { pieces, plan, is_too_near_hole, on_patch }
+}
+
+// A snag isn't the rounding's fault if the blade is too near a hole, or if it's cutting a loose
+// scrap that didn't fit to begin with.
+fn Bench.could_round_better(self, whole: Scrap, preview: CutPreview) -> Bool {
+  preview.plan.snag is not none
+    and not preview.is_too_near_hole
+    and (preview.on_patch is not none or @plan(whole).snag is none)
 }
 
 fn Bench.cloth(self, id: Int) -> Scrap? { @patch(id)?.scrap else @scrap(id) }
 
-// The pieces that the blade would make of a scrap or a patch. A patch is cut as if it were loose,
-// so the holes under it count as open.
+// What the blade would do to a scrap or a patch. A patch is cut as if it were loose, so the holes
+// under it count as open.
 //
 // Rounding a new corner tilts the whole of the old edge that leads to it, which can uncover a ring
 // at the far end, or take up the room for its stitches. So this takes the nearest rounding that
 // does neither, or else the nearest that spares the rings.
-pub fn Bench.cut(self, id: Int, blade: Segment) -> Cut? {
-  claim if result is some(pieces) {
+pub fn Bench.preview_cut(self, id: Int, blade: Segment) -> CutPreview? {
+  claim if result is some(CutPreview { pieces, .. }) {
     pieces.kept.id == id
       and comes_from(pieces.kept, @dealt)
       and if @patch(id) is some(patch) { pieces.kept.lies_as(patch.scrap) }
   }
 
   // A ring that's covered stays covered, if the blade clears it on the side that's kept.
-  claim if result is some(pieces) {
+  claim if result is some(CutPreview { pieces, .. }) {
     (pieces.blade == blade or pieces.blade == blade.reversed())
       and @cloth(id) is some(whole)
       and every hole in @mending.holes {
@@ -209,58 +223,45 @@ pub fn Bench.cut(self, id: Int, blade: Segment) -> Cut? {
       }
   }
 
+  // A cut that's clear of every ring, on one side or the other, is never too near a hole.
+  claim if result is some(preview) and preview.is_too_near_hole {
+    any hole in @mending.holes {
+      not clears(blade, hole) and not clears(blade.reversed(), hole)
+    }
+  }
+
+  // The plan is the kept piece's, and a patch saves just the stitches that the plan does without.
+  claim if result is some(CutPreview { pieces, plan, on_patch, .. }) {
+    plan == @plan_on(@mending.without(id), pieces.kept) and match @patch(id) {
+      some(patch) => on_patch?.stitches_saved == patch.stitches.size - plan.seam.stitches.size
+      none => on_patch is none
+    }
+  }
+
   whole = try @cloth(id)
   rest = @mending.without(id)
   cut = try whole.cut(blade, rest.open_holes())
   var untried = polygon.roundings().reversed()
-  nearest = try @next_rounding(whole, cut, edit untried)
-  if @plan_on(rest, nearest.kept).snag is not none and @could_round_better(whole, nearest) {
+  nearest = @judge(whole, try @next_rounding(whole, cut, edit untried), rest)
+  if @could_round_better(whole, nearest) {
     for _ in 1..most_tries {
-      other = @next_rounding(whole, cut, edit untried) else break
-      if @plan_on(rest, other.kept).snag is none { return other }
+      other = @judge(whole, @next_rounding(whole, cut, edit untried) else break, rest)
+      if other.plan.snag is none { return other }
     }
   }
 
   nearest
 }
 
-pub fn Bench.plan_trim(self, id: Int, blade: Segment) -> Trim? {
-  claim if result is some(trim) {
-    @patch(id) is some(patch)
-      and @cut(id, blade) == trim.cut
-      and trim.plan == @plan_on(@mending.without(id), trim.cut.kept)
-      and trim.stitches_saved == patch.stitches.size - trim.plan.seam.stitches.size
-  } else {
-    @patch(id) is none or @cut(id, blade) is none
-  }
-
-  // A cut that's clear of every ring, on one side or the other, is never too near a hole.
-  claim if result is some(trim) and trim.is_too_near_hole {
-    any hole in @mending.holes {
-      not clears(blade, hole) and not clears(blade.reversed(), hole)
-    }
-  }
-
-  patch = try @patch(id)
-  cut = try @cut(id, blade)
-  plan = @plan_on(@mending.without(id), cut.kept)
-  Trim {
-    cut,
-    plan,
-    stitches_saved: patch.stitches.size - plan.seam.stitches.size,
-    is_too_near_hole: @is_too_near_hole(patch.scrap, cut),
-  }
-}
-
 // Cuts a patch where it is, and stitches round its new edge. Nothing changes if the blade misses,
 // or if the piece that's kept couldn't be sewn there.
-pub fn Bench.trim(edit self, id: Int, blade: Segment) {
+pub fn Bench.cut_patch(edit self, id: Int, blade: Segment) {
   claim @is_same_visit(old self) and @loose == old @loose
-  claim match (old self).plan_trim(id, blade) {
-    some(Trim { cut, plan, stitches_saved, .. }) if plan.snag is none => {
-      trimmed = Patch { scrap: cut.kept, outline: plan.outline, stitches: plan.seam.stitches }
+  claim match (old self).preview_cut(id, blade) {
+    some(CutPreview { pieces, plan, on_patch: some(change), .. }) if plan.snag is none => {
+      trimmed = Patch { scrap: pieces.kept, outline: plan.outline, stitches: plan.seam.stitches }
       @mending.patches == (old @mending).without(id).patches + [trimmed]
-        and @mending.thread_left == old @mending.thread_left + stitches_saved
+        and @mending.thread_left == old @mending.thread_left + change.stitches_saved
     }
     else => identical(self, old self)
   }
@@ -273,18 +274,18 @@ pub fn Bench.trim(edit self, id: Int, blade: Segment) {
     any now in @mending.patches { now.scrap.lies_as(was.scrap) }
   }
 
-  planned = @plan_trim(id, blade) else return
-  var next = @mending.without(id)
-  prove next.thread_left - planned.plan.seam.stitches.size
-    == @mending.thread_left + planned.stitches_saved
-  spec rest = next
-  if not next.sew_to_plan(planned.cut.kept, planned.plan) { return }
+  preview = @preview_cut(id, blade) else return
+  if preview.on_patch is none { return }
 
-  prove next.thread_left == rest.thread_left - planned.plan.seam.stitches.size
-  prove next.patches[next.patches.size - 1].scrap == planned.cut.kept
+  var next = @mending.without(id)
+  spec rest = next
+  if not next.sew_to_plan(preview.pieces.kept, preview.plan) { return }
+
+  prove next.thread_left == rest.thread_left - preview.plan.seam.stitches.size
+  prove next.patches[next.patches.size - 1].scrap == preview.pieces.kept
 
   // The patch that came off has the id of the one that went on, so no scrap is lost or doubled.
-  prove planned.cut.kept.id == id
+  prove preview.pieces.kept.id == id
   prove every other: Int {
     rest.patches.count(patch => patch.scrap.id == other) + (if other == id { 1 } else { 0 })
       == @mending.patches.count(patch => patch.scrap.id == other)

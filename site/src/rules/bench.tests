@@ -67,33 +67,33 @@ fn down_at(x: Int) -> Segment { segment(x, 500, x, 700) }
 
 test "a patch is trimmed where it is, even with an empty spool, and gives back what it saves" {
   var bench = sewn_strip()
-  expect bench.plan_trim(0, down_at(30))?.stitches_saved == 5
-  bench.trim(0, down_at(30))
+  expect bench.preview_cut(0, down_at(30))?.on_patch?.stitches_saved == 5
+  bench.cut_patch(0, down_at(30))
   expect bench.patch(0)?.outline == box(-90, 570, 30, 630) and bench.loose == [spare]
   expect bench.mending.thread_left == 5 and bench.mending.is_done()
 }
 
 test "the piece of a patch that's over its holes is kept, though it's the smaller" {
   var bench = sewn_strip(holes: [disc(-60, 600, 10)])
-  bench.trim(0, down_at(-30))
+  bench.cut_patch(0, down_at(-30))
   expect bench.patch(0)?.outline == box(-90, 570, -30, 630)
 }
 
 test "a cut that clears a hole's ring can leave that hole open" {
   var bench = sewn_strip()
-  bench.trim(0, down_at(-30))
+  bench.cut_patch(0, down_at(-30))
   expect bench.mending.open_holes() == [disc(-60, 600, 10)] and bench.mending.thread_left == 7
 }
 
 test "a patch isn't cut through a ring or a hole, or by a miss, and a loose scrap isn't sewn" {
   var bench = sewn_strip()
-  bench.trim(0, down_at(each(23, 5, 90)))
+  bench.cut_patch(0, down_at(each(23, 5, 90)))
   expect bench == sewn_strip()
 
   bench.unpick(0)
   loose = copy bench
-  bench.trim(0, down_at(30))
-  expect bench == loose and bench.plan_trim(0, down_at(30)) is none
+  bench.cut_patch(0, down_at(30))
+  expect bench == loose and bench.preview_cut(0, down_at(30))?.on_patch is none
 }
 
 // The slow way round is the model. In Visit 8, two patches are so close that their stitches give
@@ -125,7 +125,7 @@ test "trimming a patch is unpicking, cutting and sewing it, and the kept cloth s
     }
 
     expected = if slow.loose.is_empty() { slow } else { copy bench }
-    bench.trim(id, blade)
+    bench.cut_patch(id, blade)
     expect bench == expected
 
     // The corners that are clear of the blade are the very ones that it had, and no cloth is added.
@@ -183,7 +183,7 @@ test "any run of cuts that clear the rings is made, and leaves covered those tha
       continue
     }
 
-    kept = (bench.cut(0, blade) else panic("the cut wasn't made")).kept
+    kept = (bench.preview_cut(0, blade) else panic("the cut wasn't made")).pieces.kept
     expect holes.all(hole => mending.mends(kept.outline(), hole))
     for center in kept.outline().corners() {
       expect was.outline().touches(Disc { center, radius: 2 })
@@ -225,7 +225,7 @@ test "every snip that clears a patch's rings is made, is saved, and can be unpic
         continue
       }
 
-      bench.trim(id, blade)
+      bench.cut_patch(id, blade)
       now = copy (bench.patch(id) else panic("it's still sewn on"))
       expect now.scrap != was.scrap and bench.mending.holes_under(now.outline) == holes
       expect F64(now.stitches.size) == (now.outline.perimeter() / 18.0).ceil()
