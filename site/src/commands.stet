@@ -11,7 +11,7 @@ pub type Command =
   | nudge(Point)
   | turn(degrees: Int)
   | let_go
-  | trim
+  | toggle_scissors
   | cut
   | sew
   | unpick
@@ -35,7 +35,7 @@ pub fn is_available(command: Command) -> Bool {
     :fetch_or_return => hand.held is not none
     :nudge(_) => hand.held is not none or scissors.is_out
     :turn(_) => hand.held is not none or scissors.blade is not none
-    :trim => scissors.can_trim
+    :toggle_scissors => scissors.has_cloth
     :cut => scissors.can_cut
     :sew => hand.plan is some(plan) and plan.snag is none and scissors.preview is none
     :unpick => game.chosen_patch is not none
@@ -61,7 +61,7 @@ pub fn run(command: Command) {
     :turn(degrees) if scissors.blade is not none => scissors.aim(degrees: degrees)
     :turn(degrees) => hand.turn(degrees)
     :let_go => let_go()
-    :trim => scissors.toggle()
+    :toggle_scissors => scissors.toggle()
     :cut => scissors.close()
     :sew => game.sew()
     :unpick => game.unpick()

@@ -14,7 +14,7 @@ pub const bindings: List<shortcuts.Command<Command>> = [
   bind("down", "Move it down", :nudge(Point(0, step))),
   bind("q", "Turn it left", :turn(-5)),
   bind("e", "Turn it right", :turn(5)),
-  bind("t", "Pick up or put down the scissors", :trim),
+  bind("t", "Pick up or put down the scissors", :toggle_scissors),
   bind("c", "Cut along the line", :cut),
   bind("s", "Sew it on", :sew),
   bind("u", "Unpick", :unpick),

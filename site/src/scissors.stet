@@ -21,7 +21,7 @@ pub var falling: Falling? = none
 
 // The middle of the chosen scrap or patch, if that's on the bear.
 live center: Point? = game.chosen_patch?.scrap.at else game.chosen_scrap?.at
-pub live can_trim = @center is not none
+pub live has_cloth = @center is not none
 
 // What cutting along the blade would do to it.
 pub live preview: CutPreview? = preview_along(@blade)
@@ -33,7 +33,7 @@ fn preview_along(line: Segment?) -> CutPreview? {
 }
 
 task put_away_when_idle {
-  run while not @can_trim
+  run while not @has_cloth
 
   put_away()
 }

@@ -45,7 +45,7 @@ pub view Toolbar() {
         <IconTool command={:turn(15)} label="Turn right">
           <Icon name={icons.rotate_cw_square}/>
         </IconTool>
-        <Tool command={:trim} aria-pressed={scissors.is_out}>
+        <Tool command={:toggle_scissors} aria-pressed={scissors.is_out}>
           <Icon name={icons.scissors}/>"Trim"
         </Tool>
       </div>

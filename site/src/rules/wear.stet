@@ -89,7 +89,7 @@ fn find_fitting(
 
     shape = rough_shape(edit rng, holes, excess)
     rough = Scrap { id, fabric, shape, at: shape.center() }
-    fitting = trim(rough, holes, if excess == 0 { 0 } else { cuts_per_scrap })
+    fitting = plan_cuts(rough, holes, if excess == 0 { 0 } else { cuts_per_scrap })
 
     // Most tries end here, which saves routing their stitches.
     if mending.part_under(fitting.trimmed.outline()) is not none { continue }
@@ -142,8 +142,8 @@ fn rough_shape(edit rng: Rng, holes: [Disc], excess: Int) -> Polygon {
   shape else panic("every cut leaves the holes")
 }
 
-// Each cut is the one that saves the most thread.
-fn trim(rough: Scrap, holes: [Disc], cut_count: Int) -> Fitting {
+// Chooses the cuts that a hint shows. Each is the one that saves the most thread.
+fn plan_cuts(rough: Scrap, holes: [Disc], cut_count: Int) -> Fitting {
   blades = List.filled_by(18, i => blade_beside(holes, 20 * i, slack))
   var fitting = Fitting { holes, rough, cuts: [], trimmed: rough }
   for _ in 0..cut_count {
