@@ -154,28 +154,56 @@ fn Bench.uncovered(self, whole: Scrap, pieces: Cut) -> List<Disc> {
   @mending.holes.filter(hole => mending.mends(was, hole) and not mending.mends(now, hole))
 }
 
-// A rounding is no use if it adds cloth, or uncovers a ring that's clear of the blade on the side
-// that's kept.
-fn Bench.is_usable(self, whole: Scrap, pieces: Cut) -> Bool {
-  @has_cloth_for(pieces.kept)
-    and not @uncovered(whole, pieces).any(hole => clears(pieces.blade, hole))
+// The piece is the same cloth, lying where it did. A ring that was covered still is, if the blade
+// clears it on the side that's kept.
+spec fn Bench.is_fair_cut(self, whole: Scrap, pieces: Cut) -> Bool {
+  pieces.kept.lies_as(whole) and comes_from(pieces.kept, @dealt) and every hole in @mending.holes {
+    if mending.mends(whole.outline(), hole) and clears(pieces.blade, hole) {
+      mending.mends(pieces.kept.outline(), hole)
+    }
+  }
 }
 
-// Takes roundings off the end of `untried` until one is usable.
+// Takes roundings off the end of `untried`, until one adds no cloth and uncovers no ring that the
+// blade clears.
 fn Bench.next_rounding(self, whole: Scrap, cut: Cut, edit untried: List<Rounding>) -> Cut? {
-  claim if result is some(pieces) {
-    pieces.kept.lies_as(whole) and pieces.blade == cut.blade and @is_usable(whole, pieces)
-  }
+  claim if result is some(pieces) { pieces.blade == cut.blade and @is_fair_cut(whole, pieces) }
 
   while untried.pop() is some(rounding) {
-    if whole.recut(cut, rounding) is some(pieces) and @is_usable(whole, pieces) { return pieces }
+    pieces = whole.recut(cut, rounding) else continue
+    if @has_cloth_for(pieces.kept)
+        and not @uncovered(whole, pieces).any(hole => clears(pieces.blade, hole)) {
+      return pieces
+    }
   }
 
   none
 }
 
 // `rest` is the mending without the scrap that's being cut.
+spec fn Bench.is_well_judged(self, preview: CutPreview, id: Int, rest: Mending) -> Bool {
+  CutPreview { pieces, plan, is_too_near_hole, on_patch } = preview
+
+  // A cut that's clear of every ring, on one side or the other, is never too near a hole.
+  has_reason = any hole in @mending.holes {
+    not clears(pieces.blade, hole) and not clears(pieces.blade.reversed(), hole)
+  }
+
+  // A patch saves just the stitches that the kept piece does without.
+  is_priced = match @patch(id) {
+    some(patch) => on_patch?.stitches_saved == patch.stitches.size - plan.seam.stitches.size
+    none => on_patch is none
+  }
+
+  plan == @plan_on(rest, pieces.kept)
+    and rest.is_plan_for(pieces.kept, plan)
+    and is_priced
+    and (has_reason or not is_too_near_hole)
+}
+
 fn Bench.judge(self, whole: Scrap, take pieces: Cut, rest: Mending) -> CutPreview {
+  claim result.pieces == pieces and @is_well_judged(result, whole.id, rest)
+
   plan = @plan_on(rest, pieces.kept)
   uncovered = @uncovered(whole, pieces)
   is_too_near_hole = uncovered.any(
@@ -207,36 +235,12 @@ fn Bench.cloth(self, id: Int) -> Scrap? { @patch(id)?.scrap else @scrap(id) }
 // does neither, or else the nearest that spares the rings.
 pub fn Bench.preview_cut(self, id: Int, blade: Segment) -> CutPreview? {
   claim if result is some(CutPreview { pieces, .. }) {
-    pieces.kept.id == id
-      and comes_from(pieces.kept, @dealt)
-      and if @patch(id) is some(patch) { pieces.kept.lies_as(patch.scrap) }
-  }
-
-  // A ring that's covered stays covered, if the blade clears it on the side that's kept.
-  claim if result is some(CutPreview { pieces, .. }) {
     (pieces.blade == blade or pieces.blade == blade.reversed())
       and @cloth(id) is some(whole)
-      and every hole in @mending.holes {
-        if mending.mends(whole.outline(), hole) and clears(pieces.blade, hole) {
-          mending.mends(pieces.kept.outline(), hole)
-        }
-      }
+      and @is_fair_cut(whole, pieces)
   }
 
-  // A cut that's clear of every ring, on one side or the other, is never too near a hole.
-  claim if result is some(preview) and preview.is_too_near_hole {
-    any hole in @mending.holes {
-      not clears(blade, hole) and not clears(blade.reversed(), hole)
-    }
-  }
-
-  // The plan is the kept piece's, and a patch saves just the stitches that the plan does without.
-  claim if result is some(CutPreview { pieces, plan, on_patch, .. }) {
-    plan == @plan_on(@mending.without(id), pieces.kept) and match @patch(id) {
-      some(patch) => on_patch?.stitches_saved == patch.stitches.size - plan.seam.stitches.size
-      none => on_patch is none
-    }
-  }
+  claim if result is some(preview) { @is_well_judged(preview, id, @mending.without(id)) }
 
   whole = try @cloth(id)
   rest = @mending.without(id)
