@@ -2,6 +2,8 @@
 import ./game
 import ./hand
 import ./hints
+import ./history
+import ./needle
 import ./rules/geometry { Point }
 import ./scissors
 
@@ -39,10 +41,10 @@ pub fn is_available(command: Command) -> Bool {
     :cut => scissors.can_cut
     :sew => hand.plan is some(plan) and plan.snag is none and scissors.preview is none
     :unpick => game.chosen_patch is not none
-    :undo => game.can_undo
-    :redo => game.can_redo
+    :undo => history.can_undo
+    :redo => history.can_redo
     :start_over => game.is_started
-    :open(:homecoming) => game.bench.mending.is_done() and not game.is_sewing
+    :open(:homecoming) => game.bench.mending.is_done() and not needle.is_going
     :choose_next | :let_go | :hint | :open(_) => true
   }
 }

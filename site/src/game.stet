@@ -1,6 +1,7 @@
 // The state of the game, and the moves that change it.
 import storage
-import extra/undo { History }
+import ./history
+import ./needle
 import ./rules/bear
 import ./rules/bench { Bench, CutPreview }
 import ./rules/geometry { Point, Segment }
@@ -9,9 +10,6 @@ import ./rules/progress { Change, Loss, Progress, Repair, SavedBench, SecondTry 
 import ./rules/scrap { Scrap }
 import ./rules/story
 import ./rules/wear { Puzzle }
-import ./sound
-
-const time_per_stitch = 45ms
 
 live saved =
   storage.slot("progress", Progress {}, from_text: progress.read, on.outside_change: catch_up())
@@ -45,13 +43,6 @@ pub live is_started = @bench != @untouched
 // What couldn't be read from a save. It's kept until the player dismisses it.
 pub var loss: Loss? = none
 
-var history = History<Bench>.new()
-pub live can_undo = @history.can_undo()
-pub live can_redo = @history.can_redo()
-
-// The steps of the visit in hand wait here during a second try.
-var history_in_hand = History<Bench>.new()
-
 // This is the scrap's id if the latest step was an adjustment.
 var adjusted: Int? = none
 
@@ -59,22 +50,6 @@ var adjusted: Int? = none
 pub var chosen: Int? = none
 pub live chosen_scrap: Scrap? = if @chosen is some(id) { @bench.scrap(id) } else { none }
 pub live chosen_patch: Patch? = if @chosen is some(id) { @bench.patch(id) } else { none }
-
-// A patch is sewn at once, and then its stitches are shown one by one. The canvas and the spool
-// both read `needlework`, so they agree at every moment.
-var pending_stitches: Size = 0
-pub live needlework = @bench.mending.needlework(pending: @pending_stitches)
-pub live is_sewing = @pending_stitches > 0
-
-task run_needle {
-  run while @is_sewing
-
-  while @pending_stitches > 0 {
-    sound.stitch(@pending_stitches)
-    await sleep(time_per_stitch)
-    @pending_stitches = max(@pending_stitches - 1, 0)
-  }
-}
 
 // This checks the save that the page opens with, and one that goes bad without changing the game.
 task check_save {
@@ -112,7 +87,7 @@ pub fn nudge(offset: Point) {
 pub fn adjust(scrap: Scrap) {
   if not is_changed(scrap) { return }
 
-  if @adjusted != scrap.id { @history.record(@bench) }
+  if @adjusted != scrap.id { history.record(@bench) }
   var next = @bench
   next.lay(scrap)
   show(next)
@@ -122,7 +97,7 @@ pub fn adjust(scrap: Scrap) {
 pub fn sew() {
   id = @chosen else return
   step(it => it.sew(id))
-  @pending_stitches = (@bench.patch(id) else return).stitches.size - 1
+  needle.start((@bench.patch(id) else return).stitches.size)
   @chosen = none
 }
 
@@ -146,12 +121,12 @@ pub fn start_over() {
 
 pub fn undo() {
   var next = @bench
-  if @history.undo(edit next) { show(next) }
+  if history.step_back(edit next) { show(next) }
 }
 
 pub fn redo() {
   var next = @bench
-  if @history.redo(edit next) { show(next) }
+  if history.step_forward(edit next) { show(next) }
 }
 
 fn step(change: fn(edit Bench)) {
@@ -159,12 +134,12 @@ fn step(change: fn(edit Bench)) {
   change(edit next)
   if next == @bench { return }
 
-  @history.record(@bench)
+  history.record(@bench)
   show(next)
 }
 
 fn show(take next: Bench) {
-  if next.mending != @bench.mending { @pending_stitches = 0 }
+  if next.mending != @bench.mending { needle.finish() }
   @adjusted = none
   @bench = next
   work = SavedBench.of(@bench)
@@ -197,6 +172,7 @@ pub fn finish_visit() {
   }
 
   save(:finish_visit(Repair.of(@bench.mending, @puzzle)))
+  history.forget_all()
   resume()
 }
 
@@ -204,12 +180,11 @@ pub fn finish_visit() {
 pub fn start_try(visit: Size) {
   if visit >= @repairs.size { return }
 
-  in_hand = if @is_second_try { @history_in_hand } else { @history }
   fresh = SavedBench.of(as_dealt(story.puzzle(visit)))
   if not save(:work_on_try(SecondTry { visit, bench: fresh })) { return }
 
+  history.forget_try()
   resume()
-  @history_in_hand = in_hand
 }
 
 pub fn give_up_try() { end_try(:give_up_try) }
@@ -217,19 +192,20 @@ pub fn give_up_try() { end_try(:give_up_try) }
 fn end_try(ending: Change) {
   if not save(ending) { return }
 
-  in_hand = @history_in_hand
+  history.forget_try()
   resume()
-  @history = in_hand
   note_lost_work()
 }
 
 pub fn begin_again() {
   @saved.set(Progress {})
+  history.forget_all()
   resume()
 }
 
 // Takes in a save that this tab didn't make.
 fn catch_up() {
+  history.forget_all()
   resume()
   note_loss()
 }
@@ -251,11 +227,9 @@ fn note_lost_work() {
 // Carries on from whatever is saved.
 fn resume() {
   @bench = saved_bench()
-  @history.clear()
-  @history_in_hand.clear()
   @adjusted = none
   @chosen = none
-  @pending_stitches = 0
+  needle.finish()
 }
 
 // What the save has of the visit that's on the mat.

@@ -4,6 +4,7 @@ import ./game
 import ./hand
 import ./hints
 import ./layout { Layout }
+import ./needle
 import ./paint/paths { Pen }
 import ./paint/scene { Scene }
 import ./rules/geometry { Point }
@@ -25,8 +26,8 @@ live picture = Scene {
   held: hand.held,
   plan: hand.plan,
   chosen_patch: game.chosen_patch,
-  stitches: game.needlework.stitches,
-  is_sewing: game.is_sewing,
+  stitches: needle.work.stitches,
+  is_sewing: needle.is_going,
   is_trimming: scissors.is_out,
   blade: scissors.blade,
   cut: scissors.preview?.pieces,

@@ -2,6 +2,7 @@
 import icons { Icon }
 import ./commands
 import ./game
+import ./needle
 import ./sound
 
 pub view Tag() {
@@ -19,7 +20,7 @@ pub view Tag() {
 
 pub view Gauges() {
   live work = game.bench.mending
-  live thread_left = game.needlework.thread_left
+  live thread_left = needle.work.thread_left
 
   <section class="gauges" aria-label="Progress">
     if game.photo_to_beat is some(photo) {

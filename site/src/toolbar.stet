@@ -6,6 +6,7 @@ import ./commands { Command }
 import ./game
 import ./hand
 import ./hints
+import ./needle
 import ./scissors
 
 fn current_advice() -> Advice {
@@ -18,7 +19,7 @@ fn current_advice() -> Advice {
     Advice { text: "Now lay the {scrap.fabric.label} on him." }
   } else if game.chosen_patch is some(patch) {
     advice.on_patch(patch, scissors.is_out)
-  } else if game.is_sewing {
+  } else if needle.is_going {
     Advice { text: "In and out, all the way round…" }
   } else {
     advice.on_progress(work, game.bench.loose.size)
