@@ -1,10 +1,11 @@
 // The family's album, with a photo from each visit.
 import widgets/dialog
 import ./close_up { CloseUp }
-import ./game
 import ./photo { Photo }
 import ./rules/story
+import ./save
 import ./thimble
+import ./visits
 
 // Each photo paints a whole bear, so only this many show at once.
 const photos_per_page = 8
@@ -14,14 +15,14 @@ pub view Album(on.close) {
   var chosen: Size? = none
 
   live first = @page * photos_per_page
-  live hearts = game.repairs.sum(repair => Int(repair.hearts))
+  live hearts = save.repairs.sum(repair => Int(repair.hearts))
 
   // A count that no spool could hold comes from an edited save, and is left out.
   live stitches =
-    game.repairs.map(repair => repair.thread_used).filter(count => 0 <= count < 10_000).sum()
+    save.repairs.map(repair => repair.thread_used).filter(count => 0 <= count < 10_000).sum()
 
   task count_thimbles {
-    restart on game.repairs.size
+    restart on save.repairs.size
 
     await thimble.find_limits(photos_per_page)
   }
@@ -36,7 +37,7 @@ pub view Album(on.close) {
       accept: "Empty the album",
       is_destructive: true,
     ) {
-      game.begin_again()
+      visits.begin_again()
       await on.close()
     }
   }
@@ -46,17 +47,17 @@ pub view Album(on.close) {
       <h2>"Humphrey's album"</h2>
       <button type="button" on.click={on.close()}>"Close"</button>
     </header>
-    if game.repairs.is_empty() {
+    if save.repairs.is_empty() {
       <p class="empty">
         "There are no photos yet. The family sends one each time that he goes home."
       </p>
     } else {
       <div class="photos">
-        for visit in @first..min(@first + photos_per_page, game.repairs.size) {
-          repair = game.repairs.get(visit) else continue
+        for visit in @first..min(@first + photos_per_page, save.repairs.size) {
+          repair = save.repairs.get(visit) else continue
           <div class="mount">
             <Photo
-              earlier={game.repairs[..visit]}
+              earlier={save.repairs[..visit]}
               repair={repair}
               has_thimble={thimble.is_earned(visit)}
             />
@@ -71,7 +72,7 @@ pub view Album(on.close) {
       </div>
       <div class="row">
         <p id="totals">
-          "{@stitches.with_commas()} stitches, and {@hearts} of {3 * game.repairs.size} hearts"
+          "{@stitches.with_commas()} stitches, and {@hearts} of {3 * save.repairs.size} hearts"
         </p>
         <p id="thimbles">
           {thimble.count?.with_noun("gold thimble", "gold thimbles") else "Counting thimbles…"}
@@ -79,7 +80,7 @@ pub view Album(on.close) {
         if @page > 0 {
           <button type="button" on.click={@page -= 1}>"Earlier"</button>
         }
-        if @first + photos_per_page < game.repairs.size {
+        if @first + photos_per_page < save.repairs.size {
           <button type="button" on.click={@page += 1}>"Later"</button>
         }
         <button type="button" class="ghost end" on.click={begin_again()}>
@@ -88,7 +89,7 @@ pub view Album(on.close) {
       </div>
     }
   </dialog.Dialog>
-  if @chosen is some(visit) and game.repairs.get(visit) is some(repair) {
+  if @chosen is some(visit) and save.repairs.get(visit) is some(repair) {
     <CloseUp visit={visit} repair={repair} on.close={@chosen = none}/>
   }
 }

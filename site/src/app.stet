@@ -3,7 +3,6 @@ import widgets/tooltips
 import ./album { Album }
 import ./commands
 import ./double_tap
-import ./game
 import ./help { Help }
 import ./homecoming { Homecoming }
 import ./keys
@@ -12,12 +11,13 @@ import ./notice { Notice }
 import ./second_try { WayBack }
 import ./sidebar { Extras, Gauges, Tag }
 import ./toolbar { Toolbar }
+import ./visits
 
 view Page() {
   <main
     class="workshop"
-    class.has-notice={game.loss is not none}
-    class.has-try={game.is_second_try}
+    class.has-notice={notice.loss is not none}
+    class.has-try={visits.is_second_try}
     on.mount={double_tap.listen()}
     on.keydown={keys.press(event)}
   >

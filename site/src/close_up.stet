@@ -1,9 +1,9 @@
 // One of the album's photos, large, with that visit's tag and thanks.
 import widgets/dialog
-import ./game
 import ./photo { Photo }
 import ./rules/progress { Repair }
 import ./rules/story
+import ./save
 import ./second_try
 import ./thimble
 
@@ -13,7 +13,7 @@ pub view CloseUp(visit: Size, repair: Repair, on.close) {
   <dialog.Dialog class="close-up" aria-label="The photo from {@chapter.year}" on.close={on.close()}>
     <div class="sides">
       <Photo
-        earlier={game.repairs[..visit]}
+        earlier={save.repairs[..visit]}
         repair={repair}
         has_thimble={thimble.is_earned(visit)}
       />

@@ -1,13 +1,14 @@
 // A hint chalks on the bear where the puzzle's answer puts one scrap.
 import ./game
 import ./rules/wear { Fitting }
+import ./visits
 
 pub var is_on = false
 pub live shown: Fitting? = if @is_on { most_useful() } else { none }
 
 // This is the chosen scrap's place, or else that of the first one whose holes are still open.
 fn most_useful() -> Fitting? {
-  answer = game.puzzle.answer
+  answer = visits.puzzle.answer
   open_holes = game.bench.mending.open_holes()
   answer.first_where(fitting => fitting.rough.id == game.chosen)
     else answer.first_where(fitting => fitting.holes.any(hole => open_holes.has(hole)))
@@ -19,7 +20,7 @@ live sewn_ids = game.bench.mending.patches.map(patch => patch.scrap.id).sorted()
 // Each patch's hint has to be asked for, so that one doesn't give away the next. Trimming a patch
 // leaves it, for the next cut.
 task rub_out {
-  restart on game.visit, @sewn_ids
+  restart on visits.current, @sewn_ids
 
   @is_on = false
 }

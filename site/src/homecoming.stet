@@ -4,8 +4,10 @@ import ./game
 import ./photo { Photo }
 import ./rules/progress { Repair }
 import ./rules/story
+import ./save
 import ./second_try
 import ./sound
+import ./visits
 
 fn verdict(thread_used: Int, par: Int, thimble_limit: Int) -> Text {
   if thread_used <= thimble_limit { return "Not a stitch wasted. You've earned a gold thimble." }
@@ -31,17 +33,17 @@ fn comparison(tried: Repair, photo: Repair) -> Text {
 }
 
 pub view Homecoming(on.close) {
-  var opened_for = game.visit
+  var opened_for = visits.current
 
-  live repair = Repair.of(game.bench.mending, game.puzzle)
-  live years_away = story.chapter(game.visit + 1).year - game.chapter.year
+  live repair = Repair.of(game.bench.mending, visits.puzzle)
+  live years_away = story.chapter(visits.current + 1).year - visits.chapter.year
 
   task celebrate { sound.play_lullaby() }
 
   // The card goes when another visit takes the mat, here or in another tab. After a second try,
   // that may be one that's already mended.
   task close_once_over {
-    run while game.visit != @opened_for or not game.bench.mending.is_done()
+    run while visits.current != @opened_for or not game.bench.mending.is_done()
 
     on.close()
   }
@@ -49,19 +51,21 @@ pub view Homecoming(on.close) {
   <dialog.Dialog class="homecoming" aria-label="Home again" on.close={on.close()}>
     <div class="card-sides">
       <Photo
-        earlier={game.repairs[..game.visit]}
+        earlier={save.repairs[..visits.current]}
         repair={@repair}
-        has_thimble={@repair.thread_used <= game.thimble_limit}
+        has_thimble={@repair.thread_used <= visits.thimble_limit}
       />
       <div>
         <h2>"Home again"</h2>
-        <blockquote>{game.chapter.thanks}</blockquote>
-        <p class="writer">"— {game.chapter.writer}"</p>
-        if game.photo_to_beat is some(photo) { <p id="comparison">{comparison(@repair, photo)}</p> }
-        <p id="verdict">{verdict(@repair.thread_used, game.puzzle.par, game.thimble_limit)}</p>
+        <blockquote>{visits.chapter.thanks}</blockquote>
+        <p class="writer">"— {visits.chapter.writer}"</p>
+        if visits.photo_to_beat is some(photo) {
+          <p id="comparison">{comparison(@repair, photo)}</p>
+        }
+        <p id="verdict">{verdict(@repair.thread_used, visits.puzzle.par, visits.thimble_limit)}</p>
         <div class="row">
-          <button type="button" class="primary" autofocus on.click={game.finish_visit()}>
-            if game.is_second_try {
+          <button type="button" class="primary" autofocus on.click={visits.finish()}>
+            if visits.is_second_try {
               "Return to {second_try.year_in_hand}"
             } else {
               "{@years_away.with_noun("year", "years")} later…"

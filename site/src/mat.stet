@@ -9,6 +9,7 @@ import ./paint/paths { Pen }
 import ./paint/scene { Scene }
 import ./rules/geometry { Point }
 import ./scissors
+import ./visits
 
 var mat_size = (0, 0)
 var is_landscape = false
@@ -47,11 +48,11 @@ task follow_screen {
 }
 
 task paint_bear {
-  restart on game.puzzle, game.old_patches, @mat_size, @pixel_ratio
+  restart on visits.puzzle, visits.old_patches, @mat_size, @pixel_ratio
 
   await next_draw()
   pen = pen_for(document.element("canvas#bear")) else return
-  scene.draw_bear(pen, game.old_patches, game.puzzle.holes)
+  scene.draw_bear(pen, visits.old_patches, visits.puzzle.holes)
 }
 
 task paint_work {
@@ -87,10 +88,10 @@ fn turn_by_wheel(event: PointerEvent) {
 
 pub view Mat() {
   <div class="mat" on.mount={measure(element)}>
-    <canvas id="bear" key={game.visit} aria-hidden="true"></canvas>
+    <canvas id="bear" key={visits.current} aria-hidden="true"></canvas>
     <canvas
       id="work"
-      key={game.visit}
+      key={visits.current}
       class.trimming={scissors.is_out}
       role="img"
       aria-label={@description}

@@ -4,17 +4,18 @@ import ./commands
 import ./game
 import ./needle
 import ./sound
+import ./visits
 
 pub view Tag() {
   <section
     class="tag"
-    class.read={game.is_started or game.is_second_try}
+    class.read={game.is_started or visits.is_second_try}
     aria-label="The tag on his paw"
-    key={game.visit}
+    key={visits.current}
   >
-    <h2>"Visit {game.visit + 1} · {game.chapter.year}"</h2>
-    <blockquote>{game.chapter.note}</blockquote>
-    <p class="writer">"— {game.chapter.writer}"</p>
+    <h2>"Visit {visits.current + 1} · {visits.chapter.year}"</h2>
+    <blockquote>{visits.chapter.note}</blockquote>
+    <p class="writer">"— {visits.chapter.writer}"</p>
   </section>
 }
 
@@ -23,10 +24,10 @@ pub view Gauges() {
   live thread_left = needle.work.thread_left
 
   <section class="gauges" aria-label="Progress">
-    if game.photo_to_beat is some(photo) {
+    if visits.photo_to_beat is some(photo) {
       <p class="target">
         <span id="to-beat">
-          "Second try at {game.chapter.year}: {photo.thread_used} stitches to beat"
+          "Second try at {visits.chapter.year}: {photo.thread_used} stitches to beat"
         </span>
         if photo.thread_to_leave(@work.spool) is some(least) {
           ". " <span id="to-leave">"Leave {least}."</span>
@@ -46,8 +47,10 @@ pub view Gauges() {
       </div>
     </div>
     <small class="aims">
-      <span class="par">"Finish with {@work.spool - game.puzzle.par} left for three hearts."</span>
-      <span id="thimble-aim">"Leave {@work.spool - game.thimble_limit} for a thimble."</span>
+      <span class="par">
+        "Finish with {@work.spool - visits.puzzle.par} left for three hearts."
+      </span>
+      <span id="thimble-aim">"Leave {@work.spool - visits.thimble_limit} for a thimble."</span>
     </small>
   </section>
 }

@@ -1,26 +1,26 @@
 // The gold thimble, and which of the album's photos have earned one.
-import ./game
 import ./rules/progress
 import ./rules/story
+import ./save
 
 // Each visit's limit, as far as they've been found.
 var limits: List<Int> = []
 
 // It's none until every photo's limit has been found.
-pub live count: Int? = if @limits.size < game.repairs.size {
+pub live count: Int? = if @limits.size < save.repairs.size {
   none
 } else {
-  List.filled_by(game.repairs.size, visit => is_earned(visit)).count(it => it)
+  List.filled_by(save.repairs.size, visit => is_earned(visit)).count(it => it)
 }
 
 pub fn is_earned(visit: Size) -> Bool {
-  @limits.get(visit) is some(limit) and game.repairs[visit].thread_used <= limit
+  @limits.get(visit) is some(limit) and save.repairs[visit].thread_used <= limit
 }
 
 // A visit has to be dealt to find its limit, and dealing all of a long album would freeze the page.
 // So this pauses before each, once it has the first `at_once`.
 pub fn find_limits(at_once: Int) {
-  while @limits.size < game.repairs.size {
+  while @limits.size < save.repairs.size {
     if @limits.size >= at_once { await sleep(1ms) }
     @limits.push(progress.thimble_limit(story.puzzle(@limits.size)))
   }

@@ -3,6 +3,7 @@ import ./geometry { Disc, Point, Segment }
 import ./mending { Mending, Patch, Plan }
 import ./polygon { Rounding }
 import ./scrap { Cut, Scrap }
+import ./wear { Puzzle }
 
 // The ways in which a scrap that's dropped may shift to find a fit, with the shortest first.
 const shifts: List<Point> = [3, 6, 10]
@@ -51,6 +52,9 @@ pub fn Bench.new(take mending: Mending, take dealt: List<Scrap>) -> Bench {
 
   Bench { mending, loose: dealt, dealt }
 }
+
+// A visit as it's dealt, with every scrap on the table.
+pub fn Bench.of(dealt: Puzzle) -> Bench { Bench(Mending(dealt.holes, dealt.spool), dealt.scraps) }
 
 // The holes, the spool and the scraps that were dealt never change during a visit.
 pub spec fn Bench.is_same_visit(self, other: Bench) -> Bool {

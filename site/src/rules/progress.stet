@@ -226,7 +226,7 @@ pub fn SavedBench.restored(self, dealt: Puzzle) -> Bench? {
   scraps = (@sewn + @loose).filter_map(saved => saved.restored())
   if scraps.map(it => it.id).sorted() != dealt.scraps.map(it => it.id) { return none }
 
-  var work = Bench(Mending(dealt.holes, dealt.spool), dealt.scraps)
+  var work = Bench.of(dealt)
   if not scraps.all(scrap => work.has_cloth_for(scrap)) { return none }
 
   for scrap in scraps { work.lay(scrap) }
