@@ -1,4 +1,5 @@
 // What the buttons and the keys can ask for.
+import ./focus
 import ./game
 import ./hand
 import ./hints
@@ -27,9 +28,6 @@ pub type Overlay = homecoming | album | help | nothing
 
 pub var overlay = Overlay.nothing
 
-// Whether the latest command was Undo or Redo.
-pub var is_retracing = false
-
 pub fn close_overlay() { @overlay = :nothing }
 
 pub fn is_available(command: Command) -> Bool {
@@ -54,7 +52,7 @@ pub fn run(command: Command) {
   if command is not :turn(_) and command != :let_go { hand.put_down() }
   if not is_available(command) { return }
 
-  @is_retracing = command is :undo | :redo
+  focus.note_run(command)
   match command {
     :choose_next => game.choose_next()
     :fetch_or_return => game.fetch_or_return()

@@ -3,6 +3,7 @@ import browser
 import icons { Icon }
 import ./advice { Advice }
 import ./commands { Command }
+import ./focus
 import ./game
 import ./hand
 import ./hints
@@ -63,11 +64,8 @@ pub view Toolbar() {
   </div>
 }
 
-// This takes the focus as it appears, but not from Undo or Redo, whose next press it would get. One
-// that has just taken its last step is disabled, and may have lost the focus already.
 view SendHome() {
-  var takes_focus = not commands.is_retracing
-    and document.query_selector(`[aria-label="Undo"]:focus, [aria-label="Redo"]:focus`) is none
+  var takes_focus = focus.may_be_taken()
 
   <Tool command={:open(:homecoming)} class="main primary" autofocus={@takes_focus}>
     <Icon name={icons.house_heart}/>"Send him home"
@@ -82,6 +80,7 @@ view Tool(command: Command, children: view(), ...button) {
   <button
     type="button"
     disabled={not commands.is_available(command)}
+    on.mount={focus.note_button(command, element)}
     on.click={commands.run(command)}
     ...
   >
