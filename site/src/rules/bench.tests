@@ -96,50 +96,6 @@ test "a patch isn't cut through a ring or a hole, or by a miss, and a loose scra
   expect bench == loose and bench.preview_cut(0, down_at(30))?.on_patch is none
 }
 
-// The slow way round is the model. In Visit 8, two patches are so close that their stitches give
-// way.
-test "trimming a patch is unpicking, cutting and sewing it, and the kept cloth stays put" (
-  seed: u32,
-) {
-  set_time_limit(120s)
-  dealt = story.puzzle(7)
-  var rng = random.new(seed), bench = Bench(Mending(dealt.holes, dealt.spool), dealt.scraps)
-  for fitting in dealt.answer {
-    bench.lay(fitting.trimmed)
-    bench.sew(fitting.trimmed.id)
-  }
-
-  for _ in 0..6 {
-    (id, facing) = (rng.below(4), rng.below(360))
-    was = copy (bench.patch(id) else panic("it's still sewn on")).outline
-    tip = was.corners().max_by(it => it.dot(Point.polar(1000, facing))) else panic("it has corners")
-    from = tip.minus(Point.polar(rng.between(0, 30), facing))
-    blade = Segment { from, to: from.plus(Point.polar(200, facing + 90)) }
-
-    var slow = copy bench
-    slow.unpick(id)
-    pieces = slow.scrap(id)?.cut(blade, slow.mending.open_holes())
-    if pieces is some(cut) and slow.has_cloth_for(cut.kept) {
-      slow.lay(cut.kept)
-      slow.sew(id)
-    }
-
-    expected = if slow.loose.is_empty() { slow } else { copy bench }
-    bench.cut_patch(id, blade)
-    expect bench == expected
-
-    // The corners that are clear of the blade are the very ones that it had, and no cloth is added.
-    now = (bench.patch(id) else panic("it's still sewn on")).outline
-    is_clear = List.filled_by(now.edges.size, i => blade.side(now.edges[i].from).abs() > 3 * 200)
-    for i, center in now.corners() {
-      expect was.touches(Disc { center, radius: 2 })
-      if is_clear[i] { expect was.corners().has(center) }
-    }
-  }
-
-  expect SavedBench.of(bench).restored(dealt) == bench
-}
-
 // A line that takes up to 30 units off some side of the outline, which is on its right.
 fn snip(outline: Polygon, edit rng: Rng) -> Segment {
   facing = rng.below(360)
@@ -154,6 +110,102 @@ fn snip(outline: Polygon, edit rng: Rng) -> Segment {
 
 fn is_3_units_clear(blade: Segment, hole: Disc) -> Bool {
   blade.side(hole.center) > 0 and distance_to_point(blade, hole.center) >= F64(hole.radius + 14 + 3)
+}
+
+// The model of cutting a patch. It's unpicked, and then each rounding of the cut that spares the
+// rings is laid and sewn in turn. Only eight are tried, or one if the blade is too near a hole.
+fn cut_slowly(bench: Bench, id: Int, blade: Segment) -> Bench {
+  var unpicked = copy bench, tries = 0
+  unpicked.unpick(id)
+  whole = unpicked.scrap(id) else panic("it has been unpicked")
+  cut = whole.cut(blade, unpicked.mending.open_holes()) else return bench
+  covered = bench.mending.holes_under(whole.outline())
+  for rounding in polygon.roundings() {
+    kept = whole.recut(cut, rounding)?.kept else continue
+    lost = covered.filter(hole => not mending.mends(kept.outline(), hole))
+    if not bench.has_cloth_for(kept) or lost.any(hole => is_3_units_clear(cut.blade, hole)) {
+      continue
+    }
+
+    var slow = copy unpicked
+    slow.lay(kept)
+    slow.sew(id)
+    if slow.patch(id) is not none { return slow }
+
+    tries += 1
+    is_too_near = not lost.all(hole => is_3_units_clear(cut.blade.reversed(), hole))
+    if tries == 8 or (tries == 1 and is_too_near) { break }
+  }
+
+  bench
+}
+
+fn outline_of_patch(bench: Bench, id: Int) -> Polygon {
+  (bench.patch(id) else panic("it's still sewn on")).outline
+}
+
+fn cut_and_compare(edit bench: Bench, id: Int, blade: Segment) {
+  (was, expected) = (outline_of_patch(bench, id), cut_slowly(bench, id, blade))
+  bench.cut_patch(id, blade)
+  expect bench == expected
+
+  // The corners that are clear of the blade are the very ones that it had, and no cloth is added.
+  for center in outline_of_patch(bench, id).corners() {
+    expect was.touches(Disc { center, radius: 2 })
+    if F64(blade.side(center).abs()) > 3.0 * blade.length() { expect was.corners().has(center) }
+  }
+}
+
+// In Visit 8, two patches are so close that their stitches give way.
+const crowded = story.puzzle(7)
+
+fn mended(dealt: Puzzle) -> Bench {
+  var bench = Bench.of(dealt)
+  for fitting in dealt.answer {
+    bench.lay(fitting.trimmed)
+    bench.sew(fitting.trimmed.id)
+  }
+
+  bench
+}
+
+test "trimming a patch is unpicking, cutting and sewing it, and the kept cloth stays put" (
+  seed: u32,
+) {
+  set_time_limit(120s)
+  var rng = random.new(seed), bench = mended(crowded)
+  for _ in 0..6 {
+    id = rng.below(4)
+    blade = snip(outline_of_patch(bench, id), edit rng)
+    cut_and_compare(edit bench, id, blade)
+  }
+
+  expect SavedBench.of(bench).restored(crowded) == bench
+}
+
+// The nearest rounding of each run's last cut can't be sewn. The test above once drew these from
+// the seeds 1753, 2049, 3624 and 6335.
+const runs_to_round_again: List<(Int, List<Segment>)> = [
+  (0, [segment(101, 627, -86, 699), segment(-5, 633, -204, 609)]),
+  (2, [segment(-164, 495, -154, 295), segment(-163, 573, -263, 400)]),
+  (0, [segment(-19, 566, -54, 369), segment(19, 457, 174, 331), segment(1, 645, -190, 587)]),
+  (
+    2,
+    [
+      segment(-99, 484, 101, 474), segment(-49, 637, -195, 773), segment(-97, 653, -296, 670),
+      segment(-87, 499, 91, 590),
+    ],
+  ),
+]
+
+test "a cut that has to be rounded another way is made, by the game and by the model" {
+  (id, blades) = runs_to_round_again[each(0..4)]
+  var bench = mended(crowded)
+  for blade in blades {
+    was = outline_of_patch(bench, id)
+    cut_and_compare(edit bench, id, blade)
+    expect outline_of_patch(bench, id) != was
+  }
 }
 
 // A hole that has gone out from the middle for as long as its ring stayed covered.

@@ -4,18 +4,21 @@ import ./story
 
 const hardest = Recipe { clusters: [4, 3, 3, 2], excess: 50, spare_thread: 8 }
 
+// Cuts a loose scrap as the scissors do. It returns false if there's no cut to make.
+fn cut_loose(edit bench: Bench, id: Int, blade: Segment) -> Bool {
+  preview = bench.preview_cut(id, blade) else return false
+  bench.lay(preview.pieces.kept)
+  true
+}
+
 // Plays the answer with the moves that a player has, starting from the scraps that are dealt.
 fn solved(dealt: Puzzle) -> Bench {
-  var bench = Bench(Mending(dealt.holes, dealt.spool), dealt.scraps)
+  var bench = Bench.of(dealt)
   for fitting in dealt.answer {
     var scrap = bench.scrap(fitting.rough.id) else panic("the answer's scrap wasn't dealt")
     while scrap.degrees != 0 { scrap = scrap.turned(-15) }
-    scrap = scrap.moved_to(fitting.rough.at)
-    for blade in fitting.cuts {
-      scrap = (scrap.cut(blade, dealt.holes) else panic("the blade missed")).kept
-    }
-
-    bench.lay(scrap)
+    bench.lay(scrap.moved_to(fitting.rough.at))
+    for blade in fitting.cuts { expect cut_loose(edit bench, scrap.id, blade) }
     bench.sew(scrap.id)
   }
 
@@ -35,9 +38,7 @@ fn trimmed_closely(dealt: Puzzle) -> Bench {
   for id, fitting in dealt.answer {
     bench.unpick(id)
     for facing in 0..360 by 30 {
-      scrap = bench.scrap(id) else panic("it has been unpicked")
-      blade = blade_beside(fitting.holes, facing, 2)
-      if scrap.cut(blade, bench.mending.open_holes()) is some(cut) { bench.lay(cut.kept) }
+      _ = cut_loose(edit bench, id, blade_beside(fitting.holes, facing, 2))
     }
 
     bench.sew(id)
