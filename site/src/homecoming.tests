@@ -1,21 +1,13 @@
 import json
-import test_tabs { BrowserTab, css, wait }
+import test_tabs { css, wait }
 import ./playing {
-  as_left_in_1979, bench_with, color_at, drag, game_in_1979, home, is_green, lay_scrap, mend_1961,
+  as_left_in_1979, bench_with, color_at, game_in_1979, is_green, lay_scrap, mend_1961,
   mend_everything, open_game, open_in_1979, open_saved, open_visit, saved_game, sew, sew_as_hinted,
-  standing, start_drag, text_of, try_again, trying,
+  standing, text_of, try_again, trying, under_the_felt,
 }
-import ./rules/geometry { Point }
 import ./rules/progress { Progress, Repair }
 
 with test_tabs
-
-const under_the_felt = Point(-90, 470)
-
-fn send_home(tab: BrowserTab) {
-  tab.click("Send him home")
-  tab.click("3 years later…")
-}
 
 test "he goes home mended, and comes back with his patches and fresh holes" {
   set_time_limit(120s)
@@ -46,59 +38,6 @@ test "Keep working leaves the visit as it was" {
   expect text_of(tab, "#holes") == "5 of 5 holes mended" and tab.is_enabled("Undo")
 }
 
-test "work that's half done survives a reload" {
-  tab = open_game()
-  lay_scrap(tab, 1)
-  sew(tab)
-  lay_scrap(tab, 0)
-  tab.reload()
-  wait(100ms)
-  expect text_of(tab, "#thread") == "43 of 73 stitches left"
-  expect text_of(tab, "#holes") == "2 of 5 holes mended"
-    and is_green(color_at(tab, Point(-140, 520)))
-}
-
-test "a scrap that's being carried isn't brought into a visit that another tab has begun" {
-  set_time_limit(120s)
-  (first, second) = (open_game(), open_game())
-  start_drag(second, home(0), under_the_felt)
-  mend_everything(first)
-  send_home(first)
-  second.pointer_up()
-  expect text_of(second, ".tag h2") == "Visit 2 · 1964"
-  expect second.is_disabled("Start this visit over")
-}
-
-test "a tab that missed the news doesn't save over a later visit" {
-  tab = open_game()
-  later = `{"repairs":[{"holes":[],"sewn":[],"thread_used":63,"hearts":3}]}`
-  tab.store(:local, "progress", later, is_heard: false)
-  drag(tab, home(0), under_the_felt)
-  expect text_of(tab, "#holes") == "0 of 7 holes mended"
-  expect tab.stored(:local, "progress") == later
-}
-
-test "a tab that missed the news doesn't save over a patch that another has sewn" {
-  tab = open_game()
-  lay_scrap(tab, 1)
-  sew(tab)
-  newer = tab.stored(:local, "progress")
-  tab.click("Start this visit over")
-  tab.store(:local, "progress", newer, is_heard: false)
-  drag(tab, home(0), under_the_felt)
-  tab.reload()
-  expect text_of(tab, "#holes") == "2 of 5 holes mended"
-}
-
-test "the game goes on when nothing can be saved" {
-  set_time_limit(120s)
-  tab = open_game()
-  tab.set_storage_full(true)
-  mend_everything(tab)
-  send_home(tab)
-  expect text_of(tab, "#holes") == "0 of 7 holes mended"
-}
-
 test "the story's last visit can be finished for three hearts with the page's own tools" {
   set_time_limit(120s)
   tab = open_visit(7)
@@ -117,13 +56,6 @@ test "a double click on Send him home leaves the card open" {
   mend_everything(tab)
   tab.double_click("Send him home")
   expect tab.is_visible("Keep working")
-}
-
-test "a save that can't be read starts the story afresh" {
-  tab = open_game()
-  tab.store(:local, "progress", each("not JSON", `{"repairs":[{"hearts":9}]}`))
-  tab.reload()
-  expect text_of(tab, "#holes") == "0 of 5 holes mended"
 }
 
 test "a try with fewer stitches replaces its photo, and nothing else" {

@@ -1,9 +1,9 @@
 import json
 import test_tabs { BrowserTab, css, wait }
 import ./playing {
-  as_left_in_1979, bench_with, color_at, drag, game_in_1979, home, is_green, lay_scrap,
-  mend_everything, open_game, open_in_1979, open_saved, open_visit, repairs_before, saved_game, sew,
-  standing, text_of, try_again, trying,
+  as_left_in_1979, bench_with, color_at, drag, finish_1961, game_in_1979, home, is_green, lay_scrap,
+  open_game, open_in_1979, open_saved, open_visit, repairs_before, saved_game, sew, standing,
+  text_of, try_again, trying,
 }
 import ./rules/bench { Bench }
 import ./rules/geometry { Point }
@@ -134,8 +134,7 @@ test "there's no message for a new player, or at any stage of a game that's been
   set_time_limit(120s)
   tab = open_game()
   expect is_quiet_after_reload(tab)
-  mend_everything(tab)
-  for label in ["Send him home", "3 years later…"] { tab.click(label) }
+  finish_1961(tab)
   expect is_quiet_after_reload(tab) and text_of(tab, ".tag h2") == "Visit 2 · 1964"
   lay_scrap(tab, 0, visit: 1)
   sew(tab)
@@ -149,8 +148,7 @@ test "a message that's been closed stays closed, even if the bad save can't be r
   tab = open_saved("not a save")
   tab.set_storage_full(true)
   tab.click("Close the message")
-  mend_everything(tab)
-  for label in ["Send him home", "3 years later…"] { tab.click(label) }
+  finish_1961(tab)
   expect message(tab) == "" and text_of(tab, ".tag h2") == "Visit 2 · 1964"
   expect tab.stored(:local, "progress") == "not a save"
 }

@@ -192,6 +192,14 @@ pub fn mend_1961(tab: BrowserTab, stitches: Int) {
   }
 }
 
+// The felt covers this point, when it's sewn where the first visit's hint shows.
+pub const under_the_felt = Point(-90, 470)
+
+pub fn finish_1961(tab: BrowserTab) {
+  mend_everything(tab)
+  for label in ["Send him home", "3 years later…"] { tab.click(label) }
+}
+
 pub fn try_again(tab: BrowserTab, year: Int) {
   for label in ["Album", "See {year} close up", "Mend this visit again"] { tab.click(label) }
   wait(100ms)

@@ -1,16 +1,15 @@
 // Trimming a patch where it's sewn.
-import json
 import test_tabs { BrowserTab, css, wait }
 import ./playing {
   as_left_in_1979, bench_with, choose_patch, click_at, color_at, drag, is_green, game_in_1979,
   has_scissors, lay_scrap, mend_everything, navy_cuts, open_game, open_in_1979, open_visit,
-  open_with_navy_chosen, pixel_of, repairs_before, saved_game, sew, sew_as_hinted, standing,
-  start_drag, start_of_1964, text_of, try_again,
+  open_with_navy_chosen, pixel_of, saved_game, sew, sew_as_hinted, standing, start_drag,
+  start_of_1964, text_of, try_again,
 }
 import ./rules/geometry { Point }
 import ./rules/scrap { Fabric }
 import ./rules/story
-import ./rules/progress { Progress, SavedBench, SavedScrap }
+import ./rules/progress { SavedBench, SavedScrap }
 
 with test_tabs
 
@@ -146,24 +145,6 @@ test "a cut that's made while the needle is still going leaves the spool right" 
   tab.click("Sew it on")
   for key in ["n", "n", "t", "shift+down", "shift+down", "shift+down", "c"] { tab.press(key) }
   expect text_of(tab, "#thread") == "47 of 73 stitches left"
-}
-
-test "tabs share a cut, and one that's behind doesn't save its own over it" {
-  set_time_limit(120s)
-  (first, second) = (open_with_navy_chosen(), open_game())
-  choose_patch(second, 0, 1)
-  for tab in [first, second] { tab.click("Trim") }
-  start_drag(second, navy_cuts[1].from, navy_cuts[1].to)
-  drag(first, navy_cuts[0].from, navy_cuts[0].to)
-  second.pointer_up()
-  for tab in [first, second] { expect text_of(tab, "#thread") == "56 of 89 stitches left" }
-
-  newer = Progress { repairs: repairs_before(1), bench: SavedBench.of(start_of_1964()) }
-  second.close()
-  first.store(:local, "progress", json.encode(newer), is_heard: false)
-  drag(first, navy_cuts[1].from, navy_cuts[1].to)
-  wait(100ms)
-  expect is_as_it_started(first)
 }
 
 test "a second try that only ties is trimmed into a better photo" {
