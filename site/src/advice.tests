@@ -59,7 +59,7 @@ test "a cut that rounding makes dearer isn't called a saving" {
 // One of a visit's scraps, sewn on whole and then cut.
 fn on_cutting(visit: Size, id: Int, at: Point, degrees: Int, blade: Segment) -> Text {
   dealt = story.puzzle(visit)
-  var bench = Bench(Mending(dealt.holes, dealt.spool), dealt.scraps)
+  var bench = Bench.of(dealt)
   bench.lay(Scrap { ..dealt.scraps[id], at, degrees })
   bench.sew(id)
   preview = bench.preview_cut(id, blade) else panic("the blade missed")

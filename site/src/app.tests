@@ -1,6 +1,6 @@
 import test_tabs { css, wait }
 import ./layout { Layout }
-import ./playing { color_at, is_green, open_game, open_visit, pixel_of }
+import ./playing { color_at, is_green, layout_of, open_game, open_visit, pixel_of }
 import ./rules/geometry { Point }
 import ./rules/story
 
@@ -34,8 +34,7 @@ test "on a phone, the mat and the tools are all in view, and the mat keeps still
   frame = tab.bounding_box(css("#work"))
   for part in [frame, tab.bounding_box("Sew it on")] { expect part.y + part.height <= F64(height) }
 
-  shape = if frame.width < frame.height { Layout.tall } else { Layout.wide }
-  (from, to) = (pixel_of(tab, shape.home(0).center), pixel_of(tab, Point(190, 560)))
+  (from, to) = (pixel_of(tab, layout_of(tab).home(0).center), pixel_of(tab, Point(190, 560)))
   tab.finger_down(css("#work"), from.0, from.1)
   tab.finger_move(css("#work"), to.0, to.1)
   expect tab.bounding_box(css("#work")) == frame

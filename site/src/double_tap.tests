@@ -2,9 +2,8 @@
 import json
 import test_tabs { BrowserTab, css, open_blank_tab, role, wait }
 import ./layout { Layout }
-import ./playing {
-  bench_with, game_in_1979, open_in_1979, point_at, repairs_before, text_of, trying,
-}
+import ./playing { game_in_1979, open_in_1979, point_at, repairs_before, text_of, trying }
+import ./rules/benches { bench_with }
 import ./rules/progress { Progress, SavedBench }
 
 with test_tabs

@@ -1,9 +1,8 @@
 // Undo and Redo, pressed again and again by the keys.
 import random
 import test_tabs { BrowserTab, css, role, wait }
-import ./playing {
-  bench_with, choose_patch, mend_everything, open_game, open_visit, saved_game, standing,
-}
+import ./playing { choose_patch, mend_everything, open_game, open_visit, saved_game, standing }
+import ./rules/benches { bench_with }
 import ./rules/progress { SavedBench }
 
 with test_tabs

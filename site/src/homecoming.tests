@@ -1,10 +1,11 @@
 import json
 import test_tabs { css, wait }
 import ./playing {
-  as_left_in_1979, bench_with, color_at, game_in_1979, is_green, lay_scrap, mend_1961,
-  mend_everything, open_game, open_in_1979, open_saved, open_visit, saved_game, sew, sew_as_hinted,
-  standing, text_of, try_again, trying, under_the_felt,
+  as_left_in_1979, color_at, game_in_1979, is_green, lay_scrap, mend_1961, mend_everything,
+  open_game, open_in_1979, open_saved, open_visit, saved_game, sew, sew_as_hinted, standing,
+  text_of, try_again, trying, under_the_felt,
 }
+import ./rules/benches { bench_with }
 import ./rules/progress { Progress, Repair }
 
 with test_tabs

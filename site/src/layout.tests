@@ -2,19 +2,15 @@
 import json
 import test_tabs { BrowserTab, css, wait }
 import ./playing {
-  bench_with, drag, is_in_view, lay_scrap, open_game, open_saved, open_visit, sew, text_of,
+  drag, is_in_view, lay_scrap, layout_of, open_game, open_saved, open_visit, sew, text_of,
   try_again, trying,
 }
 import ./rules/bear
+import ./rules/benches { bench_with }
 import ./rules/progress { SavedBench }
 import ./rules/story
 
 with test_tabs
-
-fn layout_of(tab: BrowserTab) -> Layout {
-  frame = tab.bounding_box(css("#work"))
-  if frame.width > frame.height { :wide } else { :tall }
-}
 
 // From the tips of his ears to the soles of his feet, in pixels.
 fn bear_height(tab: BrowserTab) -> F64 {
@@ -89,12 +85,14 @@ test "he keeps his size in other windows" {
   }
 }
 
-// This is asked as the page stands, without scrolling to anything.
-fn shows_all_that_mends_him(tab: BrowserTab, width: Int, height: Int) -> Bool {
+// This is asked as the page stands, without scrolling to anything. A second try has two more counts
+// than the visit in hand.
+fn shows_mat_and_tools(tab: BrowserTab, width: Int, height: Int, is_try: Bool = false) -> Bool {
   parts = tab.bounding_boxes(
     css("#holes, #thread, #to-beat, #to-leave, #thimble-aim, .advice, .tools button, .mat")
   )
-  parts.size == 16 and parts.all(part => is_in_view(part, width, height))
+  parts.size == (if is_try { 16 } else { 14 })
+    and parts.all(part => is_in_view(part, width, height))
 }
 
 test "a second try opens with him as large as ever, and all that mends him in view" {
@@ -105,7 +103,7 @@ test "a second try opens with him as large as ever, and all that mends him in vi
   try_again(tab, 2026)
   expect text_of(tab, "#to-beat") == "Second try at 2026: 114 stitches to beat"
   expect text_of(tab, "#to-leave") == "Leave 14."
-  expect shows_all_that_mends_him(tab, width, height) and bear_height(tab) >= least
+  expect shows_mat_and_tools(tab, width, height, is_try: true) and bear_height(tab) >= least
   expect not tab.overflows_horizontally(css("html"))
   tab.click("Back to 2027")
   expect text_of(tab, ".tag h2") == "Visit 9 · 2027"
@@ -118,12 +116,13 @@ test "on any phone that's held sideways, a second try fits beside a message and 
   // The page has to be scrolled past the message to reach the album, and mustn't stay there.
   resize(tab, 568, 320)
   try_again(tab, 2026)
-  expect shows_all_that_mends_him(tab, 568, 320)
+  expect shows_mat_and_tools(tab, 568, 320, is_try: true)
   tab.click("Hint")
   for width in [568, 667, 812] {
     for height in [320, 375] {
       resize(tab, width, height)
-      expect shows_all_that_mends_him(tab, width, height) and bear_height(tab) >= 0.7 * F64(height)
+      expect shows_mat_and_tools(tab, width, height, is_try: true)
+        and bear_height(tab) >= 0.7 * F64(height)
       (notice, banner) = (tab.bounding_box(css(".notice")), tab.bounding_box(css(".banner")))
       expect is_in_view(notice, width, height) and not notice.overlaps(banner)
       expect is_in_view(banner, width, height)
@@ -157,14 +156,6 @@ test "on a phone, a hint's caption and the scissors' are in view, and cover no o
       expect is_in_view(banner, width, height) and not words.any(it => it.overlaps(banner))
     }
   }
-}
-
-// A second try has two more counts than the visit in hand.
-fn shows_mat_and_tools(tab: BrowserTab, width: Int, height: Int) -> Bool {
-  parts =
-    tab.bounding_boxes(css("#holes, #thread, #to-beat, #to-leave, .advice, .tools button, .mat"))
-  parts.size == 13 + 2 * tab.count(css(".way-back"))
-    and parts.all(part => is_in_view(part, width, height))
 }
 
 test "in a laptop's low window the mat and the tools stay in view, and the wheel turns a scrap" {
@@ -206,7 +197,7 @@ test "any sideways window from 1024 by 513 up shows all that mends him, whatever
   for width in [1024, 1121, 1920] {
     for height in [513, 560, 609, 650, 689, 730, 769, 865] {
       resize(tab, width, height)
-      expect shows_mat_and_tools(tab, width, height)
+      expect shows_mat_and_tools(tab, width, height, is_try: situation >= 3)
       beside = tab.bounding_boxes(css(".notice, .way-back, .tag blockquote, .gauges, .extras"))
       for i, part in beside {
         expect is_in_view(part, width, height) and not beside[..i].any(it => it.overlaps(part))

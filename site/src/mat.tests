@@ -4,8 +4,8 @@ import test_tabs { BrowserTab, wait }
 import ./playing { color_at, count_stitches, open_visit, text_of }
 import ./rules/bear
 import ./rules/bench { Bench }
+import ./rules/benches { mended }
 import ./rules/geometry { Disc, Segment }
-import ./rules/mending { Mending }
 import ./rules/progress { SavedBench }
 import ./rules/story
 
@@ -14,12 +14,7 @@ with test_tabs
 // The visit's answer, with each trimmed scrap turned as far as still fits.
 fn mended_askew(visit: Size) -> Bench {
   dealt = story.puzzle(visit)
-  var work = Bench(Mending(dealt.holes, dealt.spool), dealt.scraps)
-  for fitting in dealt.answer {
-    work.lay(fitting.trimmed)
-    work.sew(fitting.trimmed.id)
-  }
-
+  var work = mended(dealt)
   for fitting in dealt.answer {
     work.unpick(fitting.trimmed.id)
     for degrees in [9, -9, 5, -5, 2, -2, 0] {
@@ -84,7 +79,7 @@ fn beside_a_hole(visit: Size) -> Bench {
   var rng = random.new(1)
   for _ in 0..20_000 {
     scrap = dealt.answer[rng.below(dealt.answer.size)].trimmed.turned(rng.below(360))
-    var work = Bench(Mending(dealt.holes, dealt.spool), dealt.scraps)
+    var work = Bench.of(dealt)
     work.lay(scrap.moved_to(scrap.at?.plus(Point.polar(rng.below(80), rng.below(360)))))
     work.sew(scrap.id)
     stitches = work.mending.needlework().stitches

@@ -1,15 +1,13 @@
 import json
 import test_tabs { BrowserTab, css, wait }
 import ./playing {
-  as_left_in_1979, bench_with, color_at, drag, finish_1961, game_in_1979, home, is_green, lay_scrap,
-  open_game, open_in_1979, open_saved, open_visit, repairs_before, saved_game, sew, standing,
-  text_of, try_again, trying,
+  as_left_in_1979, color_at, drag, finish_1961, game_in_1979, home, is_green, lay_scrap, open_game,
+  open_in_1979, open_saved, open_visit, repairs_before, saved_game, sew, standing, text_of,
+  try_again, trying,
 }
-import ./rules/bench { Bench }
+import ./rules/benches { bench_with }
 import ./rules/geometry { Point }
-import ./rules/mending { Mending }
 import ./rules/progress { Progress, SavedBench, SecondTry }
-import ./rules/story
 
 with test_tabs
 
@@ -51,15 +49,6 @@ test "work that can't be read is reported, and the album is safe" {
   expect tab.count(css("figure")) == 2
 }
 
-// Two visits are over, and the third has one patch, which mends three holes.
-fn good_save() -> Progress {
-  dealt = story.puzzle(2)
-  var work = Bench(Mending(dealt.holes, dealt.spool), dealt.scraps)
-  work.lay(dealt.answer[0].trimmed)
-  work.sew(0)
-  Progress { repairs: repairs_before(2), bench: SavedBench.of(work) }
-}
-
 type Edit =
   | untouched
   | from_before_stitches_were_saved
@@ -77,7 +66,8 @@ type Edit =
   | patch_on_the_table
 
 fn save_after(change: Edit) -> Text {
-  saved = good_save()
+  // Two visits are over, and the third has one patch, which mends three holes.
+  saved = Progress { repairs: repairs_before(2), bench: SavedBench.of(bench_with(2, [0])) }
   text = json.encode(saved)
   var repairs = copy saved.repairs, work = copy saved.bench else panic("it has a patch")
   match change {

@@ -3,8 +3,8 @@ import json
 import test_tabs { BoundingBox, BrowserTab, TestColor, css, open_blank_tab, open_tab, wait }
 import ./layout { Layout }
 import ./rules/bench { Bench }
+import ./rules/benches { bench_with, mended }
 import ./rules/geometry { Point, Segment }
-import ./rules/mending { Mending }
 import ./rules/polygon { Polygon }
 import ./rules/progress { Progress, Repair, SavedBench, SecondTry }
 import ./rules/story
@@ -27,26 +27,12 @@ pub fn open_saved(text: Str) -> BrowserTab {
 pub fn repairs_before(visit: Size) -> List<Repair> {
   List.filled_by(visit, earlier => {
     dealt = story.puzzle(earlier)
-    var work = Mending(dealt.holes, dealt.spool)
-    for fitting in dealt.answer { _ = work.sew(fitting.trimmed) }
-    Repair.of(work, dealt)
+    Repair.of(mended(dealt).mending, dealt)
   })
 }
 
 pub fn open_visit(visit: Size, bench: SavedBench? = none) -> BrowserTab {
   open_saved(json.encode(Progress { repairs: repairs_before(visit), bench }))
-}
-
-// A visit with these of its scraps sewn on where the hints show, in this order.
-pub fn bench_with(visit: Size, sewn: [Int], untrimmed: Int? = none) -> Bench {
-  dealt = story.puzzle(visit)
-  var work = Bench(Mending(dealt.holes, dealt.spool), dealt.scraps)
-  for id in sewn {
-    work.lay(if id == untrimmed { dealt.answer[id].rough } else { dealt.answer[id].trimmed })
-    work.sew(id)
-  }
-
-  work
 }
 
 // The album has 63, 79 and 81 stitches, since the navy corduroy of 1964 wasn't trimmed. The visit
@@ -85,8 +71,14 @@ pub fn pixel_of(tab: BrowserTab, point: Point) -> (F64, F64) {
   pixel_in(tab.bounding_box(css("#work")), point)
 }
 
+fn layout_in(frame: BoundingBox) -> Layout {
+  if frame.width > frame.height { :wide } else { :tall }
+}
+
+pub fn layout_of(tab: BrowserTab) -> Layout { layout_in(tab.bounding_box(css("#work"))) }
+
 pub fn pixel_in(frame: BoundingBox, point: Point) -> (F64, F64) {
-  shape = if frame.width > frame.height { Layout.wide } else { Layout.tall }
+  shape = layout_in(frame)
   scale = frame.width / F64(shape.width)
   (F64(point.x - shape.left) * scale, F64(point.y - shape.top) * scale)
 }

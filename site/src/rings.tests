@@ -6,7 +6,6 @@ import ./playing {
 }
 import ./rules/bench { Bench }
 import ./rules/geometry { Disc, Point }
-import ./rules/mending { Mending }
 import ./rules/progress { Progress, SavedBench }
 import ./rules/scrap { Fabric }
 import ./rules/story
@@ -104,7 +103,7 @@ test "a ring's line is 1.5 pixels wide or more, and on the true margin, in any w
 
   // The gingham's answer covers this hole's ring, and further to the left it covers only part.
   gingham = dealt.answer[1].trimmed
-  var work = Bench(Mending(dealt.holes, dealt.spool), dealt.scraps)
+  var work = Bench.of(dealt)
   if ink == :green { work.lay(gingham) }
   if ink == :red { work.lay(gingham.moved_to(gingham.at?.minus(Point(30, 0)))) }
   tab = open_visit(0, bench: SavedBench.of(work))

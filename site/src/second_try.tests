@@ -1,9 +1,10 @@
 import json
 import test_tabs { css, wait }
 import ./playing {
-  as_left_in_1979, bench_with, color_at, game_in_1979, home, open_in_1979, open_saved, saved_game,
+  as_left_in_1979, color_at, game_in_1979, home, open_in_1979, open_saved, saved_game,
   sew_as_hinted, standing, text_of, try_again, trying,
 }
+import ./rules/benches { bench_with }
 import ./rules/progress { Progress, SavedBench }
 
 with test_tabs

@@ -2,16 +2,13 @@
 import json
 import test_tabs { BrowserTab, css, wait }
 import ./playing {
-  as_left_in_1979, bench_with, choose_patch, drag, finish_1961, game_in_1979, home, lay_scrap,
-  mend_everything, navy_cuts, open_game, open_in_1979, open_saved, open_visit,
-  open_with_navy_chosen, repairs_before, saved_game, sew, standing, start_drag, start_of_1964,
-  text_of, try_again, trying, under_the_felt,
+  as_left_in_1979, choose_patch, drag, finish_1961, game_in_1979, home, lay_scrap, mend_everything,
+  navy_cuts, open_game, open_in_1979, open_saved, open_visit, open_with_navy_chosen, repairs_before,
+  saved_game, sew, standing, start_drag, start_of_1964, text_of, try_again, trying, under_the_felt,
 }
-import ./rules/bench { Bench }
+import ./rules/benches { bench_with }
 import ./rules/geometry { Point }
-import ./rules/mending { Mending }
 import ./rules/progress { Progress, SavedBench }
-import ./rules/story
 
 with test_tabs
 
@@ -46,16 +43,6 @@ test "a tab that missed the news doesn't save over a patch that another has sewn
   expect text_of(tab, "#holes") == "2 of 5 holes mended"
 }
 
-const dealt = story.puzzle(0)
-
-// The first visit, with its scraps laid where the answer has them, and these ones sewn on.
-fn with_sewn(ids: [Int]) -> SavedBench {
-  var work = Bench(Mending(dealt.holes, dealt.spool), dealt.scraps)
-  for fitting in dealt.answer { work.lay(fitting.trimmed) }
-  for id in ids { work.sew(id) }
-  SavedBench.of(work)
-}
-
 // Saves as another tab would while this one is frozen, and returns what it saved.
 fn save_unheard(tab: BrowserTab, bench: SavedBench) -> Text {
   text = json.encode(Progress { bench })
@@ -85,11 +72,11 @@ test "whatever move a tab makes when it's behind, it catches up and saves over n
   set_time_limit(120s)
   move = each(Move.all)
   sewn: List<Int> = if move is :unpick | :send_home { [0, 1] } else { [] }
-  tab = open_visit(0, bench: with_sewn(sewn))
+  tab = open_visit(0, bench: SavedBench.of(bench_with(0, sewn, laid: [0, 1])))
   tab.press("n")
   if move == :undo { tab.press("left") }
 
-  newer = save_unheard(tab, with_sewn([1]))
+  newer = save_unheard(tab, SavedBench.of(bench_with(0, [1], laid: [0])))
   make(tab, move)
   wait(100ms)
   expect tab.stored(:local, "progress") == newer

@@ -3,12 +3,13 @@ import json
 import test_tabs { BrowserTab, TestColor, css, wait }
 import ./layout { Layout }
 import ./playing {
-  bench_with, count_crossings, drag, game_in_1979, lay_scrap, mend_everything, navy_cuts, open_game,
+  count_crossings, drag, game_in_1979, lay_scrap, mend_everything, navy_cuts, open_game,
   open_in_1979, open_saved, open_visit, open_with_navy_chosen, repairs_before, sew, start_drag,
   start_of_1964, text_of, try_again, trying,
 }
+import ./rules/benches { bench_with, mended }
 import ./rules/geometry { Disc, Point }
-import ./rules/mending { Mending, Patch }
+import ./rules/mending { Patch }
 import ./rules/progress { Progress, SavedBench }
 import ./rules/story
 
@@ -49,13 +50,7 @@ fn Picture.count_faded(self, tab: BrowserTab, patch: Patch) -> Int {
   })
 }
 
-// The patches of a visit that's been mended as its hints show.
-fn patches_of(visit: Size) -> List<Patch> {
-  dealt = story.puzzle(visit)
-  var work = Mending(dealt.holes, dealt.spool)
-  for fitting in dealt.answer { _ = work.sew(fitting.trimmed) }
-  work.patches
-}
+fn patches_of(visit: Size) -> List<Patch> { mended(story.puzzle(visit)).mending.patches }
 
 test "old patches have faded stitches, and the bright ones on him are just those charged for" {
   set_time_limit(120s)

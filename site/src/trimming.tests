@@ -1,11 +1,11 @@
 // Trimming a patch where it's sewn.
 import test_tabs { BrowserTab, css, wait }
 import ./playing {
-  as_left_in_1979, bench_with, choose_patch, click_at, color_at, drag, is_green, game_in_1979,
-  has_scissors, lay_scrap, mend_everything, navy_cuts, open_game, open_in_1979, open_visit,
-  open_with_navy_chosen, pixel_of, saved_game, sew, sew_as_hinted, standing, start_drag,
-  start_of_1964, text_of, try_again,
+  as_left_in_1979, choose_patch, click_at, color_at, drag, is_green, game_in_1979, has_scissors,
+  lay_scrap, mend_everything, navy_cuts, open_game, open_in_1979, open_visit, open_with_navy_chosen,
+  pixel_of, saved_game, sew, sew_as_hinted, standing, start_drag, start_of_1964, text_of, try_again,
 }
+import ./rules/benches { bench_with }
 import ./rules/geometry { Point }
 import ./rules/scrap { Fabric }
 import ./rules/story

@@ -1,7 +1,8 @@
 import random { Rng }
+import ./benches { mended }
 import ./polygon { Polygon }
 import ./progress { SavedBench }
-import ./shapes { box, disc, distance_to_point, laid, segment }
+import ./shapes { box, disc, distance_to_point, laid, segment, snip }
 import ./story
 import ./wear { Puzzle }
 
@@ -96,18 +97,6 @@ test "a patch isn't cut through a ring or a hole, or by a miss, and a loose scra
   expect bench == loose and bench.preview_cut(0, down_at(30))?.on_patch is none
 }
 
-// A line that takes up to 30 units off some side of the outline, which is on its right.
-fn snip(outline: Polygon, edit rng: Rng) -> Segment {
-  facing = rng.below(360)
-  tip = outline.corners().max_by(it => it.dot(Point.polar(1000, facing)))
-    else panic("it has corners")
-  from = tip.minus(Point.polar(rng.between(0, 30), facing))
-  Segment {
-    from: from.minus(Point.polar(300, facing + 90)),
-    to: from.plus(Point.polar(300, facing + 90)),
-  }
-}
-
 fn is_3_units_clear(blade: Segment, hole: Disc) -> Bool {
   blade.side(hole.center) > 0 and distance_to_point(blade, hole.center) >= F64(hole.radius + 14 + 3)
 }
@@ -158,16 +147,6 @@ fn cut_and_compare(edit bench: Bench, id: Int, blade: Segment) {
 
 // In Visit 8, two patches are so close that their stitches give way.
 const crowded = story.puzzle(7)
-
-fn mended(dealt: Puzzle) -> Bench {
-  var bench = Bench.of(dealt)
-  for fitting in dealt.answer {
-    bench.lay(fitting.trimmed)
-    bench.sew(fitting.trimmed.id)
-  }
-
-  bench
-}
 
 test "trimming a patch is unpicking, cutting and sewing it, and the kept cloth stays put" (
   seed: u32,
@@ -248,7 +227,7 @@ test "any run of cuts that clear the rings is made, and leaves covered those tha
 
 // The scraps are dropped near the hints, so that many settle where their stitches only just fit.
 fn sewn_roughly(dealt: Puzzle, edit rng: Rng) -> Bench {
-  var bench = Bench(Mending(dealt.holes, dealt.spool), dealt.scraps)
+  var bench = Bench.of(dealt)
   for fitting in dealt.answer {
     scrap =
       (if rng.chance(0.7) { fitting.rough } else { fitting.trimmed }).turned(rng.between(-8, 8))

@@ -1,21 +1,12 @@
 import random
-import ./shapes { box, disc, laid, outline_of }
+import ./benches { bench_with, mended }
+import ./shapes { box, disc, laid, outline_of, snip }
 import ./story
 
 const dealt = story.puzzle(1)
 
-fn bench_with(patch_count: Int) -> Bench {
-  var work = Bench(Mending(dealt.holes, dealt.spool), dealt.scraps)
-  for fitting in dealt.answer[..patch_count] {
-    work.lay(fitting.trimmed)
-    work.sew(fitting.trimmed.id)
-  }
-
-  work
-}
-
 test "a bench comes back from its JSON just as it was" {
-  work = bench_with(each(0..=3))
+  work = bench_with(1, List.filled_by(each(0..=3), id => id))
   text = json.encode(Progress { bench: SavedBench.of(work) })
   expect json.decode<Progress>(text).bench?.restored(dealt) == work
 }
@@ -25,7 +16,7 @@ test "a bench comes back from its JSON just as it was" {
 fn resewn(puzzle: Puzzle) -> Bench {
   first = outline_of([-84, 505, -61, 458, -12, 479, 13, 497, 56, 761, -70, 785])
   second = outline_of([-28, 438, 129, 400, 145, 461, 94, 522, 93, 522, -4, 505])
-  var work = Bench(Mending(puzzle.holes, puzzle.spool), puzzle.scraps)
+  var work = Bench.of(puzzle)
   work.lay(Scrap { ..puzzle.scraps[0], shape: first, at: Point(-34, 625), degrees: 163 })
   work.lay(Scrap { ..puzzle.scraps[1], shape: second, at: Point(63, 466), degrees: 359 })
   for id in [0, 1] { work.sew(id) }
@@ -56,12 +47,7 @@ type Move = unpick(CrowdedId) | sew(CrowdedId) | sew_again(CrowdedId, x: Shift, 
 test "after any run of moves, a save and a photo have the very stitches that were sewn" (
   moves: [Move; 6],
 ) {
-  var work = Bench(Mending(crowded.holes, crowded.spool), crowded.scraps)
-  for fitting in crowded.answer {
-    work.lay(fitting.trimmed)
-    work.sew(fitting.trimmed.id)
-  }
-
+  var work = mended(crowded)
   for move in moves {
     match move {
       :unpick(id) => work.unpick(id)
@@ -82,7 +68,7 @@ test "after any run of moves, a save and a photo have the very stitches that wer
 }
 
 test "a patch whose saved stitches are missing, or break a rule, is given fresh ones" {
-  work = bench_with(3)
+  work = mended(dealt)
   var saved = SavedBench.of(work)
   stitches = saved.sewn[0].stitches
   hole = dealt.holes[0].center
@@ -100,21 +86,21 @@ test "a patch whose saved stitches are missing, or break a rule, is given fresh 
 }
 
 test "a saved patch that's been moved onto his eye comes back loose" {
-  var saved = SavedBench.of(bench_with(1))
+  var saved = SavedBench.of(bench_with(1, [0]))
   saved.sewn[0].at = Point(70, 212)
   work = saved.restored(dealt) else panic("it has the right scraps")
   expect work.loose.size == 3 and work.mending.thread_used() == 0
 }
 
 test "a save with a doubled or flattened scrap isn't used" {
-  saved = SavedBench.of(bench_with(1))
+  saved = SavedBench.of(bench_with(1, [0]))
   expect SavedBench { ..saved, loose: saved.loose + saved.sewn }.restored(dealt) is none
   flat = SavedScrap { ..saved.sewn[0], corners: [Point(0, 0), Point(90, 0), Point(200, 1)] }
   expect SavedBench { ..saved, sewn: [flat] }.restored(dealt) is none
 }
 
 test "a save can't swap a scrap for a larger one, another fabric or another of those dealt" {
-  saved = SavedBench.of(bench_with(0))
+  saved = SavedBench.of(Bench.of(dealt))
   first = saved.loose[0]
   swapped = each(
     SavedScrap { ..first, corners: first.corners + [first.corners[0].minus(Point(3, 0))] },
@@ -126,16 +112,13 @@ test "a save can't swap a scrap for a larger one, another fabric or another of t
 }
 
 test "scraps that have been turned and cut many times come back from a save" (seed: u32) {
-  var rng = random.new(seed), work = bench_with(0)
+  var rng = random.new(seed), work = Bench.of(dealt)
   for _ in 0..30 {
     scrap = work.loose[rng.below(3)].turned(rng.below(360)).moved_to(Point(0, 600))
 
     // The blade shaves the edge, as a player's does.
-    facing = rng.below(360)
-    from = (scrap.outline().corners().max_by(it => it.dot(Point.polar(1000, facing)))
-      else return).minus(Point.polar(rng.between(2, 15), facing))
-    to = from.plus(Point.polar(200, facing + 90))
-    kept = scrap.cut(Segment { from, to }, [])?.kept else scrap
+    blade = snip(scrap.outline(), edit rng, least: 2, most: 15)
+    kept = scrap.cut(blade, [])?.kept else scrap
     work.lay(kept)
     expect work.scrap(kept.id) == kept
   }
@@ -154,7 +137,7 @@ test "the thimble's limits for the story are nine tenths of those for three hear
 }
 
 test "old patches keep their stitches, apart from any that fresh wear has broken" {
-  work = bench_with(3).mending
+  work = mended(dealt).mending
   repairs = [Repair.of(work, dealt)]
   expect old_patches(repairs, []) == work.patches
 
@@ -201,23 +184,23 @@ test "a photo has the very stitches that were charged for, even where two patche
 }
 
 test "only the latest twelve visits' patches show" {
-  expect old_patches(List.filled(20, Repair.of(bench_with(3).mending, dealt)), []).size == 36
+  expect old_patches(List.filled(20, Repair.of(mended(dealt).mending, dealt)), []).size == 36
 }
 
 fn photo(thread_used: Int, hearts: Hearts) -> Repair {
   Repair { holes: [], sewn: [], thread_used, hearts }
 }
 
-fn trying(visit: Int, repairs: [Repair]) -> Progress {
-  second_try = SecondTry { visit, bench: SavedBench.of(bench_with(3)) }
-  Progress { repairs, bench: SavedBench.of(bench_with(1)), second_try }
+fn with_try_at(visit: Int, repairs: [Repair]) -> Progress {
+  second_try = SecondTry { visit, bench: SavedBench.of(mended(dealt)) }
+  Progress { repairs, bench: SavedBench.of(bench_with(1, [0])), second_try }
 }
 
 test "a try replaces its photo only with fewer stitches, and never at the cost of a heart" {
   (was, is_replaced) =
     each((photo(79, 2), true), (photo(78, 2), false), (photo(77, 2), false), (photo(79, 3), false))
   (other, tried) = (photo(99, 1), photo(78, 2))
-  before = trying(1, [other, was, other])
+  before = with_try_at(1, [other, was, other])
   repairs: List<Repair> = [other, if is_replaced { tried } else { was }, other]
   expect before.after(:finish_try(tried)) == Progress { repairs, bench: before.bench }
 }
@@ -229,13 +212,13 @@ test "a try has to leave one stitch more than its photo did, whatever an edited 
 }
 
 test "a try that isn't for a visit in the album replaces nothing" {
-  before = trying(each(-1, 1, Int.max_value()), [photo(99, 1)])
+  before = with_try_at(each(-1, 1, Int.max_value()), [photo(99, 1)])
   expect before.tried_visit() is none
   expect before.after(:finish_try(photo(50, 3))) == Progress { ..before, second_try: none }
 }
 
 test "a try comes back from its JSON, and a save from before there were tries has none" {
-  saved = trying(0, [photo(79, 2)])
+  saved = with_try_at(0, [photo(79, 2)])
   expect read(json.encode(saved)) == saved
   expect read(`{"repairs":[],"bench":null}`) == Progress {}
 }

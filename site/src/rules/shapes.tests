@@ -1,4 +1,5 @@
 // Shapes that the rules' tests share.
+import random { Rng }
 import ./geometry { Disc, Point, Segment }
 import ./polygon { Polygon }
 import ./scrap { Scrap }
@@ -23,6 +24,19 @@ pub fn laid(shape: Polygon, id: Int = 0) -> Scrap {
 pub fn outline_of(numbers: [Int]) -> Polygon {
   Polygon.around(List.filled_by(numbers.size / 2, i => Point(numbers[2 * i], numbers[2 * i + 1])))
     else panic("the outline is flat")
+}
+
+// A line that takes from `least` to `most` units off some side of the outline, which is on its
+// right.
+pub fn snip(outline: Polygon, edit rng: Rng, least: Int = 0, most: Int = 30) -> Segment {
+  facing = rng.below(360)
+  tip = outline.corners().max_by(it => it.dot(Point.polar(1000, facing)))
+    else panic("it has corners")
+  from = tip.minus(Point.polar(rng.between(least, most), facing))
+  Segment {
+    from: from.minus(Point.polar(300, facing + 90)),
+    to: from.plus(Point.polar(300, facing + 90)),
+  }
 }
 
 // These two measure in floats, and share no code with the rules.
