@@ -1,4 +1,5 @@
 @import "stet/look";
+@import "./windows.css";
 
 @palette { color: #a63a32; gray: warm }
 
@@ -37,7 +38,10 @@ body {
   padding: 1.25rem 1.5rem 1rem;
 }
 
-.workshop > header { grid-area: title }
+/* windows.css hides the title, where there's no room for it, by making its position absolute. Only
+   then does `clip` apply, and a screen reader still finds it. */
+.workshop > header { grid-area: title; position: var(--title-position, static); clip: rect(0 0 0 0) }
+
 .letters { grid-area: letter }
 
 h1 {
@@ -63,6 +67,10 @@ h1 {
   place-items: center;
 }
 
+/* These are the buttons under the mat, and the way back from a second try. */
+.tool { min-height: 2.6rem; font-size: 1rem }
+.tool:where(:not(.primary)) { background: var(--paper); box-shadow: 0 0 0 1px rgb(60 36 12 / 0.22) }
+
 /* These are the family's notes. */
 blockquote {
   margin: 0.5rem 0 0.3rem;
@@ -84,60 +92,3 @@ dialog header { display: flex; align-items: center; justify-content: space-betwe
 
 .steps { display: grid; align-content: start; gap: 0.8rem; margin: 0; font-size: 1.05rem }
 dl.shortcuts { gap: 0.2rem 1rem; font-size: 0.92rem }
-
-/* An upright screen has everything in one column. */
-@media (orientation: portrait) {
-  .workshop {
-    grid-template: "title" "letter" "gauges" "stage" minmax(21rem, 1fr) "tools" / minmax(0, 1fr);
-    gap: 0.45rem;
-    padding: 0.5rem 0.6rem;
-  }
-
-  h1 { font-size: 1.6rem; line-height: 0.95 }
-  h1 small { font-size: 0.55em }
-}
-
-/* In a low window the notice or a second try takes the title's room, and the two together take the
-   tag's, so that they don't push the tools out of view. */
-@media (orientation: landscape) and (max-height: 48rem) {
-  :is(.has-notice, .has-try) > header { position: absolute; clip-path: inset(50%) }
-  .has-notice.has-try .tag { display: none }
-}
-
-@media (orientation: landscape) and (min-width: 64rem) and (max-height: 54rem) {
-  .has-notice.has-try > header { position: absolute; clip-path: inset(50%) }
-}
-
-/* A laptop's low window is never scrolled, since the wheel turns a scrap. If a large font leaves the
-   letters too little room, they scroll by themselves. */
-@media (orientation: landscape) and (min-width: 64rem) and (32rem < height <= 43rem) {
-  .workshop {
-    grid-template-rows: auto minmax(0, auto) 1fr auto;
-    row-gap: 0.45rem;
-    min-height: 0;
-    padding-block: 1rem 0.6rem;
-  }
-
-  .letters { overflow-y: auto; margin: -0.2rem; padding: 0.2rem }
-  h1 { font-size: 2.2rem }
-}
-
-/* This is for a phone on its side, which needs all of its height for the mat. */
-@media (orientation: landscape) and (max-height: 32rem) {
-  .workshop {
-    /* The tools give up some of their width, if the tall mat needs it to reach its full height. */
-    --side: clamp(18rem, 100vw - 1.5rem - (100dvh - 1.6rem) * 860 / 1180, 21rem);
-    grid-template:
-      "gauges stage" auto
-      "tools stage" 1fr
-      "letter stage" auto
-      "extras stage" auto / var(--side) minmax(0, 1fr);
-    gap: 0.45rem 0.5rem;
-    height: auto;
-    min-height: 100dvh;
-    padding: 0.8rem 0.5rem;
-  }
-
-  .workshop > header { position: absolute; clip-path: inset(50%) }
-  .stage { position: sticky; top: 0.8rem; height: calc(100dvh - 1.6rem) }
-}

@@ -53,22 +53,6 @@ canvas {
   background: #2f5553;
 }
 
-@media (orientation: portrait) {
-  .mat { --shape: var(--tall) }
-
-  /* It reaches up no further than the gap under the counts. */
-  .mat .banner { translate: -50% -0.3rem; padding-block: 0.1rem; line-height: 1.2 }
-}
-
-@media (orientation: landscape) and (max-height: 32rem) {
-  .mat .banner { font-size: min(0.92rem, 3.7cqw); line-height: 1.2 }
-
-  /* A phone on its side has the tall mat wherever that makes him larger. */
-  @container (aspect-ratio < 1380 / 1180) {
-    .mat { --shape: var(--tall) }
-  }
-}
-
 @media (prefers-reduced-motion: no-preference) {
   canvas { animation: arrive 0.9s ease-out }
 }

@@ -10,7 +10,3 @@
 
 p { flex: 1; margin: 0; font-size: 1rem; line-height: 1.2 }
 button { min-width: 2.6rem; min-height: 2.6rem }
-
-@media (orientation: portrait), (max-height: 32rem) {
-  p { font-size: 0.88rem }
-}

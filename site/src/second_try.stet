@@ -46,7 +46,7 @@ action give_up() {
 
 pub view WayBack() {
   if visits.is_second_try {
-    <button type="button" class="way-back" on.click={give_up()}>
+    <button type="button" class="tool way-back" on.click={give_up()}>
       <Icon name={icons.arrow_left}/>"Back to {@year_in_hand}"
     </button>
   }

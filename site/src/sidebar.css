@@ -56,11 +56,6 @@
 
 #to-leave { white-space: nowrap }
 
-/* In a low window, a second line would push the tools out of view. */
-@media (max-height: 48rem) {
-  .target { font-size: 0.88rem }
-}
-
 .pips {
   display: flex;
   gap: 2%;
@@ -110,62 +105,3 @@
 
 .extras { grid-area: extras; display: flex; align-items: end; gap: 0.1rem }
 .extras button { min-height: 2.6rem; font-size: 1rem }
-
-@media (orientation: portrait), (max-height: 32rem), (min-width: 64rem) and (max-height: 43rem) {
-  .tag {
-    margin: 0;
-    padding: 0.4rem 0.7rem;
-    border-radius: 0.3rem;
-    rotate: none;
-
-    &::before { display: none }
-    h2 { font-size: 0.72rem; text-align: left }
-    blockquote { margin: 0.15rem 0 0; font-size: 0.9rem; line-height: 1.2 }
-    .writer { position: absolute; top: 0.25rem; right: 0.7rem; font-size: 0.8rem }
-  }
-}
-
-@media (orientation: portrait), (max-height: 32rem) {
-  .gauges {
-    grid-template-columns: 1fr 1.25fr;
-    gap: 0 0.7rem;
-    padding: 0;
-    font-size: 0.88rem;
-
-    p { margin: 0 }
-    b { font-size: 1.15rem }
-  }
-
-  .gauges .target { margin-bottom: 0.15rem; padding-block: 0; line-height: 1.25 }
-  .spool { height: 0.9rem; border-inline-width: 0.3rem }
-  .aims { justify-content: end; margin: 0; font-size: 0.72rem }
-  .extras button { padding-inline: 0.4rem; font-size: 0.85rem }
-}
-
-/* This is for a laptop's low window. */
-@media (min-width: 64rem) and (32rem < height <= 43rem) {
-  .tag { box-shadow: 0 1px 2px rgb(60 36 12 / 0.3) }
-  .gauges { gap: 0.5rem; padding-top: 0.2rem }
-  .spool { height: 1.4rem }
-  .aims { margin-top: -0.2rem }
-}
-
-@media (orientation: portrait) {
-  .extras { grid-area: title; justify-self: end }
-}
-
-/* On a phone, the tag gives up its room to the mat once the work has begun. A second try has just
-   shown it, beside the photo. */
-@media (max-width: 32rem) {
-  .tag.read { display: none }
-}
-
-@media (prefers-reduced-motion: no-preference) and (min-width: 62rem) and (height > 43rem) {
-  .tag { animation: swing 1.4s ease-out }
-}
-
-@keyframes swing {
-  0% { rotate: 7deg }
-  35% { rotate: -5deg }
-  70% { rotate: 0deg }
-}

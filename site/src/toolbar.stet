@@ -79,6 +79,7 @@ view IconTool(command: Command, label: Str, children: view()) {
 view Tool(command: Command, children: view(), ...button) {
   <button
     type="button"
+    class="tool"
     disabled={not commands.is_available(command)}
     on.mount={focus.note_button(command, element)}
     on.click={commands.run(command)}
