@@ -8,6 +8,19 @@ fn repeat(tab: BrowserTab, key: Str, times: Int) {
   for _ in 0..times { tab.press(key) }
 }
 
+test "README.md's first patch is sewn as it says" {
+  tab = open_game()
+  repeat(tab, "n", 2)
+  tab.press("p")
+  for _ in 0..5 { tab.click("Turn left") }
+  repeat(tab, "shift+down", 6)
+  repeat(tab, "down", 2)
+  expect text_of(tab, ".advice") == "It fits! This mends 2 holes with 30 stitches."
+  tab.click("Sew it on")
+  wait(2s)
+  expect text_of(tab, "#holes, #thread") == "2 of 5 holes mended|43 of 73 stitches left"
+}
+
 test "a scrap is placed, trimmed, sewn and unpicked with the keys alone" {
   tab = open_game()
   repeat(tab, "n", 2)
