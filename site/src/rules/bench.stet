@@ -240,6 +240,7 @@ fn Bench.cloth(self, id: Int) -> Scrap? { @patch(id)?.scrap else @scrap(id) }
 pub fn Bench.preview_cut(self, id: Int, blade: Segment) -> CutPreview? {
   claim if result is some(CutPreview { pieces, .. }) {
     (pieces.blade == blade or pieces.blade == blade.reversed())
+      and pieces.kept.id == id
       and @cloth(id) is some(whole)
       and @is_fair_cut(whole, pieces)
   }

@@ -162,6 +162,9 @@ pub fn Mending.plan_with_shift(self, scrap: Scrap, saved: [Segment] = []) -> Pla
     result == unshifted
   }
 
+  // So saved stitches that break no rule are kept here too.
+  claim if unshifted.seam.gaps.is_empty() { result == unshifted }
+
   plan = @plan(scrap, saved: saved)
   if not @lacks_only_stitches(plan) { return plan }
 
